@@ -1,0 +1,3 @@
+# Subdividing water connections
+
+A water authority's property register, as an HTTP service on Postgres. SPEC.md describes it.

@@ -1,0 +1,55 @@
+// Who is calling, and which rows they may reach. A statement takes each table from one of these
+// functions, and each of those asks for a caller who may use it.
+
+import json { Json }
+import keys
+import sql { Row }
+import server/auth
+import server/http { Staff }
+import server/tables
+import server/verbs
+
+// ## Callers
+
+// In order of rank, since the library knows a role by its number.
+pub type Role = developer | crew | officer
+pub Role is Json
+pub Role is Row
+
+// The administrator has no account, and outranks everyone who has.
+const admin_rank = 3
+
+expect Role.all.all(role => Int(role) < admin_rank)
+
+pub type Admin = verbs.HasRole<Text, admin_rank>
+
+data TokenOwner is Row { id: Int, role: Role }
+
+// The administrator's token is a setting. Every other is stored, as its hash.
+pub fn sign_in(request: http.SignInRequest, admin_token: keys.Key) -> auth.SignIn<Text> {
+  proof = auth.verify_key("ADMIN_TOKEN", request.bearer(), admin_token) catch e {
+    return auth.key_unavailable(e)
+  }
+
+  if proof is not none {
+    return auth.by_proof_lookup(proof, _ => :found("admin", admin_rank))
+  }
+
+  auth.by_hash(request.bearer(), hash => {
+    owner = Accounts.whole().find_by_token<TokenOwner>("token_hash", hash) else return :unknown
+    :found("{owner.id}", Int(owner.role))
+  })
+}
+
+// ## Tables
+
+pub type AllRows<T> = sql.Writable<T, sql.Everyone>
+
+pub type Accounts {}
+
+Accounts is tables.Shared {
+  name = "account"
+  fixed = ["role"]
+}
+
+pub fn accounts(_: Admin) -> AllRows<Accounts> { Accounts.rows() }
