@@ -6,6 +6,7 @@ import keys
 import sql { Row }
 import server/auth
 import server/http { Staff }
+import server/row_ids
 import server/tables
 import server/verbs
 
@@ -22,6 +23,7 @@ const admin_rank = 3
 expect Role.all.all(role => Int(role) < admin_rank)
 
 pub type Admin = verbs.HasRole<Text, admin_rank>
+pub type Officer = Staff<Text>
 
 data TokenOwner is Row { id: Int, role: Role }
 
@@ -53,3 +55,22 @@ Accounts is tables.Shared {
 }
 
 pub fn accounts(_: Admin) -> AllRows<Accounts> { Accounts.rows() }
+
+pub type Customers {}
+Customers is tables.Shared { name = "customer" }
+
+pub fn customers(_: Officer) -> AllRows<Customers> { Customers.rows() }
+
+pub type Properties {}
+Properties is tables.Shared { name = "property" }
+
+pub Properties is row_ids.Table {
+  fn column() -> row_ids.Column { Properties.whole().ids_in("lot") }
+}
+
+pub fn properties(_: Officer) -> AllRows<Properties> { Properties.rows() }
+
+pub type Notes {}
+Notes is tables.Shared { name = "access_note" }
+
+pub fn notes(_: Officer) -> AllRows<Notes> { Notes.rows() }

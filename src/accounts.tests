@@ -1,13 +1,13 @@
 import keys
 import server/scenarios { anonymous }
-import ./scenes { add_user, admin, with_server }
+import ./scenes { new_user, admin, with_server }
 
 with scenarios
 with Keys, keys.KeyChecks = scenes.test_keys()
 
 test "only the administrator adds accounts and hands out tokens" {
   with_server(() => {
-    officer = add_user("olive", "officer")
+    officer = new_user("olive", "officer")
     expect officer.post("/accounts", `{"name":"x","role":"officer"}`).status() == 403
     expect officer.post("/accounts/1/token", "").status() == 403
     expect officer.delete("/accounts/1/token").status() == 403
@@ -18,7 +18,7 @@ test "only the administrator adds accounts and hands out tokens" {
 
 test "a token that's replaced or revoked stops working" {
   with_server(() => {
-    (replaced, revoked) = (add_user("dev", "developer"), add_user("cam", "crew"))
+    (replaced, revoked) = (new_user("dev", "developer"), new_user("cam", "crew"))
     expect admin().post("/accounts/1/token", "").status() == 201
     expect admin().delete("/accounts/2/token").status() == 204
     expect replaced.delete("/accounts/1/token").status() == 401

@@ -20,5 +20,22 @@ pub Migrations is db.Schema {
           token_hash bytea unique)
         """,
     ),
+    db.step(
+      "create_property",
+      """
+        create table customer (id bigserial primary key, name text not null, phone text not null);
+        create table property (
+          lot text primary key,
+          address text not null,
+          customer_id bigint not null references customer,
+          is_retired boolean not null default false);
+        create table access_note (
+          id bigserial primary key,
+          lot text not null references property,
+          text text not null,
+          written_for text not null references property);
+        create index note_by_lot on access_note (lot, id)
+        """,
+    ),
   ]
 }

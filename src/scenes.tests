@@ -28,7 +28,23 @@ pub fn added(reply: Reply) -> Int {
   reply.int_at("id")
 }
 
-pub fn add_user(name: Str, role: Str) -> TestClient {
+pub fn new_user(name: Str, role: Str) -> TestClient {
   id = added(admin().post("/accounts", json.object().put("name", name).put("role", role).finish()))
   with_token(name, admin().post("/accounts/{id}/token", "").text_at("token"))
+}
+
+// Returns the code with which the register refused a request.
+pub fn refusal(reply: Reply) -> Text {
+  expect reply.status() == 409
+  reply.text_at("code")
+}
+
+pub fn new_customer(officer: TestClient, name: Str) -> Int {
+  body = json.object().put("name", name).put("phone", "07 5550 0000")
+  added(officer.post("/customers", body.finish()))
+}
+
+pub fn new_property(officer: TestClient, lot: Str, customer_id: Int) {
+  body = json.object().put("lot", lot).put("address", "{lot} Wattle St")
+  expect officer.post("/properties", body.put("customer_id", customer_id).finish()).status() == 201
 }

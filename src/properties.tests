@@ -1,0 +1,47 @@
+import keys
+import server/scenarios
+import ./scenes { new_customer, new_property, new_user, added, refusal, with_server }
+
+with scenarios
+with Keys, keys.KeyChecks = scenes.test_keys()
+
+test "an officer registers a property, finds it by its address and records its sale" {
+  with_server(() => {
+    officer = new_user("olive", "officer")
+    new_property(officer, "12RP1", new_customer(officer, "Ann"))
+    new_property(officer, "13RP1", new_customer(officer, "Bo"))
+    found = officer.get("/properties?address=13rp1+wattle")
+    expect found.int_at("items.size") == 1 and found.text_at("items.0.lot") == "13RP1"
+
+    expect officer.put("/properties/12RP1", `{"address":"1 Gum St","customer_id":2}`).status()
+      == 204
+    expect officer.get("/properties/12RP1").body
+      == `{"lot":"12RP1","address":"1 Gum St","customer_id":2,"is_retired":false}`
+    expect officer.put("/customers/2", `{"name":"Bo Li","phone":"07 5550 1234"}`).status() == 204
+    expect officer.get("/customers/2").body == `{"id":2,"name":"Bo Li","phone":"07 5550 1234"}`
+  })
+}
+
+test "a lot is registered once, in one spelling, to a known customer" {
+  with_server(() => {
+    officer = new_user("olive", "officer")
+    new_property(officer, "12RP1", new_customer(officer, "Ann"))
+    body = `{"lot":"12RP1","address":"1 Gum St","customer_id":1}`
+    expect refusal(officer.post("/properties", body)) == "lot_taken"
+    expect officer.post("/properties", body.replace("RP", "rp")).status() == 400
+    expect refusal(officer.post("/properties", `{"lot":"A","address":"a","customer_id":9}`))
+      == "unknown_customer"
+  })
+}
+
+test "an access note is kept until it's removed" {
+  with_server(() => {
+    officer = new_user("olive", "officer")
+    new_property(officer, "12RP1", new_customer(officer, "Ann"))
+    id = added(officer.post("/properties/12RP1/notes", `{"text":"Dog in the yard"}`))
+    expect officer.get("/properties/12RP1/notes").text_at("items.0.text") == "Dog in the yard"
+    expect officer.delete("/notes/{id}").status() == 204
+    expect officer.get("/properties/12RP1/notes").int_at("items.size") == 0
+    expect officer.post("/properties/99RP1/notes", `{"text":"Gate"}`).status() == 404
+  })
+}
