@@ -74,3 +74,24 @@ pub type Notes {}
 Notes is tables.Shared { name = "access_note" }
 
 pub fn notes(_: Officer) -> AllRows<Notes> { Notes.rows() }
+
+pub type Connections {}
+
+Connections is tables.Shared {
+  name = "connection"
+  fixed = ["fed_by", "upstream"]
+}
+
+pub fn connections(_: Officer) -> AllRows<Connections> { Connections.rows() }
+
+// Where the pipes run says nothing about people, so every caller may read it.
+pub fn network() -> sql.Rows<Connections> { Connections.rows().read_only() }
+
+pub fn network_to(lot: Str) -> sql.Rows<Connections> {
+  network().where("id in (select connection_id from {Supplies.rows()} where lot = {lot})")
+}
+
+pub type Supplies {}
+Supplies is tables.Shared { name = "supply" }
+
+pub fn supplies(_: Officer) -> AllRows<Supplies> { Supplies.rows() }

@@ -1,5 +1,6 @@
 // The tables, and the rules that the database checks before every commit, whichever route made it.
 import server/db
+import server/db_rules
 import server/idempotency_sql
 
 pub type Migrations {}
@@ -36,6 +37,42 @@ pub Migrations is db.Schema {
           written_for text not null references property);
         create index note_by_lot on access_note (lot, id)
         """,
+    ),
+    db.step(
+      "create_connection",
+      """
+        create table connection (
+          id bigserial primary key,
+          location text not null,
+          fed_by bigint references connection,
+          upstream bigint[] not null,
+          check (fed_by is not distinct from upstream[cardinality(upstream)]));
+        create index connection_by_feeder on connection (fed_by);
+        create table supply (
+          connection_id bigint not null references connection,
+          lot text not null references property,
+          percent numeric(5, 2) not null check (percent between 0 and 100),
+          primary key (connection_id, lot));
+        create index supply_by_lot on supply (lot)
+        """,
+    ),
+    db_rules.always(
+      "shares_total_100",
+      "connection",
+      """
+        (select coalesce(sum(percent), 100) from supply where connection_id = connection.id) = 100
+        """,
+    ),
+    db_rules.always(
+      "feeder_supplies_its_branches",
+      "connection",
+      """
+        fed_by is null or not exists (
+          select 1 from supply below where below.connection_id = connection.id and not exists (
+            select 1 from supply above
+            where above.connection_id = connection.fed_by and above.lot = below.lot))
+        """,
+      message: "A connection can only supply properties that the one feeding it supplies.",
     ),
   ]
 }

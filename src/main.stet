@@ -10,6 +10,7 @@ import server/db { Db }
 import server/http
 import ./access { Role }
 import ./accounts
+import ./connections
 import ./customers
 import ./database
 import ./properties
@@ -18,6 +19,7 @@ fn add_routes(edit router: http.Router<Text>) {
   accounts.add_routes(edit router)
   customers.add_routes(edit router)
   properties.add_routes(edit router)
+  connections.add_routes(edit router)
   router.health("/healthz", () => true)
 }
 

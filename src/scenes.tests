@@ -48,3 +48,39 @@ pub fn new_property(officer: TestClient, lot: Str, customer_id: Int) {
   body = json.object().put("lot", lot).put("address", "{lot} Wattle St")
   expect officer.post("/properties", body.put("customer_id", customer_id).finish()).status() == 201
 }
+
+// Registers the lots to customers 1, 2 and so on, and returns the officer who did it.
+pub fn new_street(lots: [Str]) -> TestClient {
+  officer = new_user("olive", "officer")
+  for lot in lots {
+    new_property(officer, lot, new_customer(officer, "Owner of {lot}"))
+  }
+
+  officer
+}
+
+// Shares are written like "A=60 B=40".
+fn shares_json(shares: Str) -> Text {
+  items = shares.words().map(share => `{"lot":"` + share.replace("=", `","percent":`) + "}")
+  "[{items.join(",")}]"
+}
+
+pub fn connect(officer: TestClient, shares: Str, fed_by: Int? = none) -> Int {
+  fields = `"location":"Front fence","fed_by":` + json.encode(fed_by)
+  added(officer.post("/connections", "\{{fields},\"shares\":{shares_json(shares)}}"))
+}
+
+pub fn share_out(officer: TestClient, connection_id: Int, shares: Str) -> Reply {
+  officer.put("/connections/{connection_id}/shares", `{"shares":` + shares_json(shares) + "}")
+}
+
+// Returns one field of each item of a list in the reply.
+pub fn column(reply: Reply, list: Str, field: Str) -> List<Text> {
+  List.filled_by(reply.int_at("{list}.size"), i => reply.text_at("{list}.{i}.{field}"))
+}
+
+pub fn shares_of(officer: TestClient, connection_id: Int) -> Text {
+  reply = officer.get("/connections/{connection_id}/shares")
+  (lots, percents) = (column(reply, "shares", "lot"), column(reply, "shares", "percent"))
+  List.filled_by(lots.size, i => "{lots[i]}={percents[i]}").join(" ")
+}

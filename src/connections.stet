@@ -1,0 +1,87 @@
+// A connection is a pipe with a valve, fed from the main or from another connection. It has a
+// share for every property that its water reaches, including those on connections that it feeds.
+import error
+import json { Json }
+import sql { Row }
+import server/db { Page, Tx }
+import server/http { Created, SignedIn }
+import server/row
+import server/verbs { Verbs }
+import ./access { Officer }
+import ./properties
+import ./shares { Share }
+import ./values { Added, Line, Lot, Paging }
+
+pub fn add_routes(edit router: http.Router<Text>) {
+  router.change("POST /connections", add_connection)
+  router.read("GET /connections", list_connections)
+  router.query("GET /connections/:id/shares", show_shares)
+  router.change("PUT /connections/:id/shares", set_shares)
+}
+
+// `upstream` lists the connections that its water comes through, starting at the main.
+pub data Connection is Json, Row { id: Int, location: Text, upstream: List<Int> }
+
+// Returns the connection that a request's path names.
+pub fn find(edit tx: Tx, id: Int) -> Connection {
+  error.found(tx.find<Connection>(access.network(), id))
+}
+
+// Adds a connection that supplies nothing yet, and returns its id.
+pub fn insert(officer: Officer, edit tx: Tx, location: Str, upstream: [Int]) -> Int {
+  row.required(tx.execute_one<Int>("""
+    insert into {access.connections(officer)} (location, fed_by, upstream)
+    values ({location}, {upstream.last()}, {upstream}::bigint[]) returning id
+    """))
+}
+
+data NewConnection is Json { location: Line, fed_by: Int?, shares: List<Share> }
+
+fn add_connection(officer: Officer, edit tx: Tx, new: NewConnection) -> Created<Added> {
+  var upstream = List<Int>()
+  if new.fed_by is some(feeder_id) {
+    feeder = tx.find<Connection>(access.network(), feeder_id)
+      else fail error.conflict("there's no connection {feeder_id}", code: "unknown_connection")
+    upstream = feeder.upstream + [feeder.id]
+  }
+
+  id = insert(officer, edit tx, new.location, upstream)
+  set_shares(officer, edit tx, id, Shares { shares: new.shares })
+  Created(Added { id })
+}
+
+data Filter is http.Query { lot: Lot? = none }
+
+// Developers may ask this, since a plan has to account for each pipe on its land.
+fn list_connections(_: SignedIn<Text>, filter: Filter, paging: Paging) -> Page<Connection> {
+  rows = if filter.lot is some(lot) { access.network_to(lot) } else { access.network() }
+  db.page<Connection>(rows, "id", paging.page())
+}
+
+data Shares is Json { shares: List<Share> }
+
+fn show_shares(officer: Officer, edit tx: Tx, id: Int) -> Shares {
+  _ = find(edit tx, id)
+  Shares {
+    shares: tx.all<Share>(
+      "select lot, percent from {access.supplies(officer)} where connection_id = {id} order by lot"
+    ),
+  }
+}
+
+fn set_shares(officer: Officer, edit tx: Tx, id: Int, new: Shares) {
+  _ = find(edit tx, id)
+  lots = new.shares.map(share => share.lot)
+  error.check(Set.of(lots).size == lots.size, "a lot has two shares", code: "repeated_lot")
+  error.check(shares.add_up(new.shares), "the shares must total 100", code: "shares_not_100")
+  properties.check_current(officer, edit tx, lots)
+  save_shares(officer, edit tx, id, new.shares)
+}
+
+pub data Supply is Row { connection_id: Int, share: Share }
+
+pub fn save_shares(officer: Officer, edit tx: Tx, connection_id: Int, new: [Share]) {
+  supplies = access.supplies(officer)
+  tx.execute("delete from {supplies} where connection_id = {connection_id}")
+  _ = tx.insert_all(supplies, new.map(share => Supply { connection_id, share }))
+}

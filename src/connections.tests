@@ -1,0 +1,45 @@
+import keys
+import server/scenarios
+import ./scenes { connect, new_street, new_user, refusal, share_out, with_server }
+
+with scenarios
+with Keys, keys.KeyChecks = scenes.test_keys()
+
+test "shares are only accepted if they total exactly 100" {
+  with_server(() => {
+    officer = new_street(["A", "B"])
+    id = connect(officer, "A=100")
+    for wrong in ["A=50 B=49.99", "A=50 B=50.01", "A=101 B=-1", "A=50.005 B=49.995", "A=50 A=50"] {
+      expect share_out(officer, id, wrong).status() == 400
+    }
+
+    expect refusal(share_out(officer, id, "A=50 C=50")) == "lot_not_current"
+    expect scenes.shares_of(officer, id) == "A=100.00"
+    expect share_out(officer, id, "B=66.67 A=33.33").status() == 204
+    expect scenes.shares_of(officer, id) == "A=33.33 B=66.67"
+  })
+}
+
+test "a connection supplies all that the connections below it do" {
+  with_server(() => {
+    officer = new_street(["A", "B", "C"])
+    common = connect(officer, "A=50 B=50")
+    branch = connect(officer, "A=100", fed_by: common)
+    expect share_out(officer, branch, "C=100").status() == 409
+    expect share_out(officer, common, "B=100").status() == 409
+    expect share_out(officer, branch, "").status() == 204
+    expect share_out(officer, common, "B=100").status() == 204
+  })
+}
+
+test "a developer can look up the pipes to a lot" {
+  with_server(() => {
+    officer = new_street(["A", "B"])
+    common = connect(officer, "A=50 B=50")
+    _ = connect(officer, "A=100", fed_by: connect(officer, "A=100", fed_by: common))
+    developer = new_user("dev", "developer")
+    expect developer.get("/connections?lot=B").int_at("items.size") == 1
+    expect developer.get("/connections?lot=A").json_at("items.2")
+      == `{"id":3,"location":"Front fence","upstream":[1,2]}`
+  })
+}
