@@ -95,3 +95,8 @@ pub type Supplies {}
 Supplies is tables.Shared { name = "supply" }
 
 pub fn supplies(_: Officer) -> AllRows<Supplies> { Supplies.rows() }
+
+pub type Meters {}
+Meters is tables.Shared { name = "meter" }
+
+pub fn meters(_: Officer) -> AllRows<Meters> { Meters.rows() }

@@ -74,5 +74,27 @@ pub Migrations is db.Schema {
         """,
       message: "A connection can only supply properties that the one feeding it supplies.",
     ),
+    db.step(
+      "create_meter",
+      """
+        create table meter (
+          id bigserial primary key,
+          connection_id bigint not null references connection,
+          serial text not null,
+          customer_id bigint not null references customer,
+          is_active boolean not null default true);
+        create index meter_by_connection on meter (connection_id, id);
+        create unique index one_active_meter on meter (connection_id) where is_active;
+        create unique index one_active_serial on meter (upper(trim(serial))) where is_active
+        """,
+    ),
+    db_rules.always(
+      "active_meter_has_shares",
+      "meter",
+      """
+        not is_active or exists (select 1 from supply where connection_id = meter.connection_id)
+        """,
+      message: "A connection with an active meter has to supply a property.",
+    ),
   ]
 }

@@ -13,6 +13,7 @@ import ./accounts
 import ./connections
 import ./customers
 import ./database
+import ./meters
 import ./properties
 
 fn add_routes(edit router: http.Router<Text>) {
@@ -20,6 +21,7 @@ fn add_routes(edit router: http.Router<Text>) {
   customers.add_routes(edit router)
   properties.add_routes(edit router)
   connections.add_routes(edit router)
+  meters.add_routes(edit router)
   router.health("/healthz", () => true)
 }
 

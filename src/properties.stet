@@ -9,6 +9,7 @@ import server/row_ids { Id }
 import server/verbs { Verbs }
 import ./access { Officer }
 import ./customers
+import ./meters
 import ./values { Added, Line, Lot, Paging, Paragraph }
 
 pub fn add_routes(edit router: http.Router<Text>) {
@@ -78,6 +79,7 @@ fn update_property(officer: Officer, edit tx: Tx, lot: Lot, details: Details) {
     update {access.properties(officer)}
     set address = {details.address}, customer_id = {details.customer_id} where lot = {lot}
     """)
+  meters.hand_over(officer, edit tx, lot, property.customer_id, details.customer_id)
 }
 
 // ## Access notes

@@ -84,3 +84,15 @@ pub fn shares_of(officer: TestClient, connection_id: Int) -> Text {
   (lots, percents) = (column(reply, "shares", "lot"), column(reply, "shares", "percent"))
   List.filled_by(lots.size, i => "{lots[i]}={percents[i]}").join(" ")
 }
+
+pub fn new_meter(officer: TestClient, connection_id: Int, customer_id: Int) -> Int {
+  body = json.object().put("serial", "M{connection_id}").put("customer_id", customer_id)
+  added(officer.post("/connections/{connection_id}/meters", body.finish()))
+}
+
+// Describes a connection's first meter, as "customer 2" or "retired".
+pub fn meter_of(officer: TestClient, connection_id: Int) -> Text {
+  reply = officer.get("/connections/{connection_id}/meters")
+  if reply.json_at("items.0.is_active") == "false" { return "retired" }
+  "customer {reply.int_at("items.0.customer_id")}"
+}

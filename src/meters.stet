@@ -1,0 +1,68 @@
+// A meter sits on a connection, and its charges are divided by that connection's shares. It's a
+// common meter if there's more than one.
+import error
+import json { Json }
+import sql { Row }
+import server/db { Page, Tx }
+import server/http { Created }
+import server/verbs { Verbs }
+import ./access { Officer }
+import ./connections
+import ./customers
+import ./values { Added, Line, Lot, Paging }
+
+pub fn add_routes(edit router: http.Router<Text>) {
+  router.change("POST /connections/:id/meters", fit_meter)
+  router.query("GET /connections/:id/meters", list_meters)
+  router.change("PUT /meters/:id/customer", set_customer)
+  router.change("POST /meters/:id/retire", retire)
+}
+
+data Meter is Json, Row { id: Int, serial: Text, customer_id: Int, is_active: Bool }
+data NewMeter is Json { serial: Line, customer_id: Int }
+
+fn fit_meter(officer: Officer, edit tx: Tx, id: Int, new: NewMeter) -> Created<Added> {
+  _ = connections.find(edit tx, id)
+  customers.check_known(officer, edit tx, [new.customer_id])
+  added = tx.execute_one<Added>("""
+    insert into {access.meters(officer)} (connection_id, serial, customer_id)
+    values ({id}, {new.serial}, {new.customer_id}) on conflict do nothing returning id
+    """)
+    else fail error.conflict("an active meter has that connection or serial", code: "meter_exists")
+  Created(added)
+}
+
+fn list_meters(officer: Officer, edit tx: Tx, id: Int, paging: Paging) -> Page<Meter> {
+  _ = connections.find(edit tx, id)
+  tx.page<Meter>(access.meters(officer).where("connection_id = {id}"), "id", paging.page())
+}
+
+data Responsible is Json { customer_id: Int }
+
+fn set_customer(officer: Officer, edit tx: Tx, id: Int, new: Responsible) {
+  customers.check_known(officer, edit tx, [new.customer_id])
+  assign(officer, edit tx, id, new.customer_id)
+}
+
+pub fn assign(officer: Officer, edit tx: Tx, id: Int, customer_id: Int) {
+  tx.must_change(
+    "update {access.meters(officer)} set customer_id = {customer_id} where id = {id} and is_active"
+  )
+}
+
+pub fn retire(officer: Officer, edit tx: Tx, id: Int) {
+  tx.must_change("update {access.meters(officer)} set is_active = false where id = {id}")
+}
+
+// A buyer takes over the seller's meters that serve only the lot that was sold.
+pub fn hand_over(officer: Officer, edit tx: Tx, lot: Lot, seller_id: Int, buyer_id: Int) {
+  supplies = access.supplies(officer)
+  tx.execute("""
+    update {access.meters(officer)} set customer_id = {buyer_id}
+    where is_active and customer_id = {seller_id}
+      and connection_id in (select own.connection_id from {supplies} own where own.lot = {lot})
+      and not exists (
+        select 1 from {supplies} other
+        where other.connection_id = meter.connection_id and other.lot <> {lot})
+    """)
+}

@@ -1,0 +1,48 @@
+import keys
+import server/scenarios
+import ./scenes { connect, meter_of, new_meter, new_street, refusal, share_out, with_server }
+
+with scenarios
+with Keys, keys.KeyChecks = scenes.test_keys()
+
+test "an active meter always has a customer" {
+  with_server(() => {
+    officer = new_street(["A", "B"])
+    pipe = connect(officer, "A=100")
+    path = "/connections/{pipe}/meters"
+    expect officer.post(path, `{"serial":"M1"}`).status() == 400
+    expect refusal(officer.post(path, `{"serial":"M1","customer_id":9}`)) == "unknown_customer"
+
+    meter = new_meter(officer, pipe, 1)
+    expect officer.put("/meters/{meter}/customer", `{"customer_id":null}`).status() == 400
+    expect officer.put("/meters/{meter}/customer", `{"customer_id":9}`).status() == 409
+    expect officer.put("/meters/{meter}/customer", `{"customer_id":2}`).status() == 204
+    expect meter_of(officer, pipe) == "customer 2"
+  })
+}
+
+test "a connection has one active meter, and keeps its shares until that's retired" {
+  with_server(() => {
+    officer = new_street(["A"])
+    pipe = connect(officer, "A=100")
+    meter = new_meter(officer, pipe, 1)
+    second = `{"serial":"M2","customer_id":1}`
+    expect refusal(officer.post("/connections/{pipe}/meters", second)) == "meter_exists"
+    expect share_out(officer, pipe, "").status() == 409
+
+    expect officer.post("/meters/{meter}/retire", "").status() == 204
+    expect share_out(officer, pipe, "").status() == 204
+    expect officer.post("/connections/{pipe}/meters", second).status() == 409
+  })
+}
+
+test "a sale hands over the lot's own meter, and not a common one" {
+  with_server(() => {
+    officer = new_street(["A", "B"])
+    common = connect(officer, "A=50 B=50")
+    own = connect(officer, "A=100", fed_by: common)
+    for pipe in [common, own] { _ = new_meter(officer, pipe, 1) }
+    expect officer.put("/properties/A", `{"address":"1 Gum St","customer_id":2}`).status() == 204
+    expect meter_of(officer, own) == "customer 2" and meter_of(officer, common) == "customer 1"
+  })
+}
