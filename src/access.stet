@@ -100,3 +100,13 @@ pub type Meters {}
 Meters is tables.Shared { name = "meter" }
 
 pub fn meters(_: Officer) -> AllRows<Meters> { Meters.rows() }
+
+pub type Occupants {}
+Occupants is tables.Shared { name = "occupant" }
+
+pub fn occupants(_: Officer) -> AllRows<Occupants> { Occupants.rows() }
+
+pub type Protections {}
+Protections is tables.Shared { name = "protection" }
+
+pub fn protections(_: Officer) -> AllRows<Protections> { Protections.rows() }

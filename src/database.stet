@@ -96,5 +96,28 @@ pub Migrations is db.Schema {
         """,
       message: "A connection with an active meter has to supply a property.",
     ),
+    db.step(
+      "create_occupant",
+      """
+        create table occupant (
+          id bigserial primary key,
+          lot text not null references property,
+          name text not null,
+          phone text not null);
+        create index occupant_by_lot on occupant (lot, id);
+        create table protection (
+          occupant_id bigint not null references occupant,
+          ground text not null,
+          primary key (occupant_id, ground))
+        """,
+    ),
+    db_rules.always(
+      "occupant_has_a_connection",
+      "occupant",
+      """
+        exists (select 1 from supply where lot = occupant.lot)
+        """,
+      message: "An occupied property has to have a connection.",
+    ),
   ]
 }

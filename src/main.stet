@@ -14,6 +14,7 @@ import ./connections
 import ./customers
 import ./database
 import ./meters
+import ./occupants
 import ./properties
 
 fn add_routes(edit router: http.Router<Text>) {
@@ -22,6 +23,7 @@ fn add_routes(edit router: http.Router<Text>) {
   properties.add_routes(edit router)
   connections.add_routes(edit router)
   meters.add_routes(edit router)
+  occupants.add_routes(edit router)
   router.health("/healthz", () => true)
 }
 

@@ -96,3 +96,23 @@ pub fn meter_of(officer: TestClient, connection_id: Int) -> Text {
   if reply.json_at("items.0.is_active") == "false" { return "retired" }
   "customer {reply.int_at("items.0.customer_id")}"
 }
+
+fn occupant_json(lot: Str, name: Str) -> Text {
+  json.object().put("lot", lot).put("name", name).put("phone", "0491 570 006").finish()
+}
+
+pub fn new_occupant(officer: TestClient, lot: Str, name: Str) -> Int {
+  added(officer.post("/occupants", occupant_json(lot, name)))
+}
+
+pub fn move(officer: TestClient, occupant_id: Int, lot: Str) -> Reply {
+  officer.put("/occupants/{occupant_id}", occupant_json(lot, "Tom"))
+}
+
+pub fn grant_protection(officer: TestClient, occupant_id: Int, ground: Str = "life_support") {
+  expect officer.put("/occupants/{occupant_id}/protections/{ground}", "").status() == 204
+}
+
+pub fn covered(officer: TestClient, occupant_id: Int) -> Text {
+  officer.get("/occupants/{occupant_id}/protections").json_at("covered_connections")
+}
