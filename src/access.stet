@@ -17,13 +17,18 @@ pub type Role = developer | crew | officer
 pub Role is Json
 pub Role is Row
 
+const crew_rank = 1
+
 // The administrator has no account, and outranks everyone who has.
 const admin_rank = 3
 
-expect Role.all.all(role => Int(role) < admin_rank)
+expect Int(Role.crew) == crew_rank and Role.all.all(role => Int(role) < admin_rank)
 
 pub type Admin = verbs.HasRole<Text, admin_rank>
 pub type Officer = Staff<Text>
+
+// A member of a field crew, or anyone of a higher rank.
+pub type Crew = verbs.HasRole<Text, crew_rank>
 
 data TokenOwner is Row { id: Int, role: Role }
 
@@ -110,3 +115,13 @@ pub type Protections {}
 Protections is tables.Shared { name = "protection" }
 
 pub fn protections(_: Officer) -> AllRows<Protections> { Protections.rows() }
+
+pub type Notices {}
+
+Notices is tables.Shared {
+  name = "notice"
+  fixed = ["connection_id", "kind"]
+}
+
+pub fn notices(_: Officer) -> AllRows<Notices> { Notices.rows() }
+pub fn notices_for_crew(_: Crew) -> AllRows<Notices> { Notices.rows() }

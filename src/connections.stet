@@ -8,6 +8,7 @@ import server/http { Created, SignedIn }
 import server/row
 import server/verbs { Verbs }
 import ./access { Officer }
+import ./notices
 import ./properties
 import ./shares { Share }
 import ./values { Added, Line, Lot, Paging }
@@ -70,12 +71,13 @@ fn show_shares(officer: Officer, edit tx: Tx, id: Int) -> Shares {
 }
 
 fn set_shares(officer: Officer, edit tx: Tx, id: Int, new: Shares) {
-  _ = find(edit tx, id)
+  supplied = show_shares(officer, edit tx, id).shares.map(share => share.lot)
   lots = new.shares.map(share => share.lot)
   error.check(Set.of(lots).size == lots.size, "a lot has two shares", code: "repeated_lot")
   error.check(shares.add_up(new.shares), "the shares must total 100", code: "shares_not_100")
   properties.check_current(officer, edit tx, lots)
   save_shares(officer, edit tx, id, new.shares)
+  notices.follow_supply(officer, edit tx, id, before: supplied, after: lots)
 }
 
 pub data Supply is Row { connection_id: Int, share: Share }

@@ -119,5 +119,34 @@ pub Migrations is db.Schema {
         """,
       message: "An occupied property has to have a connection.",
     ),
+    db.step(
+      "create_notice",
+      """
+        create table notice (
+          id bigserial primary key,
+          connection_id bigint not null references connection,
+          kind text not null check (kind in ('disconnection', 'works')),
+          reason text not null,
+          shutoff_on date not null,
+          status text not null default 'standing'
+            check (status in ('standing', 'finished', 'cancelled')),
+          cancellation text,
+          check ((status = 'cancelled') = (cancellation is not null)));
+        create index notice_by_connection on notice (connection_id);
+        create index notice_by_status on notice (status, id)
+        """,
+    ),
+    db_rules.always(
+      "protected_are_not_disconnected",
+      "notice",
+      """
+        kind <> 'disconnection' or status <> 'standing' or not exists (
+          select 1 from supply
+          join occupant on occupant.lot = supply.lot
+          join protection on protection.occupant_id = occupant.id
+          where supply.connection_id = notice.connection_id)
+        """,
+      message: "That connection supplies someone who is protected against disconnection.",
+    ),
   ]
 }

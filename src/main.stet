@@ -14,6 +14,7 @@ import ./connections
 import ./customers
 import ./database
 import ./meters
+import ./notices
 import ./occupants
 import ./properties
 
@@ -24,6 +25,7 @@ fn add_routes(edit router: http.Router<Text>) {
   connections.add_routes(edit router)
   meters.add_routes(edit router)
   occupants.add_routes(edit router)
+  notices.add_routes(edit router)
   router.health("/healthz", () => true)
 }
 

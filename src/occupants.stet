@@ -8,6 +8,7 @@ import server/http { Created }
 import server/row
 import server/verbs { Verbs }
 import ./access { Officer }
+import ./notices
 import ./properties
 import ./values { Added, Line, Lot, Paging }
 
@@ -48,6 +49,7 @@ fn update_occupant(officer: Officer, edit tx: Tx, id: Int, details: Details) {
     update {access.occupants(officer)}
     set lot = {details.lot}, name = {details.name}, phone = {details.phone} where id = {id}
     """)
+  notices.enforce_protections(officer, edit tx, [details.lot])
 }
 
 // If a move were recorded by removing someone and adding them again, their protection would be
@@ -88,6 +90,7 @@ fn protect(officer: Officer, edit tx: Tx, id: Int, ground: Ground) {
     insert into {access.protections(officer)} (occupant_id, ground)
     values ({occupant.id}, {ground}) on conflict do nothing
     """)
+  notices.enforce_protections(officer, edit tx, [occupant.lot])
 }
 
 fn end_protection(officer: Officer, edit tx: Tx, id: Int, ground: Ground) {

@@ -116,3 +116,14 @@ pub fn grant_protection(officer: TestClient, occupant_id: Int, ground: Str = "li
 pub fn covered(officer: TestClient, occupant_id: Int) -> Text {
   officer.get("/occupants/{occupant_id}/protections").json_at("covered_connections")
 }
+
+pub fn serve_notice(officer: TestClient, connection_id: Int, kind: Str) -> Reply {
+  body = json.object().put("kind", kind).put("reason", "As advised").put("shutoff_on", "2027-04-01")
+  officer.post("/connections/{connection_id}/notices", body.finish())
+}
+
+// Returns a notice's status, or if that's "cancelled", the reason.
+pub fn notice_state(client: TestClient, id: Int) -> Text {
+  reply = client.get("/notices/{id}")
+  reply.text_at(if reply.text_at("status") == "cancelled" { "cancellation" } else { "status" })
+}

@@ -1,0 +1,92 @@
+import keys
+import tasks
+import server/scenarios
+import ./scenes {
+  added, connect, grant_protection, move, new_occupant, new_street, new_user, notice_state,
+  serve_notice, refusal, share_out, with_server,
+}
+
+with scenarios
+with Keys, keys.KeyChecks = scenes.test_keys()
+
+test "a protection bars a disconnection on every connection to the home, but not works" {
+  with_server(() => {
+    officer = new_street(["A", "B"])
+    common = connect(officer, "A=50 B=50")
+    own = connect(officer, "A=100", fed_by: common)
+    neighbours = connect(officer, "B=100", fed_by: common)
+    spare = connect(officer, "A=100")
+    grant_protection(officer, new_occupant(officer, "A", "Tom"), "hardship")
+    for pipe in [common, own, spare] {
+      expect serve_notice(officer, pipe, "disconnection").status() == 409
+      expect serve_notice(officer, pipe, "works").status() == 201
+    }
+
+    expect serve_notice(officer, neighbours, "disconnection").status() == 201
+    expect officer.get("/notices?lot=B&status=standing").int_at("items.size") == 2
+  })
+}
+
+test "a disconnection is cancelled as soon as it would reach a protected occupant" {
+  with_server(() => {
+    officer = new_street(["A", "B", "C"])
+    pipes = ["A=100", "B=100", "C=100"].map(shares => connect(officer, shares))
+    ids = pipes.map(pipe => added(serve_notice(officer, pipe, "disconnection")))
+    works = added(serve_notice(officer, pipes[0], "works"))
+    tom = new_occupant(officer, "A", "Tom")
+
+    grant_protection(officer, tom)
+    expect ids.map(id => notice_state(officer, id))
+      == ["protected_occupant", "standing", "standing"]
+    expect move(officer, tom, "B").status() == 204
+    expect notice_state(officer, ids[1]) == "protected_occupant"
+    expect share_out(officer, pipes[2], "B=50 C=50").status() == 204
+    expect notice_state(officer, ids[2]) == "protected_occupant"
+    expect notice_state(officer, works) == "standing"
+    expect serve_notice(officer, pipes[0], "disconnection").status() == 201
+  })
+}
+
+test "a disconnection doesn't spread to another property, and no notice outlives its pipe" {
+  with_server(() => {
+    officer = new_street(["A", "B"])
+    pipe = connect(officer, "A=50 B=50")
+    ids = ["disconnection", "works"].map(kind => added(serve_notice(officer, pipe, kind)))
+    expect share_out(officer, pipe, "A=100").status() == 204
+    expect ids.map(id => notice_state(officer, id)) == ["standing", "standing"]
+    expect share_out(officer, pipe, "A=50 B=50").status() == 204
+    expect share_out(officer, pipe, "").status() == 204
+    expect ids.map(id => notice_state(officer, id)) == ["reaches_new_people", "connection_capped"]
+  })
+}
+
+test "a notice is finished or cancelled once" {
+  with_server(() => {
+    (officer, crew) = (new_street(["A"]), new_user("cam", "crew"))
+    pipe = connect(officer, "A=100")
+    for _ in 0..2 { _ = added(serve_notice(officer, pipe, "works")) }
+    expect crew.post("/notices/1/finish", "").status() == 204
+    expect officer.post("/notices/2/cancel", "").status() == 204
+    expect refusal(officer.post("/notices/1/cancel", "")) == "notice_closed"
+    expect refusal(crew.post("/notices/2/finish", "")) == "notice_closed"
+    expect notice_state(crew, 1) == "finished" and notice_state(crew, 2) == "by_officer"
+  })
+}
+
+test "a protection wins a race with a disconnection" {
+  with_server(() => {
+    (officer, other) = (new_street(["A"]), new_user("oscar", "officer"))
+    pipe = connect(officer, "A=100")
+    tom = new_occupant(officer, "A", "Tom")
+    first = each(0, 1)
+    _ = tasks.map_index(2, i => {
+      if i == first {
+        grant_protection(officer, tom)
+      } else {
+        _ = serve_notice(other, pipe, "disconnection")
+      }
+    })
+
+    expect officer.get("/notices?status=standing").int_at("items.size") == 0
+  })
+}
