@@ -9,6 +9,7 @@ import server/http { Staff }
 import server/row_ids
 import server/tables
 import server/verbs
+import ./values { Lot }
 
 // ## Callers
 
@@ -125,3 +126,54 @@ Notices is tables.Shared {
 
 pub fn notices(_: Officer) -> AllRows<Notices> { Notices.rows() }
 pub fn notices_for_crew(_: Crew) -> AllRows<Notices> { Notices.rows() }
+
+// ## What a crew may see
+
+pub data Holder is Row { lot: Lot, address: Text, name: Text, phone: Text }
+pub data Metered is Row { connection_id: Int, serial: Text, name: Text, phone: Text }
+
+// A crew has to know about life support. The other grounds for a protection are private.
+pub data Resident is Json, Row {
+  id: Int,
+  lot: Lot,
+  name: Text,
+  phone: Text,
+  is_protected: Bool,
+  needs_life_support: Bool,
+}
+
+pub data CrewView {
+  supplies: sql.Rows<Supplies>,
+  notes: sql.Rows<Notes>,
+  holders: sql.Rows<Holder>,
+  residents: sql.Rows<Resident>,
+  meters: sql.Rows<Metered>,
+}
+
+// Returns the rows about the properties that one connection supplies.
+pub fn supplied_by(_: Crew, connection_id: Int) -> CrewView {
+  reached = Supplies.rows().where("connection_id = {connection_id}").read_only()
+  supplies = Supplies.rows().where("lot in (select supply.lot from {reached})").read_only()
+  CrewView {
+    supplies,
+    notes: Notes.rows().where("lot in (select supply.lot from {reached})").read_only(),
+    holders: """
+      select lot, address, name, phone from {Properties.rows()}
+      join {Customers.rows()} on customer.id = property.customer_id
+      where lot in (select supply.lot from {reached})
+      """,
+    residents: """
+      select id, lot, name, phone,
+        exists (select 1 from {Protections.rows()} where occupant_id = occupant.id) as is_protected,
+        exists (
+          select 1 from {Protections.rows()}
+          where occupant_id = occupant.id and ground = 'life_support') as needs_life_support
+      from {Occupants.rows()} where lot in (select supply.lot from {reached})
+      """,
+    meters: """
+      select connection_id, serial, name, phone from {Meters.rows()}
+      join {Customers.rows()} on customer.id = meter.customer_id
+      where is_active and connection_id in (select supply.connection_id from {supplies})
+      """,
+  }
+}

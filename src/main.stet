@@ -13,6 +13,7 @@ import ./accounts
 import ./connections
 import ./customers
 import ./database
+import ./impact
 import ./meters
 import ./notices
 import ./occupants
@@ -26,6 +27,7 @@ fn add_routes(edit router: http.Router<Text>) {
   meters.add_routes(edit router)
   occupants.add_routes(edit router)
   notices.add_routes(edit router)
+  impact.add_routes(edit router)
   router.health("/healthz", () => true)
 }
 
