@@ -1,11 +1,12 @@
 // Who is calling, and which rows they may reach. A statement takes each table from one of these
 // functions, and each of those asks for a caller who may use it.
 
+import error
 import json { Json }
 import keys
 import sql { Row }
 import server/auth
-import server/http { Staff }
+import server/http { MaybeStaff, SignedIn, Staff }
 import server/row_ids
 import server/tables
 import server/verbs
@@ -30,6 +31,17 @@ pub type Officer = Staff<Text>
 
 // A member of a field crew, or anyone of a higher rank.
 pub type Crew = verbs.HasRole<Text, crew_rank>
+
+// No higher rank will do, so an officer can't approve a plan of their own.
+pub check Developer { owner: auth.Owner }
+
+pub Developer is verbs.Caller<Text> {
+  checks = ["developer"]
+  fn admit(take by: SignedIn<Text>, _given: (), edit _tx: verbs.NoDatabase) -> Developer {
+    if by.role != Int(Role.developer) { fail error.forbidden() }
+    Developer { owner: by.owner() }
+  }
+}
 
 data TokenOwner is Row { id: Int, role: Role }
 
@@ -76,6 +88,11 @@ pub Properties is row_ids.Table {
 
 pub fn properties(_: Officer) -> AllRows<Properties> { Properties.rows() }
 
+pub data Title is Row { lot: Lot, is_retired: Bool }
+
+// Which lots exist is on the public record, so every caller may read it.
+pub fn titles() -> sql.Rows<Title> { "select lot, is_retired from {Properties.rows()}" }
+
 pub type Notes {}
 Notes is tables.Shared { name = "access_note" }
 
@@ -93,8 +110,8 @@ pub fn connections(_: Officer) -> AllRows<Connections> { Connections.rows() }
 // Where the pipes run says nothing about people, so every caller may read it.
 pub fn network() -> sql.Rows<Connections> { Connections.rows().read_only() }
 
-pub fn network_to(lot: Str) -> sql.Rows<Connections> {
-  network().where("id in (select connection_id from {Supplies.rows()} where lot = {lot})")
+pub fn network_to(lots: [Lot]) -> sql.Rows<Connections> {
+  network().where("id in (select connection_id from {Supplies.rows()} where lot = any({lots}))")
 }
 
 pub type Supplies {}
@@ -126,6 +143,25 @@ Notices is tables.Shared {
 
 pub fn notices(_: Officer) -> AllRows<Notices> { Notices.rows() }
 pub fn notices_for_crew(_: Crew) -> AllRows<Notices> { Notices.rows() }
+
+pub type Changes {}
+
+Changes is tables.OfMember {
+  name = "change"
+  member_column = "developer_id"
+  fixed = ["plan"]
+}
+
+pub fn changes(officer: Officer) -> AllRows<Changes> { Changes.whole().for_staff(officer) }
+
+pub fn own_changes(developer: Developer) -> sql.Writable<Changes> {
+  Changes.writable(developer.owner)
+}
+
+pub fn visible_changes(user: MaybeStaff<Text>) -> sql.Rows<Changes> {
+  if user.staff is some(officer) { return changes(officer).read_only() }
+  Changes.readable(user.caller.owner())
+}
 
 // ## What a crew may see
 

@@ -55,7 +55,7 @@ data Filter is http.Query { lot: Lot? = none }
 
 // Developers may ask this, since a plan has to account for each pipe on its land.
 fn list_connections(_: SignedIn<Text>, filter: Filter, paging: Paging) -> Page<Connection> {
-  rows = if filter.lot is some(lot) { access.network_to(lot) } else { access.network() }
+  rows = if filter.lot is some(lot) { access.network_to([lot]) } else { access.network() }
   db.page<Connection>(rows, "id", paging.page())
 }
 
@@ -73,9 +73,9 @@ fn show_shares(officer: Officer, edit tx: Tx, id: Int) -> Shares {
 fn set_shares(officer: Officer, edit tx: Tx, id: Int, new: Shares) {
   supplied = show_shares(officer, edit tx, id).shares.map(share => share.lot)
   lots = new.shares.map(share => share.lot)
-  error.check(Set.of(lots).size == lots.size, "a lot has two shares", code: "repeated_lot")
+  error.check(values.first_repeat(lots) is none, "a lot has two shares", code: "repeated_lot")
   error.check(shares.add_up(new.shares), "the shares must total 100", code: "shares_not_100")
-  properties.check_current(officer, edit tx, lots)
+  properties.check_current(edit tx, lots)
   save_shares(officer, edit tx, id, new.shares)
   notices.follow_supply(officer, edit tx, id, before: supplied, after: lots)
 }

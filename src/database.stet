@@ -148,5 +148,23 @@ pub Migrations is db.Schema {
         """,
       message: "That connection supplies someone who is protected against disconnection.",
     ),
+    db.step(
+      "create_change",
+      """
+        create table change (
+          id bigserial primary key,
+          developer_id bigint not null references account,
+          plan jsonb not null,
+          status text not null default 'submitted'
+            check (status in ('submitted', 'approved', 'rejected', 'withdrawn')),
+          submitted_at timestamptz not null default now(),
+          decided_at timestamptz,
+          decided_by text,
+          reason text);
+        create index change_by_developer on change (developer_id, id);
+        create index change_by_status on change (status, id)
+        """,
+    ),
+    db_rules.on_update("decision_is_final", "change", "old.status = 'submitted'"),
   ]
 }

@@ -10,6 +10,7 @@ import server/db { Db }
 import server/http
 import ./access { Role }
 import ./accounts
+import ./changes
 import ./connections
 import ./customers
 import ./database
@@ -28,6 +29,7 @@ fn add_routes(edit router: http.Router<Text>) {
   occupants.add_routes(edit router)
   notices.add_routes(edit router)
   impact.add_routes(edit router)
+  changes.add_routes(edit router)
   router.health("/healthz", () => true)
 }
 

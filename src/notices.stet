@@ -60,7 +60,7 @@ fn list_notices(crew: Crew, filter: Filter, paging: Paging) -> Page<Notice> {
   var rows = access.notices_for_crew(crew)
   if filter.status is some(status) { rows = rows.where("status = {status}") }
   if filter.lot is some(lot) {
-    rows = rows.where("connection_id in (select id from {access.network_to(lot)})")
+    rows = rows.where("connection_id in (select id from {access.network_to([lot])})")
   }
 
   db.page<Notice>(rows, "id", paging.page())

@@ -30,7 +30,7 @@ fn find(officer: Officer, edit tx: Tx, id: Int) -> Occupant {
 }
 
 fn add_occupant(officer: Officer, edit tx: Tx, new: Details) -> Created<Added> {
-  properties.check_current(officer, edit tx, [new.lot])
+  properties.check_current(edit tx, [new.lot])
   Created(row.required(tx.execute_one<Added>("""
     insert into {access.occupants(officer)} (lot, name, phone)
     values ({new.lot}, {new.name}, {new.phone}) returning id
@@ -44,7 +44,7 @@ fn list_occupants(officer: Officer, edit tx: Tx, lot: Lot, paging: Paging) -> Pa
 
 // Giving another lot moves the occupant there.
 fn update_occupant(officer: Officer, edit tx: Tx, id: Int, details: Details) {
-  properties.check_current(officer, edit tx, [details.lot])
+  properties.check_current(edit tx, [details.lot])
   tx.must_change("""
     update {access.occupants(officer)}
     set lot = {details.lot}, name = {details.name}, phone = {details.phone} where id = {id}
@@ -80,7 +80,8 @@ fn show_protections(officer: Officer, edit tx: Tx, id: Int) -> Protections {
   occupant = find(officer, edit tx, id)
   grounds = grounds_of(officer, edit tx, id)
   if grounds.is_empty() { return Protections { grounds, covered_connections: [] } }
-  covered_connections = tx.all<Int>("select id from {access.network_to(occupant.lot)} order by id")
+  covered_connections =
+    tx.all<Int>("select id from {access.network_to([occupant.lot])} order by id")
   Protections { grounds, covered_connections }
 }
 

@@ -32,10 +32,10 @@ pub fn find(officer: Officer, edit tx: Tx, lot: Lot) -> Property {
 }
 
 // Fails unless each of the lots is in the register, and hasn't been retired.
-pub fn check_current(officer: Officer, edit tx: Tx, lots: [Lot]) {
+pub fn check_current(edit tx: Tx, lots: [Lot]) {
   current = Set.of(
     tx.all<Lot>(
-      "select lot from {access.properties(officer)} where lot = any({lots}) and not is_retired"
+      "select lot from {access.titles()} title where lot = any({lots}) and not is_retired"
     )
   )
   for lot in lots {
@@ -45,15 +45,20 @@ pub fn check_current(officer: Officer, edit tx: Tx, lots: [Lot]) {
   }
 }
 
+// Fails if any of the lots is in the register, even as a retired one.
+pub fn check_unused(edit tx: Tx, lots: [Lot]) {
+  taken = tx.all<Lot>("select lot from {access.titles()} title where lot = any({lots})")
+  if taken.min() is some(lot) {
+    fail error.with_field(error.conflict("is already registered", code: "lot_taken"), lot)
+  }
+}
+
 data NewProperty is Json, Row { lot: Lot, address: Line, customer_id: Int }
 data Registered is Json { lot: Id<access.Properties> }
 
 fn add_property(officer: Officer, edit tx: Tx, new: NewProperty) -> Created<Registered> {
   customers.check_known(officer, edit tx, [new.customer_id])
-  if tx.find<Property>(access.properties(officer), new.lot) is not none {
-    fail error.with_field(error.conflict("is already registered", code: "lot_taken"), new.lot)
-  }
-
+  check_unused(edit tx, [new.lot])
   tx.insert(access.properties(officer), new)
   Created(Registered { lot: Id<access.Properties>(new.lot) })
 }
@@ -73,7 +78,7 @@ data Details is Json { address: Line, customer_id: Int }
 
 fn update_property(officer: Officer, edit tx: Tx, lot: Lot, details: Details) {
   property = find(officer, edit tx, lot)
-  check_current(officer, edit tx, [property.lot])
+  check_current(edit tx, [property.lot])
   customers.check_known(officer, edit tx, [details.customer_id])
   tx.must_change("""
     update {access.properties(officer)}
@@ -91,7 +96,7 @@ data NewNote is Json { text: Paragraph }
 
 fn add_note(officer: Officer, edit tx: Tx, lot: Lot, new: NewNote) -> Created<Added> {
   property = find(officer, edit tx, lot)
-  check_current(officer, edit tx, [property.lot])
+  check_current(edit tx, [property.lot])
   Created(row.required(tx.execute_one<Added>("""
     insert into {access.notes(officer)} (lot, text, written_for) values ({lot}, {new.text}, {lot})
     returning id

@@ -22,3 +22,13 @@ pub type Paging = owned.Wanted<100>
 
 // The reply to a request that adds a row.
 pub data Added is Json, Row { id: Int }
+
+pub fn first_repeat<T: Key + Copy>(items: [T]) -> T? {
+  var seen = Set<T>()
+  for item in items {
+    if seen.has(item) { return item }
+    seen.add(item)
+  }
+
+  none
+}
