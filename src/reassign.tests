@@ -1,0 +1,90 @@
+import ./plan { OldLot, Pipe }
+
+fn connection(id: Int, split: [(Lot, shares.Portion)], upstream: [Int] = []) -> Connection {
+  Connection { id, upstream, shares: split.map(((lot, percent)) => Share { lot, percent }) }
+}
+
+// Customer 1's house, where protected occupant 7 lives, is alone on connection 1.
+fn house() -> Site {
+  Site {
+    holdings: [Holding { lot: "OLD", customer_id: 1 }],
+    occupants: [Occupant { id: 7, lot: "OLD", is_protected: true }],
+    connections: [connection(1, [("OLD", 100)])],
+  }
+}
+
+// The house shares its connection with customer 2's, where occupant 8 lives.
+fn duplex() -> Site {
+  Site {
+    holdings: house().holdings + [Holding { lot: "NEXT", customer_id: 2 }],
+    occupants: house().occupants + [Occupant { id: 8, lot: "NEXT", is_protected: false }],
+    connections: [connection(1, [("OLD", 60), ("NEXT", 40)])],
+  }
+}
+
+fn townhouses(ends_at: [Lot], occupants_to: Lot? = "A") -> Plan {
+  names: List<Lot> = ["A", "B", "C"]
+  Plan {
+    replaces: [OldLot { lot: "OLD", occupants_to }],
+    lots: names.map(lot => NewLot { lot, address: "Gum St" }),
+    pipes: [Pipe { connection_id: 1, ends_at }],
+  }
+}
+
+fn with_pipe_to_a(proposed: Plan, fed_by: Int?) -> Plan {
+  Plan { ..proposed, new_pipes: [NewPipe { location: "Lane", fed_by, ends_at: ["A"] }] }
+}
+
+fn shown(split: [Share]) -> Text { split.map(share => "{share.lot}={share.percent}").join(" ") }
+
+test "a house becomes three townhouses on its old pipe" {
+  outcome = work_out(house(), townhouses(["A", "B", "C"]), Choices {})
+  expect shown(outcome.connections[0].shares) == "A=33.34 B=33.33 C=33.33"
+  expect outcome.lots.map(holding => holding.customer_id) == [1, 1, 1]
+  expect outcome.occupants
+    == [Relocation { occupant_id: 7, from: "OLD", to: "A", is_protected: true }]
+}
+
+test "only an empty lot may be left without a connection" {
+  expect work_out(house(), townhouses(["B"]), Choices {}) fails :left_without_water("A")
+  expect shown(work_out(house(), townhouses(["A"]), Choices {}).connections[0].shares) == "A=100.00"
+}
+
+test "an occupant's home is never guessed, and the officer's choice comes first" {
+  expect work_out(house(), townhouses(["B"], none), Choices {}) fails :occupant_needs_home(7)
+  choices = Choices { occupants: [Home { occupant_id: 7, lot: "B" }] }
+  expect work_out(house(), townhouses(["B"]), choices).occupants[0].to == "B"
+}
+
+test "a choice can't move a neighbour, or move anyone in with one" {
+  neighbour = Choices { occupants: [Home { occupant_id: 8, lot: "A" }] }
+  expect work_out(duplex(), townhouses(["A"]), neighbour) fails :stray_choice
+  next_door = Choices { occupants: [Home { occupant_id: 7, lot: "NEXT" }] }
+  expect work_out(duplex(), townhouses(["A"]), next_door) fails :occupant_needs_home(7)
+}
+
+test "a new pipe's lots are on every connection above it" {
+  var before = duplex(), proposed = with_pipe_to_a(townhouses(["B"]), fed_by: 2)
+  before.connections.push(connection(2, [("OLD", 100)], upstream: [1]))
+  proposed.pipes.push(Pipe { connection_id: 2, ends_at: [] })
+  outcome = work_out(before, proposed, Choices {})
+  expect outcome.connections.map(pipe => shown(pipe.shares))
+    == ["NEXT=40.00 A=30.00 B=30.00", "A=100.00"]
+  expect outcome.new_connections[0].upstream == [1, 2]
+  expect shown(outcome.new_connections[0].shares) == "A=100.00"
+}
+
+fn merger() -> Plan {
+  Plan {
+    replaces: [OldLot { lot: "OLD" }, OldLot { lot: "NEXT" }],
+    lots: [NewLot { lot: "A", address: "Gum St" }],
+    pipes: [Pipe { connection_id: 1, ends_at: ["A"] }],
+  }
+}
+
+test "merging two customers' lots needs the officer to say whose the new one is" {
+  expect work_out(duplex(), merger(), Choices {}) fails :lot_needs_customer("A")
+  outcome = work_out(duplex(), merger(), Choices { lots: [Holding { lot: "A", customer_id: 2 }] })
+  expect outcome.occupants.map(person => person.to) == ["A", "A"]
+  expect shown(outcome.connections[0].shares) == "A=100.00"
+}
