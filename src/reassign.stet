@@ -1,13 +1,21 @@
 // Works out what an approved plan does to its site, or why it can't be approved. Nothing here
 // reads or writes the database.
 import json { Json }
+import ./meter_rules
+import ./notice_rules { Reach }
+import ./notices { Cancellation, Kind }
 import ./plan { NewLot, NewPipe, Plan }
 import ./shares { Share, includes }
-import ./site { Connection, Holding, Occupant, Site }
+import ./site { Connection, Holding, Meter, Occupant, Site, holds_any, sole_customer }
 import ./values { Lot, first_repeat }
 
 // What the approving officer decides about people. Each entry overrides the usual rule.
-pub data Choices is Json { lots: List<Holding> = [], occupants: List<Home> = [] }
+pub data Choices is Json {
+  lots: List<Holding> = [],
+  occupants: List<Home> = [],
+  meters: List<Meter> = [],
+}
+
 pub data Home { occupant_id: Int, lot: Lot }
 
 // `occupants` and `connections` have an entry for each of the site's, in the same order.
@@ -20,13 +28,18 @@ pub data Outcome is Json {
 
 // For a neighbour, `to` is the same as `from`.
 pub data Relocation { occupant_id: Int, from: Lot, to: Lot, is_protected: Bool }
-pub data Rerouted { id: Int, shares: List<Share> }
+pub data Rerouted { id: Int, shares: List<Share>, meter: MeterFate?, notices: List<NoticeFate> }
 pub data Laid { location: Text, upstream: List<Int>, shares: List<Share> }
+pub data NoticeFate { id: Int, kind: Kind, cancellation: Cancellation? }
+
+pub type MeterFate = active(Meter) | retired(Meter)
+pub MeterFate is Json { tag = :member("status") }
 
 pub type Refusal =
   | stray_choice
   | lot_needs_customer(Lot)
   | occupant_needs_home(Int)
+  | meter_needs_customer(Int)
   | left_without_water(Lot)
 
 pub fn work_out(before: Site, proposed: Plan, choices: Choices) -> Outcome {
@@ -63,15 +76,56 @@ pub fn work_out(before: Site, proposed: Plan, choices: Choices) -> Outcome {
     }
   }
 
+  // A lot where a pipe ends is on that connection, and on each one above it.
+  claim if succeeds {
+    every pipe in proposed.pipes {
+      if before.connections.first_where(each => each.id == pipe.connection_id) is some(last) {
+        every above in result.connections {
+          if above.id == last.id or last.upstream.has(above.id) {
+            reaches_all(above.shares, pipe.ends_at, proposed.lots)
+          }
+        }
+      }
+    }
+  }
+
+  claim if succeeds {
+    every pipe in result.new_connections {
+      every above in result.connections {
+        if pipe.upstream.has(above.id) {
+          every share in pipe.shares { reaches(above.shares, share.lot) }
+        }
+      }
+    }
+  }
+
+  // Meters and notices stay with their connections.
+  claim if succeeds {
+    every i, pipe in before.connections {
+      keeps_meter(pipe, result.connections[i]) and keeps_notices(pipe, result.connections[i])
+    }
+  }
+
+  // No disconnection is left standing against someone who is protected, or wasn't under it before.
+  claim if succeeds {
+    every i, pipe in before.connections {
+      every person in result.occupants { is_fair_to(person, pipe, result.connections[i]) }
+    }
+  }
+
   if not choices.fit(before, proposed) { fail Refusal.stray_choice }
   retired = proposed.old_lots()
   heir = sole_customer(before.holdings.filter(holding => retired.has(holding.lot)))
   lots = proposed.lots.map(new => holding_of(new.lot, heir, choices))
   occupants = before.occupants.map(person => relocate(person, proposed, choices))
+  after = Resettled {
+    holdings: before.holdings.filter(holding => not retired.has(holding.lot)) + lots,
+    occupants,
+  }
 
   runs = pipe_runs(before, proposed)
   connections = before.connections.map(pipe => {
-    reroute(pipe, retired, lots_below(pipe.id, runs, proposed.lots))
+    reroute(pipe, reshare(pipe, runs, retired, proposed.lots), before, after, choices)
   })
 
   new_connections = proposed.new_pipes.map(pipe => lay(pipe, before, proposed.lots))
@@ -91,22 +145,14 @@ pub fn work_out(before: Site, proposed: Plan, choices: Choices) -> Outcome {
 fn Choices.fit(self, before: Site, proposed: Plan) -> Bool {
   retired = proposed.old_lots()
   displaced = before.occupants.filter(person => retired.has(person.lot)).map(person => person.id)
+  meter_ids = before.connections.filter_map(pipe => pipe.meter?.meter_id)
   is_selection(@lots.map(choice => choice.lot), proposed.new_lots())
     and is_selection(@occupants.map(choice => choice.occupant_id), displaced)
+    and is_selection(@meters.map(choice => choice.meter_id), meter_ids)
 }
 
 fn is_selection<T: Key + Copy>(chosen: [T], allowed: [T]) -> Bool {
   chosen.all(item => allowed.has(item)) and first_repeat(chosen) is none
-}
-
-// Returns the customer who holds all of these lots, if one does.
-fn sole_customer(holdings: [Holding]) -> Int? {
-  first = try holdings.first()
-  if holdings.all(holding => holding.customer_id == first.customer_id) {
-    first.customer_id
-  } else {
-    none
-  }
 }
 
 fn holding_of(lot: Lot, heir: Int?, choices: Choices) -> Holding {
@@ -137,6 +183,18 @@ fn home_of(person: Occupant, proposed: Plan, choices: Choices) -> Lot? {
 data Run { path: List<Int>, ends_at: List<Lot> }
 
 fn pipe_runs(before: Site, proposed: Plan) -> List<Run> {
+  claim every pipe in proposed.pipes {
+    any run in result {
+      run.ends_at == pipe.ends_at and run.path == path_to(pipe.connection_id, before)
+    }
+  }
+
+  claim every pipe in proposed.new_pipes {
+    any run in result {
+      run.ends_at == pipe.ends_at and run.path == path_to(pipe.fed_by, before)
+    }
+  }
+
   proposed.pipes.map(pipe => Run {
     path: path_to(pipe.connection_id, before),
     ends_at: pipe.ends_at,
@@ -155,13 +213,65 @@ fn path_to(connection_id: Int?, before: Site) -> List<Int> {
   pipe.upstream + [id]
 }
 
-fn lots_below(connection_id: Int, runs: [Run], lots: [NewLot]) -> List<NewLot> {
-  through = runs.filter(run => run.path.has(connection_id))
-  lots.filter(new => through.any(run => run.ends_at.has(new.lot)))
+fn reshare(pipe: Connection, runs: [Run], retired: [Lot], lots: [NewLot]) -> List<Share> {
+  claim every run in runs {
+    if run.path.has(pipe.id) { reaches_all(result, run.ends_at, lots) }
+  }
+
+  through = runs.filter(run => run.path.has(pipe.id))
+  joining = lots.filter(new => through.any(run => run.ends_at.has(new.lot)))
+  shares.redistribute(pipe.shares, retired, joining)
 }
 
-fn reroute(pipe: Connection, retired: [Lot], joining: [NewLot]) -> Rerouted {
-  Rerouted { id: pipe.id, shares: shares.redistribute(pipe.shares, retired, joining) }
+// The site's lots and people once the plan has been carried out.
+data Resettled { holdings: List<Holding>, occupants: List<Relocation> }
+
+fn reroute(
+  pipe: Connection,
+  split: [Share],
+  before: Site,
+  after: Resettled,
+  choices: Choices,
+) -> Rerouted {
+  claim if succeeds { result.id == pipe.id and result.shares == split }
+  claim if succeeds { keeps_meter(pipe, result) and keeps_notices(pipe, result) }
+  claim if succeeds {
+    every person in after.occupants { is_fair_to(person, pipe, result) }
+  }
+
+  old_holders = before.holdings.filter(holding => includes(pipe.shares, holding.lot))
+  holders = after.holdings.filter(holding => includes(split, holding.lot))
+  people = after.occupants.filter(person => includes(split, person.to))
+  reach = Reach {
+    is_capped: split.is_empty(),
+    has_protected: people.any(person => person.is_protected),
+    has_newcomer: people.any(person => not includes(pipe.shares, person.from))
+      or holders.any(holding => not holds_any(holding.customer_id, old_holders)),
+  }
+
+  var meter: MeterFate? = none
+  if pipe.meter is some(current) {
+    meter = if reach.is_capped {
+      :retired(current)
+    } else {
+      :active(reassign_meter(current, old_holders, holders, choices))
+    }
+  }
+
+  fates = pipe.notices.map(notice => NoticeFate {
+    id: notice.id,
+    kind: notice.kind,
+    cancellation: notice_rules.cancellation(notice.kind, reach),
+  })
+
+  Rerouted { id: pipe.id, shares: split, meter, notices: fates }
+}
+
+fn reassign_meter(meter: Meter, before: [Holding], after: [Holding], choices: Choices) -> Meter {
+  customer_id = choices.meters.first_where(choice => choice.meter_id == meter.meter_id)?.customer_id
+    else meter_rules.next_customer(meter.customer_id, before, after)
+    else fail Refusal.meter_needs_customer(meter.meter_id)
+  Meter { ..meter, customer_id }
 }
 
 fn lay(pipe: NewPipe, before: Site, lots: [NewLot]) -> Laid {
@@ -180,6 +290,10 @@ spec fn reaches(shares: [Share], lot: Lot) -> Bool {
   any share in shares { share.lot == lot }
 }
 
+spec fn reaches_all(shares: [Share], ends_at: [Lot], lots: [NewLot]) -> Bool {
+  every new in lots { not ends_at.has(new.lot) or reaches(shares, new.lot) }
+}
+
 spec fn is_replaced(lot: Lot, proposed: Plan) -> Bool {
   any replaced in proposed.replaces { replaced.lot == lot }
 }
@@ -193,4 +307,30 @@ spec fn is_carried_over(person: Occupant, after: Relocation, proposed: Plan) -> 
     } else {
       after.to == person.lot
     }
+}
+
+// A meter is active, which takes a customer, exactly if its connection still supplies something.
+spec fn keeps_meter(before: Connection, after: Rerouted) -> Bool {
+  match after.meter {
+    none => before.meter is none
+    some(:active(meter)) => before.meter?.meter_id == meter.meter_id and after.shares.size > 0
+    some(:retired(meter)) => before.meter == meter and after.shares.size == 0
+  }
+}
+
+// Each notice is accounted for, and one about works stands while anyone is there to be warned.
+spec fn keeps_notices(before: Connection, after: Rerouted) -> Bool {
+  after.notices.size == before.notices.size and every i, notice in after.notices {
+    notice.id == before.notices[i].id
+      and notice.kind == before.notices[i].kind
+      and (notice.kind != :works or after.shares.size == 0 or notice.cancellation is none)
+  }
+}
+
+spec fn is_fair_to(person: Relocation, before: Connection, after: Rerouted) -> Bool {
+  is_threatened = reaches(after.shares, person.to) and any notice in after.notices {
+    notice.kind == :disconnection and notice.cancellation is none
+  }
+
+  not is_threatened or (not person.is_protected and reaches(before.shares, person.from))
 }

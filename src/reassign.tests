@@ -88,3 +88,75 @@ test "merging two customers' lots needs the officer to say whose the new one is"
   expect outcome.occupants.map(person => person.to) == ["A", "A"]
   expect shown(outcome.connections[0].shares) == "A=100.00"
 }
+
+// ## Meters
+
+fn metered(take before: Site, customer_id: Int) -> Site {
+  before.connections[0].meter = Meter { meter_id: 5, customer_id }
+  before
+}
+
+fn sold(buyers: [(Lot, Int)]) -> Choices {
+  Choices { lots: buyers.map(((lot, customer_id)) => Holding { lot, customer_id }) }
+}
+
+// Returns none if the meter is retired.
+fn responsible(before: Site, proposed: Plan, choices: Choices = Choices {}) -> Int? {
+  fate = work_out(before, proposed, choices).connections[0].meter else panic("there was a meter")
+  if fate is :active(meter) { meter.customer_id } else { none }
+}
+
+test "a meter goes to whoever holds the lots on it, and is retired if there are none" {
+  before = metered(house(), 1)
+  expect responsible(before, townhouses(["A", "B"]), sold([("B", 3)])) == 1
+  expect responsible(before, townhouses(["A"]), sold([("A", 3)])) == 3
+  expect responsible(before, townhouses(["A", "B"]), sold([("A", 3), ("B", 3)])) == 3
+  expect responsible(before, with_pipe_to_a(townhouses([]), fed_by: none)) is none
+}
+
+test "a meter that strangers come to share needs the officer to name its customer" {
+  (before, proposed) = (metered(house(), 1), townhouses(["A", "B"]))
+  var choices = sold([("A", 3), ("B", 4)])
+  expect responsible(before, proposed, choices) fails :meter_needs_customer(5)
+  choices.meters.push(Meter { meter_id: 5, customer_id: 9 })
+  expect responsible(before, proposed, choices) == 9
+  choices.meters.push(Meter { meter_id: 6, customer_id: 9 })
+  expect responsible(before, proposed, choices) fails :stray_choice
+}
+
+test "an owners corporation keeps a meter for as long as it's common" {
+  before = metered(duplex(), 9)
+  expect responsible(before, townhouses(["A", "B"])) == 9
+  expect responsible(before, merger(), sold([("A", 3)])) == 3
+  expect responsible(before, with_pipe_to_a(townhouses([]), fed_by: none)) == 2
+}
+
+// ## Notices
+
+// Returns what becomes of a disconnection notice on connection 1.
+fn disconnection(
+  take before: Site,
+  proposed: Plan,
+  choices: Choices = Choices {},
+) -> Cancellation? {
+  before.connections[0].notices.push(site.Notice { id: 1, kind: :disconnection })
+  work_out(before, proposed, choices).connections[0].notices[0].cancellation
+}
+
+test "a disconnection passes to new lots only if the same people are on them" {
+  var before = house()
+  before.occupants[0].is_protected = false
+  expect disconnection(before, townhouses(["A", "B"])) is none
+  expect disconnection(before, townhouses(["A", "B"]), sold([("B", 3)])) == :reaches_new_people
+  expect disconnection(before, with_pipe_to_a(townhouses([]), fed_by: none)) == :connection_capped
+}
+
+test "a merger doesn't bring anyone under the other lot's disconnection" {
+  is_protected = each(true, false)
+  var before = duplex(), proposed = merger()
+  before.occupants[0].is_protected = is_protected
+  before.connections = [connection(1, [("NEXT", 100)]), connection(2, [("OLD", 100)])]
+  proposed.pipes.push(Pipe { connection_id: 2, ends_at: [] })
+  expected: Cancellation = if is_protected { :protected_occupant } else { :reaches_new_people }
+  expect disconnection(before, proposed, sold([("A", 2)])) == expected
+}

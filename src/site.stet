@@ -1,5 +1,6 @@
 // The part of the register that a plan touches: each connection to its old lots, and everything
 // that those supply, including neighbours.
+import ./notices { Kind }
 import ./shares { Share }
 import ./values { Lot }
 
@@ -7,4 +8,29 @@ pub data Site { holdings: List<Holding>, occupants: List<Occupant>, connections:
 
 pub data Holding { lot: Lot, customer_id: Int }
 pub data Occupant { id: Int, lot: Lot, is_protected: Bool }
-pub data Connection { id: Int, upstream: List<Int>, shares: List<Share> }
+
+pub data Connection {
+  id: Int,
+  upstream: List<Int>,
+  shares: List<Share>,
+  meter: Meter? = none,
+  notices: List<Notice> = [],
+}
+
+// Only active meters and standing notices are part of a site.
+pub data Meter { meter_id: Int, customer_id: Int }
+pub data Notice { id: Int, kind: Kind }
+
+pub fn holds_any(customer_id: Int, holdings: [Holding]) -> Bool {
+  holdings.any(holding => holding.customer_id == customer_id)
+}
+
+// Returns the customer who holds all of these lots, if one does.
+pub fn sole_customer(holdings: [Holding]) -> Int? {
+  first = try holdings.first()
+  if holdings.all(holding => holding.customer_id == first.customer_id) {
+    first.customer_id
+  } else {
+    none
+  }
+}

@@ -1,0 +1,24 @@
+// Decides what a change does to a meter.
+import ./site { Holding, holds_any, sole_customer }
+
+// Returns who answers for a meter once the lots on it have gone from `before` to `after`, or none
+// if an officer has to say.
+pub fn next_customer(current: Int, before: [Holding], after: [Holding]) -> Int? {
+  // Nobody is handed a meter unless every lot on it is theirs.
+  claim if result is some(id) and id != current {
+    after.size > 0 and every holding in after { holding.customer_id == id }
+  }
+
+  // A holder whose land has left the meter doesn't go on answering for it.
+  claim if result == current and any holding in before { holding.customer_id == current } {
+    any holding in after { holding.customer_id == current }
+  }
+
+  // One who still has land on it does.
+  claim if any holding in after { holding.customer_id == current } { result == current }
+
+  // An owners corporation answers for a common meter without holding a lot.
+  is_manager = before.size > 1 and not holds_any(current, before)
+  if holds_any(current, after) or (is_manager and after.size > 1) { return current }
+  sole_customer(after)
+}
