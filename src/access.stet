@@ -152,6 +152,11 @@ Changes is tables.OfMember {
   fixed = ["plan"]
 }
 
+pub Changes is row_ids.Table {
+  Key = Int
+  fn column() -> row_ids.Column { Changes.whole().ids_in("id") }
+}
+
 pub fn changes(officer: Officer) -> AllRows<Changes> { Changes.whole().for_staff(officer) }
 
 pub fn own_changes(developer: Developer) -> sql.Writable<Changes> {

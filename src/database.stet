@@ -166,5 +166,20 @@ pub Migrations is db.Schema {
         """,
     ),
     db_rules.on_update("decision_is_final", "change", "old.status = 'submitted'"),
+    db.step(
+      "add_retired_by_change",
+      """
+        alter table property
+          add retired_by_change bigint references change,
+          add check (is_retired = (retired_by_change is not null))
+        """,
+    ),
+    db_rules.always(
+      "retired_lot_has_no_supply",
+      "property",
+      """
+        not is_retired or not exists (select 1 from supply where lot = property.lot)
+        """,
+    ),
   ]
 }

@@ -10,6 +10,7 @@ import server/db { Db }
 import server/http
 import ./access { Role }
 import ./accounts
+import ./approval
 import ./changes
 import ./connections
 import ./customers
@@ -30,6 +31,7 @@ fn add_routes(edit router: http.Router<Text>) {
   notices.add_routes(edit router)
   impact.add_routes(edit router)
   changes.add_routes(edit router)
+  approval.add_routes(edit router)
   router.health("/healthz", () => true)
 }
 

@@ -23,7 +23,14 @@ pub fn add_routes(edit router: http.Router<Text>) {
 }
 
 // A property is retired once it has been split or merged.
-pub data Property is Json { lot: Lot, address: Text, customer_id: Int, is_retired: Bool }
+pub data Property is Json {
+  lot: Lot,
+  address: Text,
+  customer_id: Int,
+  is_retired: Bool,
+  retired_by_change: Int?,
+}
+
 pub Property is Row { keyed_by = ["lot"] }
 
 // Returns the property that a request's path names.
@@ -53,7 +60,7 @@ pub fn check_unused(edit tx: Tx, lots: [Lot]) {
   }
 }
 
-data NewProperty is Json, Row { lot: Lot, address: Line, customer_id: Int }
+pub data NewProperty is Json, Row { lot: Lot, address: Line, customer_id: Int }
 data Registered is Json { lot: Id<access.Properties> }
 
 fn add_property(officer: Officer, edit tx: Tx, new: NewProperty) -> Created<Registered> {

@@ -1,13 +1,14 @@
 // The part of the register that a plan touches: each connection to its old lots, and everything
 // that those supply, including neighbours.
+import sql { Row }
 import ./notices { Kind }
 import ./shares { Share }
 import ./values { Lot }
 
 pub data Site { holdings: List<Holding>, occupants: List<Occupant>, connections: List<Connection> }
 
-pub data Holding { lot: Lot, customer_id: Int }
-pub data Occupant { id: Int, lot: Lot, is_protected: Bool }
+pub data Holding is Row { lot: Lot, customer_id: Int }
+pub data Occupant is Row { id: Int, lot: Lot, is_protected: Bool }
 
 pub data Connection {
   id: Int,
@@ -18,8 +19,8 @@ pub data Connection {
 }
 
 // Only active meters and standing notices are part of a site.
-pub data Meter { meter_id: Int, customer_id: Int }
-pub data Notice { id: Int, kind: Kind }
+pub data Meter is Row { meter_id: Int, customer_id: Int }
+pub data Notice is Row { id: Int, kind: Kind }
 
 pub fn holds_any(customer_id: Int, holdings: [Holding]) -> Bool {
   holdings.any(holding => holding.customer_id == customer_id)

@@ -1,0 +1,118 @@
+import keys
+import server/scenarios { TestClient }
+import ./scenes {
+  added, column, connect, covered, grant_protection, meter_of, new_customer, new_meter,
+  new_occupant, new_street, new_user, notice_state, refusal, serve_notice, shares_of, with_server,
+}
+
+with scenarios
+with Keys, keys.KeyChecks = scenes.test_keys()
+
+// A and B stay on the old pipe, and C gets a branch of it.
+const townhouses: Str = `{"replaces":[{"lot":"OLD","occupants_to":"C"}],`
+  + `"lots":[{"lot":"A","address":"1/5 Gum St"},{"lot":"B","address":"2/5 Gum St"},`
+  + `{"lot":"C","address":"3/5 Gum St"}],"pipes":[{"connection_id":1,"ends_at":["A","B"]}],`
+  + `"new_pipes":[{"location":"Driveway","fed_by":1,"ends_at":["C"]}]}`
+
+// Registers a house whose connection, meter, customer and protected occupant each have the id 1.
+// Returns the officer and a developer.
+fn house() -> (TestClient, TestClient) {
+  officer = new_street(["OLD"])
+  _ = new_meter(officer, connect(officer, "OLD=100"), 1)
+  grant_protection(officer, new_occupant(officer, "OLD", "Tom"))
+  _ = added(officer.post("/properties/OLD/notes", `{"text":"Dog"}`))
+  (officer, new_user("dev", "developer"))
+}
+
+fn notes_of(officer: TestClient, lot: Str) -> List<Text> {
+  column(officer.get("/properties/{lot}/notes"), "items", "text")
+}
+
+fn expect_unchanged(officer: TestClient) {
+  expect column(officer.get("/properties"), "items", "is_retired") == ["false"]
+  expect shares_of(officer, 1) == "OLD=100.00"
+}
+
+fn expect_subdivided(officer: TestClient) {
+  expect column(officer.get("/properties"), "items", "lot") == ["A", "B", "C", "OLD"]
+  expect officer.get("/properties/OLD").int_at("retired_by_change") == 1
+  expect shares_of(officer, 1) == "A=33.34 B=33.33 C=33.33"
+  expect column(officer.get("/properties/C/occupants"), "items", "name") == ["Tom"]
+  expect officer.get("/connections").int_at("items.size") == 2
+  for lot in ["A", "B", "C"] { expect notes_of(officer, lot) == ["Dog"] }
+}
+
+test "a house becomes three townhouses on a common meter" {
+  with_server(() => {
+    (officer, developer) = house()
+    works = added(serve_notice(officer, 1, "works"))
+    _ = new_customer(officer, "Owners corporation")
+    _ = added(developer.post("/changes", townhouses))
+    choices = `{"meters":[{"meter_id":1,"customer_id":2}]}`
+    previewed = officer.post("/changes/1/preview", choices)
+    expect_unchanged(officer)
+
+    expect officer.post("/changes/1/approve", choices).json_at("outcome") == previewed.body
+    expect_subdivided(officer)
+    expect shares_of(officer, 2) == "C=100.00" and meter_of(officer, 1) == "customer 2"
+    expect officer.get("/notices?lot=B&status=standing").int_at("items.0.id") == works
+    expect covered(officer, 1) == "[1,2]"
+    for pipe in [1, 2] {
+      expect serve_notice(officer, pipe, "disconnection").status() == 409
+    }
+
+    expect developer.get("/changes/1").text_at("status") == "approved"
+    expect refusal(officer.post("/changes/1/approve", choices)) == "already_decided"
+    expect refusal(scenes.move(officer, 1, "OLD")) == "lot_not_current"
+  })
+}
+
+test "a merger caps the spare pipe, and lifts a disconnection for the protected newcomer" {
+  with_server(() => {
+    (officer, developer) = house()
+    scenes.new_property(officer, "NEXT", new_customer(officer, "Bo"))
+    _ = new_meter(officer, connect(officer, "NEXT=100"), 2)
+    _ = added(officer.post("/properties/NEXT/notes", `{"text":"Gate"}`))
+    ids = [
+      added(serve_notice(officer, 1, "works")),
+      added(serve_notice(officer, 2, "disconnection")),
+    ]
+    merger = `{"replaces":[{"lot":"OLD"},{"lot":"NEXT"}],"lots":[{"lot":"A","address":"5 Gum St"}],`
+      + `"pipes":[{"connection_id":1,"ends_at":[]},{"connection_id":2,"ends_at":["A"]}]}`
+    _ = added(developer.post("/changes", merger))
+
+    choices = `{"lots":[{"lot":"A","customer_id":1}]}`
+    expect refusal(officer.post("/changes/1/approve", `{}`)) == "lot_needs_customer"
+    expect refusal(officer.post("/changes/1/approve", choices.replace("1", "9")))
+      == "unknown_customer"
+    expect officer.post("/changes/1/approve", choices).status() == 200
+    expect meter_of(officer, 1) == "retired" and meter_of(officer, 2) == "customer 1"
+    expect ids.map(id => notice_state(officer, id)) == ["connection_capped", "protected_occupant"]
+    expect covered(officer, 1) == "[2]" and notes_of(officer, "A") == ["Dog", "Gate"]
+  })
+}
+
+test "a plan that would leave someone without water, or was withdrawn, changes nothing" {
+  with_server(() => {
+    (officer, developer) = house()
+    _ = added(developer.post("/changes", townhouses.replace(`["C"]`, `["B"]`)))
+    reply = officer.post("/changes/1/approve", `{}`)
+    expect refusal(reply) == "left_without_water" and reply.text_at("field") == "C"
+
+    _ = added(developer.post("/changes", townhouses))
+    expect developer.post("/changes/2/approve", `{}`).status() == 403
+    expect developer.post("/changes/2/withdraw", "").status() == 204
+    expect refusal(officer.post("/changes/2/approve", `{}`)) == "already_decided"
+    expect_unchanged(officer)
+  })
+}
+
+test "a plan can't be approved once its land has gained a pipe that it doesn't mention" {
+  with_server(() => {
+    (officer, developer) = house()
+    _ = added(developer.post("/changes", townhouses))
+    _ = connect(officer, "OLD=100")
+    expect refusal(officer.post("/changes/1/approve", `{}`)) == "pipe_missing"
+    expect_unchanged(officer)
+  })
+}
