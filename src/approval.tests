@@ -1,4 +1,5 @@
 import keys
+import tasks
 import server/scenarios { TestClient }
 import ./scenes {
   added, column, connect, covered, grant_protection, meter_of, new_customer, new_meter,
@@ -114,5 +115,69 @@ test "a plan can't be approved once its land has gained a pipe that it doesn't m
     _ = connect(officer, "OLD=100")
     expect refusal(officer.post("/changes/1/approve", `{}`)) == "pipe_missing"
     expect_unchanged(officer)
+  })
+}
+
+// ## Races and failures
+
+test "of two plans for one lot that are approved at once, one takes effect" {
+  with_server(() => {
+    (officer, developer) = house()
+    _ = added(developer.post("/changes", townhouses))
+    _ = added(developer.post("/changes", halving("OLD")))
+    statuses = tasks.map_index(2, i => officer.post("/changes/{i + 1}/approve", `{}`).status())
+    expect statuses.sorted() == [200, 409]
+    if statuses[0] == 200 { return expect_subdivided(officer) }
+    expect shares_of(officer, 1) == "OLD-1=50.00 OLD-2=50.00"
+  })
+}
+
+fn halving(lot: Str) -> Text {
+  template = `{"replaces":[{"lot":"X","occupants_to":"X-1"}],`
+    + `"lots":[{"lot":"X-1","address":"Front"},{"lot":"X-2","address":"Rear"}],`
+    + `"pipes":[{"connection_id":1,"ends_at":["X-1","X-2"]}]}`
+  template.replace("X", lot)
+}
+
+test "neighbours on a common meter can be split at once" {
+  with_server(() => {
+    (officer, developer) = (new_street(["P", "Q"]), new_user("dev", "developer"))
+    _ = new_meter(officer, connect(officer, "P=60 Q=40"), 1)
+    for lot in ["P", "Q"] { _ = added(developer.post("/changes", halving(lot))) }
+    statuses = tasks.map_index(2, i => officer.post("/changes/{i + 1}/approve", `{}`).status())
+    expect statuses == [200, 200]
+    expect shares_of(officer, 1) == "P-1=30.00 P-2=30.00 Q-1=20.00 Q-2=20.00"
+  })
+}
+
+test "an occupant or a note that's added during an approval is carried over or refused" {
+  with_server(() => {
+    (officer, developer) = house()
+    _ = added(developer.post("/changes", townhouses))
+    requests = [
+      ("/changes/1/approve", `{}`),
+      ("/occupants", `{"lot":"OLD","name":"Una","phone":"1"}`),
+      ("/properties/OLD/notes", `{"text":"Gate"}`),
+    ]
+    statuses = tasks.map_index(3, i => officer.post(requests[i].0, requests[i].1).status())
+    counts =
+      ["occupants", "notes"].map(list => officer.get("/properties/C/{list}").int_at("items.size"))
+    expect statuses[0] == 200
+    for i in 0..2 { expect (statuses[i + 1], counts[i]) is (201, 2) | (409, 1) }
+  })
+}
+
+test "an approval is all or nothing whatever fails, and a retry doesn't repeat it" {
+  set_time_limit(5m)
+  with_server(() => {
+    (officer, developer) = house()
+    _ = added(developer.post("/changes", townhouses))
+    retrying = officer.with_header("idempotency-key", "k")
+    _ = simulate(() => retrying.post("/changes/1/approve", `{}`))
+    is_approved = officer.get("/changes/1").text_at("status") == "approved"
+    if is_approved { expect_subdivided(officer) } else { expect_unchanged(officer) }
+
+    expect retrying.post("/changes/1/approve", `{}`).status() == 200
+    expect_subdivided(officer)
   })
 }

@@ -1,0 +1,40 @@
+import keys
+import sql
+import server/scenarios
+import server/test_db
+import ./scenes {
+  added, connect, grant_protection, new_meter, new_occupant, new_street, serve_notice, with_server,
+}
+
+with scenarios
+with Keys, keys.KeyChecks = scenes.test_keys()
+
+// Sends a statement that no route would, and expects the named rule to refuse it.
+fn expect_refused(rule: Str, statement: sql.Statement) {
+  with db.Pool = db.new_pool(), db.Db = test_db.of_scene() {
+    db.transaction(tx => tx.execute(statement)) catch e {
+      expect e.operator_message().contains(rule)
+      return
+    }
+  }
+
+  panic("the statement was accepted")
+}
+
+test "the database keeps the rules even if a route doesn't" {
+  with_server(() => {
+    officer = new_street(["A", "B", "C"])
+    _ = new_meter(officer, connect(officer, "A=50 B=50"), 1)
+    _ = connect(officer, "C=100")
+    _ = added(serve_notice(officer, 1, "disconnection"))
+    grant_protection(officer, new_occupant(officer, "C", "Tom"))
+
+    expect_refused("shares_total_100", "update supply set percent = 49.99 where lot = 'A'")
+    expect_refused("shares_total_100", "delete from supply where lot = 'A'")
+    expect_refused("active meter", "delete from supply where connection_id = 1")
+    expect_refused("occupied property", "delete from supply where lot = 'C'")
+    expect_refused("customer_id", "update meter set customer_id = null")
+    expect_refused("protected", "update occupant set lot = 'A'")
+    expect_refused("protected", "insert into supply values (1, 'C', 0)")
+  })
+}
