@@ -125,9 +125,10 @@ test "of two plans for one lot that are approved at once, one takes effect" {
     (officer, developer) = house()
     _ = added(developer.post("/changes", townhouses))
     _ = added(developer.post("/changes", halving("OLD")))
-    statuses = tasks.map_index(2, i => officer.post("/changes/{i + 1}/approve", `{}`).status())
+    ids = each([1, 2], [2, 1])
+    statuses = tasks.map_index(2, i => officer.post("/changes/{ids[i]}/approve", `{}`).status())
     expect statuses.sorted() == [200, 409]
-    if statuses[0] == 200 { return expect_subdivided(officer) }
+    if statuses.find(200) == ids.find(1) { return expect_subdivided(officer) }
     expect shares_of(officer, 1) == "OLD-1=50.00 OLD-2=50.00"
   })
 }
