@@ -6,7 +6,6 @@ with scenarios
 with Keys, keys.KeyChecks = scenes.test_keys()
 
 const for_officers: List<Text> = [
-  "/accounts/*",
   "/customers/*",
   "/properties/*",
   "/notes/*",
@@ -36,6 +35,12 @@ fn set_up_developer(name: Str) -> Customer {
   scenes.new_property(officer, lot, scenes.new_customer(officer, name))
   for _ in 0..2 { _ = submit_plan(developer, lot, "{name} Street") }
   _ = developer.get("/changes?after={developer.get("/changes?limit=1").text_at("next")}")
+
+  // The search needs an example of each request that it can't work out for itself.
+  home = "{lot}-HOME"
+  scenes.new_property(officer, home, 1)
+  _ = scenes.connect(officer, "{home}=100")
+  expect scenes.move(officer, scenes.new_occupant(officer, home, name), home).status() == 204
   Customer {
     people: [developer],
     staff: [officer, crew],
@@ -50,6 +55,7 @@ test "developers are kept apart, and each role is kept to its own routes" {
   access_test.run(with_server, set_up_developer, [
     :shared("GET /connections"),
     :shared_input("POST /changes", "lot"),  // No lot is a developer's own. The officer judges that.
+    :untested("/accounts/*"),  // These are the administrator's, and accounts.tests tries each role.
   ])
 }
 

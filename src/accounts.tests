@@ -7,10 +7,10 @@ with Keys, keys.KeyChecks = scenes.test_keys()
 
 test "only the administrator adds accounts and hands out tokens" {
   with_server(() => {
-    officer = new_user("olive", "officer")
-    expect officer.post("/accounts", `{"name":"x","role":"officer"}`).status() == 403
-    expect officer.post("/accounts/1/token", "").status() == 403
-    expect officer.delete("/accounts/1/token").status() == 403
+    user = new_user("pat", each("developer", "crew", "officer"))
+    expect user.post("/accounts", `{"name":"x","role":"officer"}`).status() == 403
+    expect user.post("/accounts/1/token", "").status() == 403
+    expect user.delete("/accounts/1/token").status() == 403
     expect anonymous().post("/accounts/1/token", "").status() == 401
     expect admin().post("/accounts/2/token", "").status() == 404
   })
