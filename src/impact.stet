@@ -7,7 +7,6 @@ import server/verbs { Verbs }
 import ./access { Crew }
 import ./connections { Connection }
 import ./notices { Notice }
-import ./properties { AccessNote }
 import ./values { Lot }
 
 pub fn add_routes(edit router: http.Router<Text>) {
@@ -18,6 +17,7 @@ data Impact is Json {
   connection: Connection,
   is_protected: Bool,
   properties: List<Affected>,
+  access_notes: List<AccessNote>,
   meters: List<MeterContact>,
   notices: List<Notice>,
 }
@@ -30,8 +30,10 @@ data Affected is Json {
   has_other_supply: Bool,
   customer: Contact,
   occupants: List<access.Resident>,
-  access_notes: List<Text>,
 }
+
+// A split gives a note to each new lot, so it's shown once, with the lots that have it.
+data AccessNote is Json, Row { text: Text, lots: List<Lot> }
 
 data MeterContact is Json, Row { connection_id: Int, serial: Text, customer: Contact }
 
@@ -42,6 +44,10 @@ fn show_impact(crew: Crew, edit tx: Tx, id: Int) -> Impact {
     connection,
     is_protected: affected.any(property => property.occupants.any(person => person.is_protected)),
     properties: affected,
+    access_notes: tx.all<AccessNote>("""
+      select text, array_agg(distinct lot order by lot) as lots
+      from {access.supplied_by(crew, id).notes} group by text order by min(id)
+      """),
     meters: meter_contacts(crew, edit tx, id),
     notices: tx.all<Notice>("""
       select * from {access.notices_for_crew(crew)}
@@ -66,14 +72,12 @@ fn affected_properties(crew: Crew, edit tx: Tx, closed: Connection) -> List<Affe
     """)
   residents = tx.all<access.Resident>("select * from {site.residents} resident order by id")
     .group_by(resident => resident.lot)
-  notes = tx.all<AccessNote>("select * from {site.notes} order by id").group_by(note => note.lot)
   supplied.map(property => Affected {
     lot: property.lot,
     address: property.address,
     has_other_supply: property.has_other_supply,
     customer: property.customer,
     occupants: residents.get(property.lot) else [],
-    access_notes: (notes.get(property.lot) else []).map(note => note.text),
   })
 }
 

@@ -30,7 +30,7 @@ test "a crew sees everyone below a connection, and nobody beside it" {
 
     branch = crew.get("/connections/{to_b}/impact")
     expect column(branch, "properties", "lot") == ["B"] and branch.int_at("meters.size") == 0
-    expect branch.json_at("properties.0.access_notes") == `["Dog"]`
+    expect branch.json_at("access_notes") == `[{"text":"Dog","lots":["B"]}]`
     expect branch.json_at("is_protected") == "false"
     expect crew.get("/connections/99/impact").status() == 404
   })
