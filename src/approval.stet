@@ -18,7 +18,7 @@ import ./reassign { Choices, Outcome, Refusal, Rerouted }
 import ./site { Site }
 
 pub fn add_routes(edit router: http.Router<Text>) {
-  router.with(http.Options { max_body: 1 << 20, cpu: 2s }, group => {
+  router.with(http.Options { max_body: 1 << 20, cpu: 2s, time_limit: 2m }, group => {
     group.query("POST /changes/:id/preview", preview)
     group.change("POST /changes/:id/approve", approve)
   })
