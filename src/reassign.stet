@@ -90,6 +90,13 @@ pub fn work_out(before: Site, proposed: Plan, choices: Choices) -> Outcome {
   }
 
   claim if succeeds {
+    result.new_connections.size == proposed.new_pipes.size and every i, pipe in proposed.new_pipes {
+      reaches_all(result.new_connections[i].shares, pipe.ends_at, proposed.lots)
+        and is_fed_as_planned(result.new_connections[i], pipe, before)
+    }
+  }
+
+  claim if succeeds {
     every pipe in result.new_connections {
       every above in result.connections {
         if pipe.upstream.has(above.id) {
@@ -292,6 +299,12 @@ spec fn reaches(shares: [Share], lot: Lot) -> Bool {
 
 spec fn reaches_all(shares: [Share], ends_at: [Lot], lots: [NewLot]) -> Bool {
   every new in lots { not ends_at.has(new.lot) or reaches(shares, new.lot) }
+}
+
+spec fn is_fed_as_planned(laid: Laid, planned: NewPipe, before: Site) -> Bool {
+  id = planned.fed_by else return laid.upstream.size == 0
+  before.connections.first_where(each => each.id == id) is some(feeder)
+    and laid.upstream == feeder.upstream + [id]
 }
 
 spec fn is_replaced(lot: Lot, proposed: Plan) -> Bool {
