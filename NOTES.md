@@ -5,6 +5,11 @@
   what percentage each property bears, and a billing system works out the amounts.
 - **Does a protection also stop a temporary shutoff for works?** Taken as no, or a burst pipe could
   never be mended. It stops a disconnection, and crews are told who is protected before any shutoff.
+- **Does a developer have to own the land?** The register can't tell. Any developer may submit a
+  plan for any lot, and the officer judges whether they're entitled to.
+- **Should the register know whether a valve is shut?** Taken as no. A notice stands until a crew
+  reports that the water is back on. If a disconnection is cancelled after it was carried out, as
+  when a protection is granted, sending a crew to restore the water is left to the authority.
 
 ## Rules that must always hold
 1. The shares of a common meter total exactly 100%.
@@ -15,3 +20,42 @@
 5. A split or a merger loses no occupant and no access note, and cuts off no neighbour.
 6. A plan changes the register only when an officer approves it, and then wholly and once.
 7. A developer learns nothing about occupants or customers, and sees no other developer's plans.
+
+## Other rules
+
+### Lots and occupants
+- A lot is written in capitals, digits and hyphens. Once split or merged it's retired, and its
+  number is never used again.
+- A new lot goes to the customer who held all the old ones. If there were several, the officer has
+  to name one.
+- Occupants go where the officer says, or else where the plan says, or else to the only new lot.
+  Failing those, the approval is refused.
+- An empty lot may have no connection. Nobody can move in until it has one.
+- Every new lot gets the access notes of all the lots that its plan replaces.
+- A protection lasts until an officer ends it, and its occupant can't be removed before then.
+- A crew is told who is protected and who needs life support, but no other ground.
+
+### Shares and meters
+- Shares have two decimal places, and may be zero. Spare hundredths go to the lots that lost most
+  by rounding, and then to those listed first.
+- The new lots on a connection divide what the old lots bore, by entitlement, and neighbours'
+  shares don't move. If no new lot is on it, the neighbours take that over in proportion.
+- A connection has a share for each property on the connections that it feeds.
+- A connection has at most one active meter. A new pipe has none until an officer fits one.
+- After a change, a meter stays with its customer if they hold a lot on it. A common meter whose
+  customer held none, such as an owners corporation, stays with them while it's still common.
+  Otherwise it goes to the customer who holds every lot on it, or the officer has to name one.
+- When a property changes customer, so do the old customer's meters that serve only that property.
+
+### Notices
+- A notice stays with its connection, so it passes to the new lots there. It's cancelled if the
+  connection no longer supplies anything.
+- A disconnection is cancelled as soon as it would reach a protected occupant. It isn't revived
+  when the protection ends.
+- It's also cancelled if a plan would bring a new occupant or customer under it, or an officer adds
+  a property to its connection. An unprotected occupant who simply moves in doesn't cancel it.
+
+### Plans
+- A plan has up to 500 old lots, 500 new lots and 2,000 pipe ends. A developer may submit 200 a day.
+- Several plans for one lot may wait together. Each is checked against the register again when it's
+  approved, so only the first can be.

@@ -1,3 +1,119 @@
 # Subdividing water connections
 
-A water authority's property register, as an HTTP service on Postgres. SPEC.md describes it.
+A water authority's property register, as an HTTP service on Postgres. A developer submits a plan
+to split or merge lots, and says where the pipes will end. When an officer approves it, the service
+reassigns meters, shares and shutoff notices, and carries over occupants, their protections and
+access notes. Field crews can ask who is affected by closing a connection.
+
+## Running it
+
+Build it with `stet build`. It needs Postgres 14 or later, and listens on HOST and PORT, which are
+127.0.0.1 and 8080 by default. `with-database` starts a development database unless DATABASE_URL
+names another.
+
+    export ADMIN_TOKEN=$(openssl rand -hex 16)
+    kit/bin/with-database tmp/main &
+
+## A house becomes three townhouses
+
+    as() { token=$1 path=$2; shift 2; curl -s -w '\n' -H "Authorization: Bearer $token" "127.0.0.1:8080$path" "$@"; }
+    token() { as $ADMIN_TOKEN /accounts/$1/token -X POST | cut -d'"' -f4; }
+    as $ADMIN_TOKEN /accounts --json '{"name": "Olive", "role": "officer"}'
+    as $ADMIN_TOKEN /accounts --json '{"name": "Dev", "role": "developer"}'
+    as $ADMIN_TOKEN /accounts --json '{"name": "Cam", "role": "crew"}'
+    OFFICER=$(token 1) DEVELOPER=$(token 2) CREW=$(token 3)
+
+An officer registers the house, where Tom is on life support:
+
+    as $OFFICER /customers --json '{"name": "Ann Lee", "phone": "07 5550 1234"}'
+    as $OFFICER /properties --json '{"lot": "12RP345", "address": "5 Gum St", "customer_id": 1}'
+    as $OFFICER /properties/12RP345/notes --json '{"text": "Dog in the yard"}'
+    as $OFFICER /connections --json '{"location": "Front fence", "shares": [{"lot": "12RP345", "percent": 100}]}'
+    as $OFFICER /connections/1/meters --json '{"serial": "M1001", "customer_id": 1}'
+    as $OFFICER /occupants --json '{"lot": "12RP345", "name": "Tom Lee", "phone": "0491 570 006"}'
+    as $OFFICER /occupants/1/protections/life_support -X PUT
+
+The developer submits a plan, the officer approves it, and a crew asks about the old connection:
+
+    as $DEVELOPER /changes --json '{
+      "replaces": [{"lot": "12RP345", "occupants_to": "3SP678"}],
+      "lots": [
+        {"lot": "1SP678", "address": "1/5 Gum St"},
+        {"lot": "2SP678", "address": "2/5 Gum St"},
+        {"lot": "3SP678", "address": "3/5 Gum St", "entitlement": 2}],
+      "pipes": [{"connection_id": 1, "ends_at": ["1SP678", "2SP678"]}],
+      "new_pipes": [{"location": "Driveway", "fed_by": 1, "ends_at": ["3SP678"]}]}'
+    as $OFFICER /changes/1/approve --json '{}'
+    as $CREW /connections/1/impact
+
+The meter is now a common one, shared 25%, 25% and 50%, and Tom's protection covers both
+connections. A merger is a plan that replaces several lots. `pipes` has to list every connection
+to the old lots, and a new pipe with no `fed_by` comes from the main.
+
+An approval's body overrides the usual rules, which are in NOTES.md. Each list is optional:
+
+```json
+{"lots": [{"lot": "1SP678", "customer_id": 1}],
+ "occupants": [{"occupant_id": 1, "lot": "2SP678"}],
+ "meters": [{"meter_id": 1, "customer_id": 1}]}
+```
+
+## Routes
+
+An officer can do all that a crew can, and the administrator all that an officer can. Only a
+developer can submit a plan. Lists take `limit` and `after`, and reply with `items` and `next`. A
+request that would break a rule gets 409 with an `error`. A write can be retried safely under an
+`Idempotency-Key` header.
+
+| Who | Route | Body or query |
+|-|-|-|
+| Administrator | `POST /accounts` | `name`, `role` |
+| | `POST`, `DELETE /accounts/:id/token` | |
+| Anyone signed in | `GET /connections` | `?lot=` |
+| Developer | `POST /changes` | a plan |
+| | `POST /changes/:id/withdraw` | |
+| Its developer, or an officer | `GET /changes`, `GET /changes/:id` | `?status=` |
+| Crew | `GET /connections/:id/impact` | |
+| | `GET /notices`, `GET /notices/:id` | `?lot=`, `?status=` |
+| | `POST /notices/:id/finish` | |
+| Officer | `POST /changes/:id/preview`, `POST /changes/:id/approve` | `lots`, `occupants`, `meters` |
+| | `POST /changes/:id/reject` | `reason` |
+| | `GET`, `POST /customers`; `GET`, `PUT /customers/:id` | `name`, `phone` |
+| | `GET`, `POST /properties` | `?address=`; `lot`, `address`, `customer_id` |
+| | `GET`, `PUT /properties/:lot` | `address`, `customer_id` |
+| | `GET`, `POST /properties/:lot/notes`; `DELETE /notes/:id` | `text` |
+| | `GET /properties/:lot/occupants` | |
+| | `POST /occupants`; `PUT`, `DELETE /occupants/:id` | `lot`, `name`, `phone` |
+| | `GET /occupants/:id/protections` | |
+| | `PUT`, `DELETE /occupants/:id/protections/:ground` | the ground is `life_support`, `medical`, `hardship` or `family_violence` |
+| | `POST /connections` | `location`, `fed_by`, `shares` |
+| | `GET`, `PUT /connections/:id/shares` | `shares` |
+| | `GET`, `POST /connections/:id/meters` | `serial`, `customer_id` |
+| | `PUT /meters/:id/customer` | `customer_id` |
+| | `POST /meters/:id/retire` | |
+| | `POST /connections/:id/notices` | `kind` (`disconnection` or `works`), `reason`, `shutoff_on` |
+| | `POST /notices/:id/cancel` | |
+
+## What's proved, checked and tested
+
+**Proved** of the outcome that's worked out for an approval (src/reassign.stet):
+
+- Each connection's shares total exactly 100%, or it supplies nothing and its meter is retired.
+  Every other meter stays active, with a customer.
+- No occupant is lost or loses their protection. Those on an old lot move to one of the new lots.
+  Neighbours stay where they are, and on every connection that they were on.
+- A lot where a pipe ends is on that connection and on each one above it.
+- No notice is lost, and one about works stands while its connection supplies anything.
+- No disconnection notice is left standing on a connection that supplies a protected occupant, or
+  an occupant whom it didn't supply before.
+
+Reading the rows for that outcome, and saving it, are only tested.
+
+**Checked at run time.** Every approval checks that each occupant's lot has a connection, and is
+refused if one hasn't. Whichever route writes, the database refuses a commit that would leave
+shares that don't total 100%, an occupant without a connection, a meter without a customer, or a
+disconnection notice standing against a protected occupant (src/database.stet).
+
+**Only tested:** which customer gets a lot or a meter, which new lot an occupant gets, that shares
+follow entitlements, carrying over access notes, the answer to a crew, who may call each route, and
+that an approval is whole and happens once under races, crashes and retries.
