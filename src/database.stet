@@ -181,5 +181,20 @@ pub Migrations is db.Schema {
         not is_retired or not exists (select 1 from supply where lot = property.lot)
         """,
     ),
+    // The rule that this replaces said the same of a whole connection. On a small table, Postgres
+    // chose to compare every branch with all of its feeder's shares, for each share that was saved,
+    // and kept that plan as the table grew. So this has no join, and only looks rows up by their
+    // keys. A share of a connection from the main finds itself.
+    db_rules.always(
+      "feeder_supplies_each_lot",
+      "supply",
+      """
+        exists (
+          select 1 from supply above where above.lot = supply.lot and above.connection_id =
+            (select coalesce(fed_by, id) from connection where id = supply.connection_id))
+        """,
+      message: "A connection can only supply properties that the one feeding it supplies.",
+    ),
+    db_rules.drop("feeder_supplies_its_branches"),
   ]
 }

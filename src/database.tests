@@ -38,3 +38,19 @@ test "the database keeps the rules even if a route doesn't" {
     expect_refused("protected", "insert into supply values (1, 'C', 0)")
   })
 }
+
+test "the database keeps a branch's lots on its feeder, whichever side changes" {
+  with_server(() => {
+    officer = new_street(["A", "B", "C"])
+    common = connect(officer, "A=0 B=100")
+    _ = connect(officer, "A=100", fed_by: connect(officer, "A=100", fed_by: common))
+    _ = connect(officer, "C=100")
+
+    expect_refused("feeding", "insert into supply values (2, 'C', 0)")
+    expect_refused("feeding", "insert into supply values (3, 'B', 0)")
+    expect_refused("feeding", "delete from supply where connection_id = 1 and lot = 'A'")
+    expect_refused("feeding", "delete from supply where connection_id = 2")
+    expect_refused("feeding", "update supply set lot = 'C' where connection_id = 1 and lot = 'A'")
+    expect_refused("feeding", "update connection set fed_by = 1, upstream = array[1] where id = 4")
+  })
+}

@@ -1,62 +1,6 @@
 #!/usr/bin/env python3
 """Runs the largest plans that the limits allow through the built server, and restarts it."""
-import contextlib
-import json
-import os
-import subprocess
-import time
-import urllib.error
-import urllib.request
-from decimal import Decimal
-
-ADMIN = "the-administrators-token-for-this-test"
-MAX_LOTS = 500
-MAX_PIPE_ENDS = 2000
-
-
-def call(token, method, path, body=None):
-    request = urllib.request.Request(
-        os.environ["URL"] + path,
-        data=None if body is None else json.dumps(body).encode(),
-        method=method,
-        headers={"authorization": f"Bearer {token}", "content-type": "application/json"},
-    )
-    started = time.monotonic()
-    try:
-        with urllib.request.urlopen(request, timeout=150) as reply:
-            text = reply.read()
-    except urllib.error.HTTPError as failure:
-        raise AssertionError(f"{method} {path}: {failure.code} {failure.read()}") from None
-    seconds = time.monotonic() - started
-    if seconds > 0.2:
-        print(f"{method} {path}: {seconds:.1f} s, {len(text)} bytes", flush=True)
-    return json.loads(text, parse_float=Decimal) if text else None
-
-
-@contextlib.contextmanager
-def server():
-    process = subprocess.Popen([os.environ["PROGRAM"]], env={**os.environ, "ADMIN_TOKEN": ADMIN})
-    try:
-        for _ in range(600):
-            with contextlib.suppress(OSError):
-                urllib.request.urlopen(os.environ["URL"] + "/healthz", timeout=5).close()
-                break
-            time.sleep(0.1)
-        yield
-    finally:
-        process.terminate()
-        process.wait(60)
-
-
-def token_for(role):
-    account = call(ADMIN, "POST", "/accounts", {"name": role, "role": role})
-    return call(ADMIN, "POST", f"/accounts/{account['id']}/token")["token"]
-
-
-def carry_out(developer, officer, plan):
-    path = f"/changes/{call(developer, 'POST', '/changes', plan)['id']}"
-    previewed = call(officer, "POST", f"{path}/preview", {})
-    assert call(officer, "POST", f"{path}/approve", {})["outcome"] == previewed
+from client import MAX_LOTS, MAX_PIPE_ENDS, call, carry_out, new_lots, server, token_for
 
 
 def check_common_meter(officer, lots, occupants, notes):
@@ -67,10 +11,6 @@ def check_common_meter(officer, lots, occupants, notes):
     assert sorted(each["lot"] for each in impact["properties"]) == sorted(lots)
     assert sum(len(each["occupants"]) for each in impact["properties"]) == occupants
     assert [sorted(note["lots"]) for note in impact["access_notes"]] == [sorted(lots)] * notes
-
-
-def new_lots(names):
-    return [{"lot": lot, "address": "x" * 200, "entitlement": i + 1} for i, lot in enumerate(names)]
 
 
 with server():
