@@ -106,6 +106,36 @@ pub fn work_out(before: Site, proposed: Plan, choices: Choices) -> Outcome {
     }
   }
 
+  // No lot is charged for water that it doesn't get, and no old lot is charged at all.
+  claim if succeeds {
+    every i, pipe in before.connections {
+      every share in result.connections[i].shares {
+        (reaches(pipe.shares, share.lot) and not is_replaced(share.lot, proposed))
+          or (is_new(share.lot, proposed)
+            and is_piped_through(pipe.id, share.lot, before, proposed))
+      }
+    }
+  }
+
+  claim if succeeds {
+    every i, pipe in proposed.new_pipes {
+      every share in result.new_connections[i].shares {
+        is_new(share.lot, proposed) and pipe.ends_at.has(share.lot)
+      }
+    }
+  }
+
+  // A neighbour's share doesn't move while any of the land stays on the connection.
+  claim if succeeds {
+    every i, pipe in before.connections {
+      if any new in proposed.lots { is_piped_through(pipe.id, new.lot, before, proposed) } {
+        every share in pipe.shares {
+          is_replaced(share.lot, proposed) or result.connections[i].shares.has(share)
+        }
+      }
+    }
+  }
+
   // Meters and notices stay with their connections.
   claim if succeeds {
     every i, pipe in before.connections {
@@ -202,6 +232,12 @@ fn pipe_runs(before: Site, proposed: Plan) -> List<Run> {
     }
   }
 
+  claim every id: Int {
+    every new in proposed.lots {
+      carries(result, id, new.lot) == is_piped_through(id, new.lot, before, proposed)
+    }
+  }
+
   proposed.pipes.map(pipe => Run {
     path: path_to(pipe.connection_id, before),
     ends_at: pipe.ends_at,
@@ -223,6 +259,15 @@ fn path_to(connection_id: Int?, before: Site) -> List<Int> {
 fn reshare(pipe: Connection, runs: [Run], retired: [Lot], lots: [NewLot]) -> List<Share> {
   claim every run in runs {
     if run.path.has(pipe.id) { reaches_all(result, run.ends_at, lots) }
+  }
+
+  claim every share in result {
+    (reaches(pipe.shares, share.lot) and not retired.has(share.lot))
+      or any new in lots { new.lot == share.lot and carries(runs, pipe.id, new.lot) }
+  }
+
+  claim if any new in lots { carries(runs, pipe.id, new.lot) } {
+    every share in pipe.shares { retired.has(share.lot) or result.has(share) }
   }
 
   through = runs.filter(run => run.path.has(pipe.id))
@@ -307,6 +352,30 @@ spec fn is_fed_as_planned(laid: Laid, planned: NewPipe, before: Site) -> Bool {
     and laid.upstream == feeder.upstream + [id]
 }
 
+// Whether the plan takes water to the lot by way of the connection.
+spec fn is_piped_through(connection_id: Int, lot: Lot, before: Site, proposed: Plan) -> Bool {
+  by_old_pipe = any pipe in proposed.pipes {
+    pipe.ends_at.has(lot) and is_at_or_below(pipe.connection_id, connection_id, before)
+  }
+
+  by_old_pipe or any pipe in proposed.new_pipes {
+    pipe.ends_at.has(lot) and pipe.fed_by is some(id) and is_at_or_below(id, connection_id, before)
+  }
+}
+
+spec fn carries(runs: [Run], connection_id: Int, lot: Lot) -> Bool {
+  any run in runs { run.path.has(connection_id) and run.ends_at.has(lot) }
+}
+
+spec fn is_at_or_below(lower_id: Int, upper_id: Int, before: Site) -> Bool {
+  before.connections.first_where(each => each.id == lower_id) is some(lower)
+    and (lower_id == upper_id or lower.upstream.has(upper_id))
+}
+
+spec fn is_new(lot: Lot, proposed: Plan) -> Bool {
+  any new in proposed.lots { new.lot == lot }
+}
+
 spec fn is_replaced(lot: Lot, proposed: Plan) -> Bool {
   any replaced in proposed.replaces { replaced.lot == lot }
 }
@@ -316,7 +385,7 @@ spec fn is_carried_over(person: Occupant, after: Relocation, proposed: Plan) -> 
     and after.from == person.lot
     and after.is_protected == person.is_protected
     and if is_replaced(person.lot, proposed) {
-      any new in proposed.lots { new.lot == after.to }
+      is_new(after.to, proposed)
     } else {
       after.to == person.lot
     }
