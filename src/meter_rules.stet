@@ -1,9 +1,11 @@
 // Decides what a change does to a meter.
-import ./site { Holding, holds_any, sole_customer }
+import ./site { Holding, holds_all, holds_any, holds_some, sole_customer }
 
 // Returns who answers for a meter once the lots on it have gone from `before` to `after`, or none
 // if an officer has to say.
 pub fn next_customer(current: Int, before: [Holding], after: [Holding]) -> Int? {
+  claim every id: Int { (result == id) == is_responsible(id, current, before, after) }
+
   // Nobody is handed a meter unless every lot on it is theirs.
   claim if result is some(id) and id != current {
     after.size > 0 and every holding in after { holding.customer_id == id }
@@ -21,4 +23,12 @@ pub fn next_customer(current: Int, before: [Holding], after: [Holding]) -> Int? 
   is_manager = before.size > 1 and not holds_any(current, before)
   if holds_any(current, after) or (is_manager and after.size > 1) { return current }
   sole_customer(after)
+}
+
+// The rule in NOTES.md, for claims: whether `id` should answer for a meter that `current` had.
+pub spec fn is_responsible(id: Int, current: Int, before: [Holding], after: [Holding]) -> Bool {
+  if holds_some(current, after) { return id == current }
+  stays_common = before.size > 1 and after.size > 1
+  if stays_common and not holds_some(current, before) { return id == current }
+  holds_all(id, after)
 }

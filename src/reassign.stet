@@ -6,7 +6,7 @@ import ./notice_rules { Reach }
 import ./notices { Cancellation, Kind }
 import ./plan { NewLot, NewPipe, Plan }
 import ./shares { Share, includes }
-import ./site { Connection, Holding, Meter, Occupant, Site, holds_any, sole_customer }
+import ./site { Connection, Holding, Meter, Occupant, Site, holds_all, holds_any, sole_customer }
 import ./values { Lot, first_repeat }
 
 // What the approving officer decides about people. Each entry overrides the usual rule.
@@ -56,6 +56,20 @@ pub fn work_out(before: Site, proposed: Plan, choices: Choices) -> Outcome {
   claim if succeeds {
     result.occupants.size == before.occupants.size and every i, person in before.occupants {
       is_carried_over(person, result.occupants[i], proposed)
+    }
+  }
+
+  // Each goes where the officer says, or else where the plan says, or else to the only new lot.
+  claim if succeeds {
+    every i, person in before.occupants {
+      is_intended_home(result.occupants[i].to, person, proposed, choices)
+    }
+  }
+
+  // Each new lot goes to the customer whom the officer names, or else who held all the old ones.
+  claim if succeeds {
+    result.lots.size == proposed.lots.size and every i, holding in result.lots {
+      holding.lot == proposed.lots[i].lot and has_right_holder(holding, before, proposed, choices)
     }
   }
 
@@ -143,6 +157,19 @@ pub fn work_out(before: Site, proposed: Plan, choices: Choices) -> Outcome {
     }
   }
 
+  // A meter goes to the customer whom the officer names, or else by who holds the lots on it.
+  claim if succeeds {
+    every i, pipe in before.connections {
+      has_right_customer(
+        pipe,
+        result.connections[i],
+        before.holdings,
+        holdings_after(before, proposed, result),
+        choices,
+      )
+    }
+  }
+
   // No disconnection is left standing against someone who is protected, or wasn't under it before.
   claim if succeeds {
     every i, pipe in before.connections {
@@ -199,6 +226,7 @@ fn holding_of(lot: Lot, heir: Int?, choices: Choices) -> Holding {
 
 fn relocate(person: Occupant, proposed: Plan, choices: Choices) -> Relocation {
   claim if succeeds { is_carried_over(person, result, proposed) }
+  claim if succeeds { is_intended_home(result.to, person, proposed, choices) }
 
   to = home_of(person, proposed, choices) else fail Refusal.occupant_needs_home(person.id)
   Relocation { occupant_id: person.id, from: person.lot, to, is_protected: person.is_protected }
@@ -289,6 +317,10 @@ fn reroute(
   claim if succeeds { keeps_meter(pipe, result) and keeps_notices(pipe, result) }
   claim if succeeds {
     every person in after.occupants { is_fair_to(person, pipe, result) }
+  }
+
+  claim if succeeds {
+    has_right_customer(pipe, result, before.holdings, after.holdings, choices)
   }
 
   old_holders = before.holdings.filter(holding => includes(pipe.shares, holding.lot))
@@ -389,6 +421,55 @@ spec fn is_carried_over(person: Occupant, after: Relocation, proposed: Plan) -> 
     } else {
       after.to == person.lot
     }
+}
+
+spec fn is_intended_home(lot: Lot, person: Occupant, proposed: Plan, choices: Choices) -> Bool {
+  replaced =
+    proposed.replaces.first_where(each => each.lot == person.lot) else return lot == person.lot
+  if choices.occupants.first_where(choice => choice.occupant_id == person.id) is some(choice) {
+    return lot == choice.lot
+  }
+
+  if replaced.occupants_to is some(planned) { return lot == planned }
+  proposed.lots.size == 1 and lot == proposed.lots[0].lot
+}
+
+spec fn has_right_holder(holding: Holding, before: Site, proposed: Plan, choices: Choices) -> Bool {
+  if choices.lots.first_where(choice => choice.lot == holding.lot) is some(choice) {
+    return holding.customer_id == choice.customer_id
+  }
+
+  holds_all(holding.customer_id, before.holdings.filter(each => is_replaced(each.lot, proposed)))
+}
+
+spec fn holdings_after(before: Site, proposed: Plan, outcome: Outcome) -> [Holding] {
+  before.holdings.filter(holding => not is_replaced(holding.lot, proposed)) + outcome.lots
+}
+
+spec fn holdings_on(shares: [Share], holdings: [Holding]) -> [Holding] {
+  holdings.filter(holding => reaches(shares, holding.lot))
+}
+
+spec fn has_right_customer(
+  before: Connection,
+  after: Rerouted,
+  old_holdings: [Holding],
+  new_holdings: [Holding],
+  choices: Choices,
+) -> Bool {
+  opaque
+  current = before.meter else return true
+  some(:active(meter)) = after.meter else return true
+  if choices.meters.first_where(choice => choice.meter_id == current.meter_id) is some(choice) {
+    return meter.customer_id == choice.customer_id
+  }
+
+  meter_rules.is_responsible(
+    meter.customer_id,
+    current.customer_id,
+    holdings_on(before.shares, old_holdings),
+    holdings_on(after.shares, new_holdings),
+  )
 }
 
 // A meter is active, which takes a customer, exactly if its connection still supplies something.

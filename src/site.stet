@@ -28,10 +28,22 @@ pub fn holds_any(customer_id: Int, holdings: [Holding]) -> Bool {
 
 // Returns the customer who holds all of these lots, if one does.
 pub fn sole_customer(holdings: [Holding]) -> Int? {
+  claim every id: Int { (result == id) == holds_all(id, holdings) }
+
   first = try holdings.first()
   if holdings.all(holding => holding.customer_id == first.customer_id) {
     first.customer_id
   } else {
     none
   }
+}
+
+// ## Terms for claims
+
+pub spec fn holds_some(customer_id: Int, holdings: [Holding]) -> Bool {
+  any holding in holdings { holding.customer_id == customer_id }
+}
+
+pub spec fn holds_all(customer_id: Int, holdings: [Holding]) -> Bool {
+  holdings.size > 0 and every holding in holdings { holding.customer_id == customer_id }
 }
