@@ -6,7 +6,9 @@ import ./notice_rules { Reach }
 import ./notices { Cancellation, Kind }
 import ./plan { NewLot, NewPipe, Plan }
 import ./shares { Share, includes }
-import ./site { Connection, Holding, Meter, Occupant, Site, holds_all, holds_any, sole_customer }
+import ./site {
+  Connection, Holding, Meter, Occupant, Site, holds_all, holds_any, holds_some, sole_customer,
+}
 import ./values { Lot, first_repeat }
 
 // What the approving officer decides about people. Each entry overrides the usual rule.
@@ -177,6 +179,19 @@ pub fn work_out(before: Site, proposed: Plan, choices: Choices) -> Outcome {
     }
   }
 
+  // A notice is cancelled exactly when there's a reason to, and that's the reason it's given.
+  claim if succeeds {
+    every i, pipe in before.connections {
+      has_right_notices(
+        pipe,
+        result.connections[i],
+        before.holdings,
+        holdings_after(before, proposed, result),
+        result.occupants,
+      )
+    }
+  }
+
   if not choices.fit(before, proposed) { fail Refusal.stray_choice }
   retired = proposed.old_lots()
   heir = sole_customer(before.holdings.filter(holding => retired.has(holding.lot)))
@@ -321,6 +336,10 @@ fn reroute(
 
   claim if succeeds {
     has_right_customer(pipe, result, before.holdings, after.holdings, choices)
+  }
+
+  claim if succeeds {
+    has_right_notices(pipe, result, before.holdings, after.holdings, after.occupants)
   }
 
   old_holders = before.holdings.filter(holding => includes(pipe.shares, holding.lot))
@@ -496,4 +515,35 @@ spec fn is_fair_to(person: Relocation, before: Connection, after: Rerouted) -> B
   }
 
   not is_threatened or (not person.is_protected and reaches(before.shares, person.from))
+}
+
+spec fn has_right_notices(
+  before: Connection,
+  after: Rerouted,
+  old_holdings: [Holding],
+  new_holdings: [Holding],
+  people: [Relocation],
+) -> Bool {
+  opaque
+  has_protected = any person in people { person.is_protected and reaches(after.shares, person.to) }
+  has_new_occupant = any person in people {
+    reaches(after.shares, person.to) and not reaches(before.shares, person.from)
+  }
+
+  has_new_customer = any holding in holdings_on(after.shares, new_holdings) {
+    not holds_some(holding.customer_id, holdings_on(before.shares, old_holdings))
+  }
+
+  has_newcomer = has_new_occupant or has_new_customer
+  every notice in after.notices {
+    match notice.cancellation {
+      none =>
+        after.shares.size > 0 and (notice.kind == :works or not (has_protected or has_newcomer))
+      some(:connection_capped) => after.shares.size == 0
+      some(:protected_occupant) => notice.kind == :disconnection and has_protected
+      some(:reaches_new_people) =>
+        notice.kind == :disconnection and has_newcomer and not has_protected
+      some(:by_officer) => false
+    }
+  }
 }
