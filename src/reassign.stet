@@ -1,5 +1,7 @@
 // Works out what an approved plan does to its site, or why it can't be approved. Nothing here
 // reads or writes the database.
+part reassign_terms
+
 import json { Json }
 import ./meter_rules
 import ./notice_rules { Reach }
@@ -382,168 +384,5 @@ fn lay(pipe: NewPipe, before: Site, lots: [NewLot]) -> Laid {
     location: pipe.location,
     upstream: path_to(pipe.fed_by, before),
     shares: shares.redistribute([], [], lots.filter(new => pipe.ends_at.has(new.lot))),
-  }
-}
-
-// ## Terms for the claims
-
-spec fn totals_100(shares: [Share]) -> Bool { shares.sum(share => share.percent) == 100 }
-
-spec fn reaches(shares: [Share], lot: Lot) -> Bool {
-  any share in shares { share.lot == lot }
-}
-
-spec fn reaches_all(shares: [Share], ends_at: [Lot], lots: [NewLot]) -> Bool {
-  every new in lots { not ends_at.has(new.lot) or reaches(shares, new.lot) }
-}
-
-spec fn is_fed_as_planned(laid: Laid, planned: NewPipe, before: Site) -> Bool {
-  id = planned.fed_by else return laid.upstream.size == 0
-  before.connections.first_where(each => each.id == id) is some(feeder)
-    and laid.upstream == feeder.upstream + [id]
-}
-
-// Whether the plan takes water to the lot by way of the connection.
-spec fn is_piped_through(connection_id: Int, lot: Lot, before: Site, proposed: Plan) -> Bool {
-  by_old_pipe = any pipe in proposed.pipes {
-    pipe.ends_at.has(lot) and is_at_or_below(pipe.connection_id, connection_id, before)
-  }
-
-  by_old_pipe or any pipe in proposed.new_pipes {
-    pipe.ends_at.has(lot) and pipe.fed_by is some(id) and is_at_or_below(id, connection_id, before)
-  }
-}
-
-spec fn carries(runs: [Run], connection_id: Int, lot: Lot) -> Bool {
-  any run in runs { run.path.has(connection_id) and run.ends_at.has(lot) }
-}
-
-spec fn is_at_or_below(lower_id: Int, upper_id: Int, before: Site) -> Bool {
-  before.connections.first_where(each => each.id == lower_id) is some(lower)
-    and (lower_id == upper_id or lower.upstream.has(upper_id))
-}
-
-spec fn is_new(lot: Lot, proposed: Plan) -> Bool {
-  any new in proposed.lots { new.lot == lot }
-}
-
-spec fn is_replaced(lot: Lot, proposed: Plan) -> Bool {
-  any replaced in proposed.replaces { replaced.lot == lot }
-}
-
-spec fn is_carried_over(person: Occupant, after: Relocation, proposed: Plan) -> Bool {
-  after.occupant_id == person.id
-    and after.from == person.lot
-    and after.is_protected == person.is_protected
-    and if is_replaced(person.lot, proposed) {
-      is_new(after.to, proposed)
-    } else {
-      after.to == person.lot
-    }
-}
-
-spec fn is_intended_home(lot: Lot, person: Occupant, proposed: Plan, choices: Choices) -> Bool {
-  replaced =
-    proposed.replaces.first_where(each => each.lot == person.lot) else return lot == person.lot
-  if choices.occupants.first_where(choice => choice.occupant_id == person.id) is some(choice) {
-    return lot == choice.lot
-  }
-
-  if replaced.occupants_to is some(planned) { return lot == planned }
-  proposed.lots.size == 1 and lot == proposed.lots[0].lot
-}
-
-spec fn has_right_holder(holding: Holding, before: Site, proposed: Plan, choices: Choices) -> Bool {
-  if choices.lots.first_where(choice => choice.lot == holding.lot) is some(choice) {
-    return holding.customer_id == choice.customer_id
-  }
-
-  holds_all(holding.customer_id, before.holdings.filter(each => is_replaced(each.lot, proposed)))
-}
-
-spec fn holdings_after(before: Site, proposed: Plan, outcome: Outcome) -> [Holding] {
-  before.holdings.filter(holding => not is_replaced(holding.lot, proposed)) + outcome.lots
-}
-
-spec fn holdings_on(shares: [Share], holdings: [Holding]) -> [Holding] {
-  holdings.filter(holding => reaches(shares, holding.lot))
-}
-
-spec fn has_right_customer(
-  before: Connection,
-  after: Rerouted,
-  old_holdings: [Holding],
-  new_holdings: [Holding],
-  choices: Choices,
-) -> Bool {
-  opaque
-  current = before.meter else return true
-  some(:active(meter)) = after.meter else return true
-  if choices.meters.first_where(choice => choice.meter_id == current.meter_id) is some(choice) {
-    return meter.customer_id == choice.customer_id
-  }
-
-  meter_rules.is_responsible(
-    meter.customer_id,
-    current.customer_id,
-    holdings_on(before.shares, old_holdings),
-    holdings_on(after.shares, new_holdings),
-  )
-}
-
-// A meter is active, which takes a customer, exactly if its connection still supplies something.
-spec fn keeps_meter(before: Connection, after: Rerouted) -> Bool {
-  match after.meter {
-    none => before.meter is none
-    some(:active(meter)) => before.meter?.meter_id == meter.meter_id and after.shares.size > 0
-    some(:retired(meter)) => before.meter == meter and after.shares.size == 0
-  }
-}
-
-// Each notice is accounted for, and one about works stands while anyone is there to be warned.
-spec fn keeps_notices(before: Connection, after: Rerouted) -> Bool {
-  after.notices.size == before.notices.size and every i, notice in after.notices {
-    notice.id == before.notices[i].id
-      and notice.kind == before.notices[i].kind
-      and (notice.kind != :works or after.shares.size == 0 or notice.cancellation is none)
-  }
-}
-
-spec fn is_fair_to(person: Relocation, before: Connection, after: Rerouted) -> Bool {
-  is_threatened = reaches(after.shares, person.to) and any notice in after.notices {
-    notice.kind == :disconnection and notice.cancellation is none
-  }
-
-  not is_threatened or (not person.is_protected and reaches(before.shares, person.from))
-}
-
-spec fn has_right_notices(
-  before: Connection,
-  after: Rerouted,
-  old_holdings: [Holding],
-  new_holdings: [Holding],
-  people: [Relocation],
-) -> Bool {
-  opaque
-  has_protected = any person in people { person.is_protected and reaches(after.shares, person.to) }
-  has_new_occupant = any person in people {
-    reaches(after.shares, person.to) and not reaches(before.shares, person.from)
-  }
-
-  has_new_customer = any holding in holdings_on(after.shares, new_holdings) {
-    not holds_some(holding.customer_id, holdings_on(before.shares, old_holdings))
-  }
-
-  has_newcomer = has_new_occupant or has_new_customer
-  every notice in after.notices {
-    match notice.cancellation {
-      none =>
-        after.shares.size > 0 and (notice.kind == :works or not (has_protected or has_newcomer))
-      some(:connection_capped) => after.shares.size == 0
-      some(:protected_occupant) => notice.kind == :disconnection and has_protected
-      some(:reaches_new_people) =>
-        notice.kind == :disconnection and has_newcomer and not has_protected
-      some(:by_officer) => false
-    }
   }
 }
