@@ -71,11 +71,7 @@ pub fn work_out(before: Site, proposed: Plan, choices: Choices) -> Outcome {
   }
 
   // Each new lot goes to the customer whom the officer names, or else who held all the old ones.
-  claim if succeeds {
-    result.lots.size == proposed.lots.size and every i, holding in result.lots {
-      holding.lot == proposed.lots[i].lot and has_right_holder(holding, before, proposed, choices)
-    }
-  }
+  claim if succeeds { are_right_holdings(result.lots, before, proposed, choices) }
 
   // Everyone has water.
   claim if succeeds {
@@ -127,11 +123,7 @@ pub fn work_out(before: Site, proposed: Plan, choices: Choices) -> Outcome {
   // No lot is charged for water that it doesn't get, and no old lot is charged at all.
   claim if succeeds {
     every i, pipe in before.connections {
-      every share in result.connections[i].shares {
-        (reaches(pipe.shares, share.lot) and not is_replaced(share.lot, proposed))
-          or (is_new(share.lot, proposed)
-            and is_piped_through(pipe.id, share.lot, before, proposed))
-      }
+      has_right_lots(result.connections[i].shares, pipe, before, proposed)
     }
   }
 
@@ -146,11 +138,7 @@ pub fn work_out(before: Site, proposed: Plan, choices: Choices) -> Outcome {
   // A neighbour's share doesn't move while any of the land stays on the connection.
   claim if succeeds {
     every i, pipe in before.connections {
-      if any new in proposed.lots { is_piped_through(pipe.id, new.lot, before, proposed) } {
-        every share in pipe.shares {
-          is_replaced(share.lot, proposed) or result.connections[i].shares.has(share)
-        }
-      }
+      keeps_neighbours_shares(result.connections[i].shares, pipe, before, proposed)
     }
   }
 
@@ -168,7 +156,7 @@ pub fn work_out(before: Site, proposed: Plan, choices: Choices) -> Outcome {
         pipe,
         result.connections[i],
         before.holdings,
-        holdings_after(before, proposed, result),
+        holdings_after(before, proposed, result.lots),
         choices,
       )
     }
@@ -188,33 +176,60 @@ pub fn work_out(before: Site, proposed: Plan, choices: Choices) -> Outcome {
         pipe,
         result.connections[i],
         before.holdings,
-        holdings_after(before, proposed, result),
+        holdings_after(before, proposed, result.lots),
         result.occupants,
       )
     }
   }
 
+  // A plan is only refused for a reason that's true.
+  claim (fails :stray_choice) == not are_about_plan(choices, before, proposed)
+  claim if fails :lot_needs_customer(lot) { lacks_holder(lot, before, proposed, choices) }
+
+  claim if fails :occupant_needs_home(id) {
+    any person in before.occupants { person.id == id and lacks_home(person, proposed, choices) }
+  }
+
+  claim if fails :meter_needs_customer(id) {
+    any lots: List<Holding> {
+      are_right_holdings(lots, before, proposed, choices) and any pipe in before.connections {
+        lacks_customer(
+          id,
+          pipe,
+          before.holdings,
+          holdings_supplied(pipe, before, proposed, holdings_after(before, proposed, lots)),
+          choices,
+        )
+      }
+    }
+  }
+
+  claim if fails :left_without_water(lot) {
+    (any person in before.occupants { is_intended_home(lot, person, proposed, choices) })
+      and (every pipe in before.connections { not is_supplied(lot, pipe, before, proposed) })
+      and (every pipe in proposed.new_pipes {
+        not (is_new(lot, proposed) and pipe.ends_at.has(lot))
+      })
+  }
+
   if not choices.fit(before, proposed) { fail Refusal.stray_choice }
   retired = proposed.old_lots()
-  heir = sole_customer(before.holdings.filter(holding => retired.has(holding.lot)))
-  lots = proposed.lots.map(new => holding_of(new.lot, heir, choices))
+  lots = new_holdings(before, proposed, choices)
   occupants = before.occupants.map(person => relocate(person, proposed, choices))
   after = Resettled {
     holdings: before.holdings.filter(holding => not retired.has(holding.lot)) + lots,
     occupants,
   }
 
-  runs = pipe_runs(before, proposed)
-  connections = before.connections.map(pipe => {
-    reroute(pipe, reshare(pipe, runs, retired, proposed.lots), before, after, choices)
-  })
-
+  prove after.holdings == holdings_after(before, proposed, lots)
+  connections = reroute_all(before, proposed, after, choices)
   new_connections = proposed.new_pipes.map(pipe => lay(pipe, before, proposed.lots))
+  proof feeders_supply_new_pipes(connections, new_connections, before, proposed)
 
   for person in occupants {
-    has_water = connections.any(pipe => includes(pipe.shares, person.to))
-      or new_connections.any(pipe => includes(pipe.shares, person.to))
-    if not has_water { fail Refusal.left_without_water(person.to) }
+    if not has_water(person.to, connections, new_connections) {
+      fail Refusal.left_without_water(person.to)
+    }
   }
 
   Outcome { lots, occupants, connections, new_connections }
@@ -224,6 +239,8 @@ pub fn work_out(before: Site, proposed: Plan, choices: Choices) -> Outcome {
 
 // Whether each choice is about something that the plan changes, and is the only one about it.
 fn Choices.fit(self, before: Site, proposed: Plan) -> Bool {
+  claim result == are_about_plan(self, before, proposed)
+
   retired = proposed.old_lots()
   displaced = before.occupants.filter(person => retired.has(person.lot)).map(person => person.id)
   meter_ids = before.connections.filter_map(pipe => pipe.meter?.meter_id)
@@ -236,6 +253,17 @@ fn is_selection<T: Key + Copy>(chosen: [T], allowed: [T]) -> Bool {
   chosen.all(item => allowed.has(item)) and first_repeat(chosen) is none
 }
 
+fn new_holdings(before: Site, proposed: Plan, choices: Choices) -> List<Holding> {
+  claim if succeeds { are_right_holdings(result, before, proposed, choices) }
+  claim if fails refusal {
+    refusal is :lot_needs_customer(lot) and lacks_holder(lot, before, proposed, choices)
+  }
+
+  retired = proposed.old_lots()
+  heir = sole_customer(before.holdings.filter(holding => retired.has(holding.lot)))
+  proposed.lots.map(new => holding_of(new.lot, heir, choices))
+}
+
 fn holding_of(lot: Lot, heir: Int?, choices: Choices) -> Holding {
   chosen = choices.lots.first_where(choice => choice.lot == lot)?.customer_id
   Holding { lot, customer_id: chosen else heir else fail Refusal.lot_needs_customer(lot) }
@@ -244,6 +272,9 @@ fn holding_of(lot: Lot, heir: Int?, choices: Choices) -> Holding {
 fn relocate(person: Occupant, proposed: Plan, choices: Choices) -> Relocation {
   claim if succeeds { is_carried_over(person, result, proposed) }
   claim if succeeds { is_intended_home(result.to, person, proposed, choices) }
+  claim if fails refusal {
+    refusal == :occupant_needs_home(person.id) and lacks_home(person, proposed, choices)
+  }
 
   to = home_of(person, proposed, choices) else fail Refusal.occupant_needs_home(person.id)
   Relocation { occupant_id: person.id, from: person.lot, to, is_protected: person.is_protected }
@@ -301,6 +332,20 @@ fn path_to(connection_id: Int?, before: Site) -> List<Int> {
   pipe.upstream + [id]
 }
 
+// Returns the new shares of each of the site's connections.
+fn reshare_all(before: Site, proposed: Plan) -> List<List<Share>> {
+  claim result.size == before.connections.size
+  claim every split in result { split.is_empty() or totals_100(split) }
+  claim every i, pipe in before.connections { has_right_lots(result[i], pipe, before, proposed) }
+  claim every i, pipe in before.connections {
+    keeps_neighbours_shares(result[i], pipe, before, proposed)
+  }
+
+  runs = pipe_runs(before, proposed)
+  retired = proposed.old_lots()
+  before.connections.map(pipe => reshare(pipe, runs, retired, proposed.lots))
+}
+
 fn reshare(pipe: Connection, runs: [Run], retired: [Lot], lots: [NewLot]) -> List<Share> {
   claim every run in runs {
     if run.path.has(pipe.id) { reaches_all(result, run.ends_at, lots) }
@@ -323,6 +368,44 @@ fn reshare(pipe: Connection, runs: [Run], retired: [Lot], lots: [NewLot]) -> Lis
 // The site's lots and people once the plan has been carried out.
 data Resettled { holdings: List<Holding>, occupants: List<Relocation> }
 
+fn reroute_all(before: Site, proposed: Plan, after: Resettled, choices: Choices) -> List<Rerouted> {
+  claim if succeeds { result.size == before.connections.size }
+  claim if succeeds {
+    every pipe in result { pipe.shares.is_empty() or totals_100(pipe.shares) }
+  }
+
+  claim if succeeds {
+    every i, pipe in before.connections {
+      result[i].id == pipe.id
+        and has_right_lots(result[i].shares, pipe, before, proposed)
+        and keeps_neighbours_shares(result[i].shares, pipe, before, proposed)
+        and keeps_meter(pipe, result[i])
+        and keeps_notices(pipe, result[i])
+        and has_right_customer(pipe, result[i], before.holdings, after.holdings, choices)
+        and has_right_notices(pipe, result[i], before.holdings, after.holdings, after.occupants)
+        and every person in after.occupants { is_fair_to(person, pipe, result[i]) }
+    }
+  }
+
+  claim if fails refusal {
+    refusal is :meter_needs_customer(id) and any pipe in before.connections {
+      lacks_customer(
+        id,
+        pipe,
+        before.holdings,
+        holdings_supplied(pipe, before, proposed, after.holdings),
+        choices,
+      )
+    }
+  }
+
+  splits = reshare_all(before, proposed)
+  List.filled_by(splits.size, i => {
+    proof same_holders(splits[i], before.connections[i], before, proposed, after.holdings)
+    reroute(before.connections[i], splits[i], before, after, choices)
+  })
+}
+
 fn reroute(
   pipe: Connection,
   split: [Share],
@@ -342,6 +425,11 @@ fn reroute(
 
   claim if succeeds {
     has_right_notices(pipe, result, before.holdings, after.holdings, after.occupants)
+  }
+
+  claim if fails refusal {
+    refusal is :meter_needs_customer(id)
+      and lacks_customer(id, pipe, before.holdings, holdings_on(split, after.holdings), choices)
   }
 
   old_holders = before.holdings.filter(holding => includes(pipe.shares, holding.lot))
@@ -380,9 +468,19 @@ fn reassign_meter(meter: Meter, before: [Holding], after: [Holding], choices: Ch
 }
 
 fn lay(pipe: NewPipe, before: Site, lots: [NewLot]) -> Laid {
+  claim is_fed_as_planned(result, pipe, before)
+  claim every share in result.shares {
+    pipe.ends_at.has(share.lot) and any new in lots { new.lot == share.lot }
+  }
+
   Laid {
     location: pipe.location,
     upstream: path_to(pipe.fed_by, before),
     shares: shares.redistribute([], [], lots.filter(new => pipe.ends_at.has(new.lot))),
   }
+}
+
+fn has_water(lot: Lot, connections: [Rerouted], new_connections: [Laid]) -> Bool {
+  connections.any(pipe => includes(pipe.shares, lot))
+    or new_connections.any(pipe => includes(pipe.shares, lot))
 }

@@ -18,6 +18,34 @@ spec fn is_fed_as_planned(laid: Laid, planned: NewPipe, before: Site) -> Bool {
     and laid.upstream == feeder.upstream + [id]
 }
 
+spec fn has_right_lots(shares: [Share], pipe: Connection, before: Site, proposed: Plan) -> Bool {
+  (every share in shares { is_supplied(share.lot, pipe, before, proposed) })
+    and (every share in pipe.shares {
+      is_replaced(share.lot, proposed) or reaches(shares, share.lot)
+    })
+    and (every new in proposed.lots {
+      not is_piped_through(pipe.id, new.lot, before, proposed) or reaches(shares, new.lot)
+    })
+}
+
+spec fn keeps_neighbours_shares(
+  shares: [Share],
+  pipe: Connection,
+  before: Site,
+  proposed: Plan,
+) -> Bool {
+  opaque
+  keeps_land = any new in proposed.lots { is_piped_through(pipe.id, new.lot, before, proposed) }
+  not keeps_land
+    or every share in pipe.shares { is_replaced(share.lot, proposed) or shares.has(share) }
+}
+
+// Whether the lot belongs on the connection after the plan, as a neighbour or as a new lot.
+spec fn is_supplied(lot: Lot, pipe: Connection, before: Site, proposed: Plan) -> Bool {
+  (reaches(pipe.shares, lot) and not is_replaced(lot, proposed))
+    or (is_new(lot, proposed) and is_piped_through(pipe.id, lot, before, proposed))
+}
+
 // Whether the plan takes water to the lot by way of the connection.
 spec fn is_piped_through(connection_id: Int, lot: Lot, before: Site, proposed: Plan) -> Bool {
   by_old_pipe = any pipe in proposed.pipes {
@@ -68,6 +96,18 @@ spec fn is_intended_home(lot: Lot, person: Occupant, proposed: Plan, choices: Ch
   proposed.lots.size == 1 and lot == proposed.lots[0].lot
 }
 
+spec fn are_right_holdings(
+  lots: [Holding],
+  before: Site,
+  proposed: Plan,
+  choices: Choices,
+) -> Bool {
+  opaque
+  lots.size == proposed.lots.size and every i, holding in lots {
+    holding.lot == proposed.lots[i].lot and has_right_holder(holding, before, proposed, choices)
+  }
+}
+
 spec fn has_right_holder(holding: Holding, before: Site, proposed: Plan, choices: Choices) -> Bool {
   if choices.lots.first_where(choice => choice.lot == holding.lot) is some(choice) {
     return holding.customer_id == choice.customer_id
@@ -76,8 +116,8 @@ spec fn has_right_holder(holding: Holding, before: Site, proposed: Plan, choices
   holds_all(holding.customer_id, before.holdings.filter(each => is_replaced(each.lot, proposed)))
 }
 
-spec fn holdings_after(before: Site, proposed: Plan, outcome: Outcome) -> [Holding] {
-  before.holdings.filter(holding => not is_replaced(holding.lot, proposed)) + outcome.lots
+spec fn holdings_after(before: Site, proposed: Plan, lots: [Holding]) -> [Holding] {
+  before.holdings.filter(holding => not is_replaced(holding.lot, proposed)) + lots
 }
 
 spec fn holdings_on(shares: [Share], holdings: [Holding]) -> [Holding] {
@@ -88,7 +128,7 @@ spec fn has_right_customer(
   before: Connection,
   after: Rerouted,
   old_holdings: [Holding],
-  new_holdings: [Holding],
+  holdings: [Holding],
   choices: Choices,
 ) -> Bool {
   opaque
@@ -102,12 +142,13 @@ spec fn has_right_customer(
     meter.customer_id,
     current.customer_id,
     holdings_on(before.shares, old_holdings),
-    holdings_on(after.shares, new_holdings),
+    holdings_on(after.shares, holdings),
   )
 }
 
 // A meter is active, which takes a customer, exactly if its connection still supplies something.
 spec fn keeps_meter(before: Connection, after: Rerouted) -> Bool {
+  opaque
   match after.meter {
     none => before.meter is none
     some(:active(meter)) => before.meter?.meter_id == meter.meter_id and after.shares.size > 0
@@ -117,6 +158,7 @@ spec fn keeps_meter(before: Connection, after: Rerouted) -> Bool {
 
 // Each notice is accounted for, and one about works stands while anyone is there to be warned.
 spec fn keeps_notices(before: Connection, after: Rerouted) -> Bool {
+  opaque
   after.notices.size == before.notices.size and every i, notice in after.notices {
     notice.id == before.notices[i].id
       and notice.kind == before.notices[i].kind
@@ -125,6 +167,7 @@ spec fn keeps_notices(before: Connection, after: Rerouted) -> Bool {
 }
 
 spec fn is_fair_to(person: Relocation, before: Connection, after: Rerouted) -> Bool {
+  opaque
   is_threatened = reaches(after.shares, person.to) and any notice in after.notices {
     notice.kind == :disconnection and notice.cancellation is none
   }
@@ -136,7 +179,7 @@ spec fn has_right_notices(
   before: Connection,
   after: Rerouted,
   old_holdings: [Holding],
-  new_holdings: [Holding],
+  holdings: [Holding],
   people: [Relocation],
 ) -> Bool {
   opaque
@@ -145,7 +188,7 @@ spec fn has_right_notices(
     reaches(after.shares, person.to) and not reaches(before.shares, person.from)
   }
 
-  has_new_customer = any holding in holdings_on(after.shares, new_holdings) {
+  has_new_customer = any holding in holdings_on(after.shares, holdings) {
     not holds_some(holding.customer_id, holdings_on(before.shares, old_holdings))
   }
 
@@ -159,6 +202,106 @@ spec fn has_right_notices(
       some(:reaches_new_people) =>
         notice.kind == :disconnection and has_newcomer and not has_protected
       some(:by_officer) => false
+    }
+  }
+}
+
+// ## Refusals
+
+spec fn are_about_plan(choices: Choices, before: Site, proposed: Plan) -> Bool {
+  opaque
+  values.are_distinct(choices.lots.map(choice => choice.lot))
+    and values.are_distinct(choices.occupants.map(choice => choice.occupant_id))
+    and values.are_distinct(choices.meters.map(choice => choice.meter_id))
+    and (every choice in choices.lots { is_new(choice.lot, proposed) })
+    and (every choice in choices.occupants { is_displaced(choice.occupant_id, before, proposed) })
+    and (every choice in choices.meters { is_on_site(choice.meter_id, before) })
+}
+
+spec fn is_displaced(occupant_id: Int, before: Site, proposed: Plan) -> Bool {
+  any person in before.occupants {
+    person.id == occupant_id and is_replaced(person.lot, proposed)
+  }
+}
+
+spec fn is_on_site(meter_id: Int, before: Site) -> Bool {
+  any pipe in before.connections { pipe.meter?.meter_id == meter_id }
+}
+
+spec fn lacks_holder(lot: Lot, before: Site, proposed: Plan, choices: Choices) -> Bool {
+  opaque
+  is_new(lot, proposed) and every customer_id: Int {
+    not has_right_holder(Holding { lot, customer_id }, before, proposed, choices)
+  }
+}
+
+spec fn lacks_home(person: Occupant, proposed: Plan, choices: Choices) -> Bool {
+  is_replaced(person.lot, proposed)
+    and every new in proposed.lots { not is_intended_home(new.lot, person, proposed, choices) }
+}
+
+spec fn holdings_supplied(
+  pipe: Connection,
+  before: Site,
+  proposed: Plan,
+  holdings: [Holding],
+) -> [Holding] {
+  holdings.filter(each => is_supplied(each.lot, pipe, before, proposed))
+}
+
+// Whether neither the officer nor the usual rule says who answers for the meter of these holders.
+spec fn lacks_customer(
+  meter_id: Int,
+  pipe: Connection,
+  old_holdings: [Holding],
+  holders: [Holding],
+  choices: Choices,
+) -> Bool {
+  opaque
+  meter = pipe.meter else return false
+  old_holders = holdings_on(pipe.shares, old_holdings)
+  meter.meter_id == meter_id
+    and (every choice in choices.meters { choice.meter_id != meter_id })
+    and every id: Int {
+      not meter_rules.is_responsible(id, meter.customer_id, old_holders, holders)
+    }
+}
+
+// ## Lemmas
+
+proof fn same_holders(
+  shares: [Share],
+  pipe: Connection,
+  before: Site,
+  proposed: Plan,
+  holdings: [Holding],
+) {
+  require has_right_lots(shares, pipe, before, proposed)
+  claim holdings_on(shares, holdings) == holdings_supplied(pipe, before, proposed, holdings)
+}
+
+proof fn feeders_supply_new_pipes(
+  connections: [Rerouted],
+  laid: [Laid],
+  before: Site,
+  proposed: Plan,
+) {
+  require connections.size == before.connections.size and laid.size == proposed.new_pipes.size
+  require every i, pipe in before.connections {
+    connections[i].id == pipe.id and has_right_lots(connections[i].shares, pipe, before, proposed)
+  }
+
+  require every i, pipe in proposed.new_pipes {
+    is_fed_as_planned(laid[i], pipe, before) and every share in laid[i].shares {
+      is_new(share.lot, proposed) and pipe.ends_at.has(share.lot)
+    }
+  }
+
+  claim every pipe in laid {
+    every above in connections {
+      if pipe.upstream.has(above.id) {
+        every share in pipe.shares { reaches(above.shares, share.lot) }
+      }
     }
   }
 }

@@ -24,11 +24,20 @@ pub type Paging = owned.Wanted<100>
 pub data Added is Json, Row { id: Int }
 
 pub fn first_repeat<T: Key + Copy>(items: [T]) -> T? {
+  claim (result is none) == are_distinct(items)
+
   var seen = Set<T>()
-  for item in items {
+  for at, item in items {
+    invariant are_distinct(items[..at])
+    invariant every other: T { seen.has(other) == items[..at].has(other) }
+
     if seen.has(item) { return item }
     seen.add(item)
   }
 
   none
+}
+
+pub spec fn are_distinct<T: Exact + Equal>(items: [T]) -> Bool {
+  every i in 0..items.size { not items[..i].has(items[i]) }
 }
