@@ -142,6 +142,19 @@ pub fn work_out(before: Site, proposed: Plan, choices: Choices) -> Outcome {
     }
   }
 
+  // The rest is divided fairly, to within 0.01.
+  claim if succeeds {
+    every i, pipe in before.connections {
+      is_shared_fairly(result.connections[i].shares, pipe, before, proposed)
+    }
+  }
+
+  claim if succeeds {
+    every i, pipe in proposed.new_pipes {
+      is_laid_fairly(result.new_connections[i], pipe, proposed.lots)
+    }
+  }
+
   // Meters and notices stay with their connections.
   claim if succeeds {
     every i, pipe in before.connections {
@@ -341,6 +354,8 @@ fn reshare_all(before: Site, proposed: Plan) -> List<List<Share>> {
     keeps_neighbours_shares(result[i], pipe, before, proposed)
   }
 
+  claim every i, pipe in before.connections { is_shared_fairly(result[i], pipe, before, proposed) }
+
   runs = pipe_runs(before, proposed)
   retired = proposed.old_lots()
   before.connections.map(pipe => reshare(pipe, runs, retired, proposed.lots))
@@ -360,8 +375,15 @@ fn reshare(pipe: Connection, runs: [Run], retired: [Lot], lots: [NewLot]) -> Lis
     every share in pipe.shares { retired.has(share.lot) or result.has(share) }
   }
 
+  claim shares.are_fair(
+    result,
+    pipe.shares.filter(share => not retired.has(share.lot)),
+    lots.filter(new => carries(runs, pipe.id, new.lot)),
+  )
+
   through = runs.filter(run => run.path.has(pipe.id))
   joining = lots.filter(new => through.any(run => run.ends_at.has(new.lot)))
+  prove joining == lots.filter(new => carries(runs, pipe.id, new.lot))
   shares.redistribute(pipe.shares, retired, joining)
 }
 
@@ -379,6 +401,7 @@ fn reroute_all(before: Site, proposed: Plan, after: Resettled, choices: Choices)
       result[i].id == pipe.id
         and has_right_lots(result[i].shares, pipe, before, proposed)
         and keeps_neighbours_shares(result[i].shares, pipe, before, proposed)
+        and is_shared_fairly(result[i].shares, pipe, before, proposed)
         and keeps_meter(pipe, result[i])
         and keeps_notices(pipe, result[i])
         and has_right_customer(pipe, result[i], before.holdings, after.holdings, choices)
@@ -468,7 +491,7 @@ fn reassign_meter(meter: Meter, before: [Holding], after: [Holding], choices: Ch
 }
 
 fn lay(pipe: NewPipe, before: Site, lots: [NewLot]) -> Laid {
-  claim is_fed_as_planned(result, pipe, before)
+  claim is_fed_as_planned(result, pipe, before) and is_laid_fairly(result, pipe, lots)
   claim every share in result.shares {
     pipe.ends_at.has(share.lot) and any new in lots { new.lot == share.lot }
   }

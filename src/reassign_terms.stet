@@ -40,6 +40,20 @@ spec fn keeps_neighbours_shares(
     or every share in pipe.shares { is_replaced(share.lot, proposed) or shares.has(share) }
 }
 
+spec fn is_shared_fairly(split: [Share], pipe: Connection, before: Site, proposed: Plan) -> Bool {
+  opaque
+  shares.are_fair(
+    split,
+    pipe.shares.filter(share => not is_replaced(share.lot, proposed)),
+    proposed.lots.filter(new => is_piped_through(pipe.id, new.lot, before, proposed)),
+  )
+}
+
+spec fn is_laid_fairly(laid: Laid, planned: NewPipe, lots: [NewLot]) -> Bool {
+  opaque
+  shares.are_fair(laid.shares, [], lots.filter(new => planned.ends_at.has(new.lot)))
+}
+
 // Whether the lot belongs on the connection after the plan, as a neighbour or as a new lot.
 spec fn is_supplied(lot: Lot, pipe: Connection, before: Site, proposed: Plan) -> Bool {
   (reaches(pipe.shares, lot) and not is_replaced(lot, proposed))

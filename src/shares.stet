@@ -34,6 +34,8 @@ pub fn redistribute(before: [Share], retired: [Lot], joining: [NewLot]) -> List<
     every share in before { retired.has(share.lot) or result.has(share) }
   }
 
+  claim are_fair(result, before.filter(share => not retired.has(share.lot)), joining)
+
   neighbours = before.filter(share => not retired.has(share.lot))
   if not joining.is_empty() {
     freed = 100 - neighbours.sum(share => share.percent)
@@ -43,9 +45,15 @@ pub fn redistribute(before: [Share], retired: [Lot], joining: [NewLot]) -> List<
 
   if neighbours.is_empty() { return [] }
   are_all_zero = neighbours.all(share => share.percent == 0)
-  divide(100, neighbours.map(share => {
+  weights = neighbours.map(share => {
     Weight { lot: share.lot, weight: if are_all_zero { 1 } else { share.percent.units } }
-  }))
+  })
+
+  spec borne = neighbours.sum(share => share.percent.units)
+  prove are_all_zero == (borne == 0)
+  prove if are_all_zero { weights.sum(each => each.weight) == neighbours.size }
+  prove if not are_all_zero { weights.sum(each => each.weight) == borne }
+  divide(100, weights)
 }
 
 data Weight { lot: Lot, weight: Size }
@@ -53,8 +61,46 @@ data Weight { lot: Lot, weight: Size }
 fn divide(amount: Portion, among: [Weight]) -> List<Share> {
   claim result.sum(share => share.percent) == amount
   claim result.size == among.size and every i in 0..among.size { result[i].lot == among[i].lot }
+  claim every i in 0..among.size {
+    is_in_proportion(result[i], amount.units, among[i].weight, among.sum(each => each.weight))
+  }
 
   percents = Percent.split_by_weights(amount, among.map(each => Int(each.weight)))
     else panic("some lot has a weight")
   List.filled_by(among.size, i => Share { lot: among[i].lot, percent: percents[i] })
+}
+
+// ## Terms for claims
+
+// Whether the share is less than 0.01 from `weight` parts in `whole` of an amount.
+spec fn is_in_proportion(share: Share, hundredths: Int, weight: Int, whole: Int) -> Bool {
+  opaque
+  -whole < share.percent.units * whole - hundredths * weight < whole
+}
+
+// The lots that join divide what the neighbours don't bear, by entitlement. If none joins, the
+// neighbours divide it all, in proportion to what they bore, or equally if that was nothing.
+pub spec fn are_fair(shares: [Share], neighbours: [Share], joining: [NewLot]) -> Bool {
+  opaque
+  borne = neighbours.sum(share => share.percent.units)
+  if joining.size > 0 {
+    whole = joining.sum(new => new.entitlement)
+    return every new in joining {
+      has_part(shares, new.lot, 10_000 - borne, new.entitlement, whole)
+    }
+  }
+
+  every neighbour in neighbours {
+    if borne == 0 {
+      has_part(shares, neighbour.lot, 10_000, 1, neighbours.size)
+    } else {
+      has_part(shares, neighbour.lot, 10_000, neighbour.percent.units, borne)
+    }
+  }
+}
+
+spec fn has_part(shares: [Share], lot: Lot, hundredths: Int, weight: Int, whole: Int) -> Bool {
+  any share in shares {
+    share.lot == lot and is_in_proportion(share, hundredths, weight, whole)
+  }
 }
