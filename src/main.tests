@@ -5,10 +5,11 @@ import sim
 import sql
 import server/scenarios { Reply, TestClient }
 import server/test_db
+import ./model
 import ./plan { NewLot, NewPipe, OldLot, Pipe, Plan }
-import ./reassign
+import ./reassign { Choices }
 import ./scenes { connect, new_meter, new_occupant, new_street, new_user, with_server }
-import ./site
+import ./site { Site }
 import ./values { Lot }
 
 with scenarios
@@ -70,22 +71,56 @@ fn any_plan(edit rng: Rng, step: Int) -> Plan {
   proposed
 }
 
-// Returns whether the plan was approved.
-fn try_plan(edit rng: Rng, officer: TestClient, developer: TestClient, step: Int) -> Bool {
-  proposed = any_plan(edit rng, step)
-  id = scenes.added(developer.post("/changes", json.encode(proposed)))
-  var choices = reassign.Choices {}
+fn any_choices(edit rng: Rng, before: Site, proposed: Plan) -> Choices {
+  var choices = Choices {}
   for lot in some_of(edit rng, proposed.new_lots()) {
     choices.lots.push(site.Holding { lot, customer_id: 1 + rng.below(2) })
   }
 
-  reply = officer.post("/changes/{id}/approve", json.encode(choices))
-  if reply.status() == 200 { return true }
+  for person in before.occupants {
+    if proposed.old_lots().has(person.lot) and rng.below(4) == 0 {
+      lot = pick(edit rng, proposed.new_lots())
+      choices.occupants.push(reassign.Home { occupant_id: person.id, lot })
+    }
+  }
 
-  // A refusal by one of the database's rules would mean that the outcome was wrong.
-  expect scenes.refusal(reply) is "left_without_water" | "lot_needs_customer"
-    | "meter_needs_customer"
-  false
+  for meter in before.connections.filter_map(pipe => pipe.meter) {
+    if rng.below(4) == 0 {
+      choices.meters.push(site.Meter { ..meter, customer_id: 1 + rng.below(3) })
+    }
+  }
+
+  choices
+}
+
+table code_of(refusal: reassign.Refusal) -> Str {
+  :stray_choice            => "stray_choice"
+  :lot_needs_customer(_)   => "lot_needs_customer"
+  :occupant_needs_home(_)  => "occupant_needs_home"
+  :meter_needs_customer(_) => "meter_needs_customer"
+  :left_without_water(_)   => "left_without_water"
+}
+
+// `work_out` is proved, so this checks what the server gives it, and does with its answer. Returns
+// whether the plan was approved.
+fn try_plan(edit rng: Rng, officer: TestClient, developer: TestClient, step: Int) -> Bool {
+  var register = model.stored()
+  proposed = any_plan(edit rng, step)
+  before = register.site_of(proposed)
+  choices = any_choices(edit rng, before, proposed)
+  id = scenes.added(developer.post("/changes", json.encode(proposed)))
+  reply = officer.post("/changes/{id}/approve", json.encode(choices))
+  outcome = reassign.work_out(before, proposed, choices) catch refusal {
+    expect scenes.refusal(reply) == code_of(refusal)
+    expect refusal is :left_without_water(_) | :lot_needs_customer(_) | :meter_needs_customer(_)
+    model.expect_stored(register)
+    return false
+  }
+
+  expect reply.json_at("outcome") == json.encode(outcome)
+  register.carry_out(id, proposed, outcome)
+  model.expect_stored(register)
+  true
 }
 
 fn everyday_request(edit rng: Rng, officer: TestClient) -> Reply {
