@@ -1,14 +1,17 @@
-// Takes a small street through a random history, and checks the stored rows after each step.
+// Takes a small street through a random history, and after each step compares every stored row
+// with the model's.
 import json
 import random { Rng }
 import sim
 import sql
 import server/scenarios { Reply, TestClient }
 import server/test_db
-import ./model
+import ./everyday
+import ./model { Register }
 import ./plan { NewLot, NewPipe, OldLot, Pipe, Plan }
 import ./reassign { Choices }
 import ./scenes { connect, new_meter, new_occupant, new_street, new_user, with_server }
+import ./shares { Share }
 import ./site { Site }
 import ./values { Lot }
 
@@ -19,8 +22,11 @@ fn texts(query: Sql) -> List<Text> {
   test_db.rows(query).map(row => row[0] else panic("the column isn't null"))
 }
 
-fn numbers(query: Sql) -> List<Int> { texts(query).map(text => number(text)) }
-fn number(text: Str) -> Int { text.to_int() else panic("it's a number") }
+// A refused request may have used up an id.
+fn next_connection_id() -> Int {
+  texts("select last_value + 1 from connection_id_seq")[0].to_int() else panic("it's a number")
+}
+
 fn pick<T: Copy>(edit rng: Rng, items: [T]) -> T { items[rng.below(items.size)] }
 
 fn some_of<T: Copy>(edit rng: Rng, items: [T]) -> List<T> {
@@ -32,24 +38,20 @@ fn some_of<T: Copy>(edit rng: Rng, items: [T]) -> List<T> {
   chosen
 }
 
-fn any_lot(edit rng: Rng) -> Lot {
-  pick(edit rng, texts("select lot from property where not is_retired order by lot"))
+fn any_lot(edit rng: Rng, register: Register) -> Lot {
+  pick(edit rng, register.properties.filter(row => row.retired_by_change is none)).lot
 }
 
-fn pipes_to(lots: [Lot]) -> List<Int> {
-  var ids = List<Int>()
-  for supply in texts("select connection_id || ' ' || lot from supply order by 1") {
-    (id, lot) = supply.cut(' ')
-    if lots.any(each => lot == each) { _ = ids.push_unique(number(id)) }
-  }
-
-  ids
+fn one_or_two_lots(edit rng: Rng, register: Register) -> List<Lot> {
+  Set.of([any_lot(edit rng, register), any_lot(edit rng, register)][rng.below(2)..]).keys()
 }
 
-fn any_plan(edit rng: Rng, step: Int) -> Plan {
-  old_lots = Set.of([any_lot(edit rng), any_lot(edit rng)][rng.below(2)..]).keys()
+// ## Plans
+
+fn any_plan(edit rng: Rng, register: Register, step: Int) -> Plan {
+  old_lots = one_or_two_lots(edit rng, register)
   names: List<Lot> = List.filled_by(1 + rng.below(3), i => Lot("{i}SP{step}"))
-  pipe_ids = pipes_to(old_lots)
+  pipe_ids = register.pipes_to(old_lots).map(pipe => pipe.id)
   var proposed = Plan { replaces: [], lots: [], pipes: [] }
   for lot in old_lots {
     proposed.replaces.push(OldLot { lot, occupants_to: pick(edit rng, names) })
@@ -105,9 +107,10 @@ table code_of(refusal: reassign.Refusal) -> Str {
 // whether the plan was approved.
 fn try_plan(edit rng: Rng, officer: TestClient, developer: TestClient, step: Int) -> Bool {
   var register = model.stored()
-  proposed = any_plan(edit rng, step)
+  proposed = any_plan(edit rng, register, step)
   before = register.site_of(proposed)
   choices = any_choices(edit rng, before, proposed)
+  next_id = next_connection_id()
   id = scenes.added(developer.post("/changes", json.encode(proposed)))
   reply = officer.post("/changes/{id}/approve", json.encode(choices))
   outcome = reassign.work_out(before, proposed, choices) catch refusal {
@@ -118,22 +121,63 @@ fn try_plan(edit rng: Rng, officer: TestClient, developer: TestClient, step: Int
   }
 
   expect reply.json_at("outcome") == json.encode(outcome)
-  register.carry_out(id, proposed, outcome)
+  register.carry_out(id, proposed, outcome, next_id)
   model.expect_stored(register)
   true
 }
 
-fn everyday_request(edit rng: Rng, officer: TestClient) -> Reply {
-  occupant = 1 + rng.below(3)
-  pipe = pick(edit rng, numbers("select id from connection order by id"))
-  match rng.below(6) {
-    0 => officer.put("/occupants/{occupant}/protections/medical", "")
-    1 => scenes.move(officer, occupant, any_lot(edit rng))
-    2 => scenes.share_out(officer, pipe, "{any_lot(edit rng)}=100")
-    else => scenes.serve_notice(officer, pipe, "disconnection")
+// ## Everyday requests
+
+fn shares_among(lots: [Lot]) -> List<Share> {
+  List.filled_by(lots.size, i => {
+    Share { lot: lots[i], percent: shares.Percent(if i == 0 { 101 - lots.size } else { 1 }) }
+  })
+}
+
+// Returns none if the register has nothing for the kind of request that was drawn.
+fn any_request(edit rng: Rng, register: Register) -> everyday.Request? {
+  lot = any_lot(edit rng, register)
+  customer_id = 1 + rng.below(3)
+  pipe_id = pick(edit rng, register.connections + register.pipes_to([lot])).id
+  kept = some_of(edit rng, register.lots_on(pipe_id))
+  occupant_id = rng.choice(register.occupants.map(person => person.id))
+  meter_id = rng.choice(register.meters.filter(meter => meter.is_active).map(meter => meter.id))
+  notice_id = rng.choice(register.notices.map(notice => notice.id))
+  ground: Text = pick(edit rng, ["life_support", "medical"])
+  match rng.below(22) {
+    0 | 1 => :sell(lot, customer_id)
+    2 => :add_note(lot, pick(edit rng, ["Dog", "Gate"]))
+    3 => :connect(if rng.below(2) == 0 { pipe_id } else { none }, shares_among([lot]))
+    4 => :share_out(pipe_id, shares_among(kept))
+    5 => :share_out(pipe_id, shares_among(Set.of(kept + [lot]).keys()))
+    6 | 7 => :fit_meter(pipe_id, customer_id)
+    8 => :assign_meter(try meter_id, customer_id)
+    9 => :retire_meter(try meter_id)
+    10 => :move_in(lot)
+    11 | 12 => :move(try occupant_id, lot)
+    13 => :move_out(try occupant_id)
+    14 => :protect(model.Protection { occupant_id: try occupant_id, ground })
+    15 => :end_protection(try rng.choice(register.protections))
+    16 => :finish_notice(try notice_id)
+    17 => :cancel_notice(try notice_id)
+    18 => :serve_notice(pipe_id, :works)
+    else => :serve_notice(pipe_id, :disconnection)
   }
 }
 
+fn try_request(edit rng: Rng, officer: TestClient) {
+  before = model.stored()
+  request = any_request(edit rng, before) else return
+  reply = everyday.send(request, officer)
+  new_id = if reply.status() == 201 { reply.int_at("id") } else { 0 }
+  expected = everyday.expected_after(request, before, new_id)
+  expect (reply.status(), expected is none) is (201 | 204, false) | (409, true)
+  model.expect_stored(expected else before)
+}
+
+// ## The history
+
+// These come straight from the spec, in case the model and the server share a mistake.
 const broken_rules: Sql = """
   with recursive feeds (connection_id, lot) as (
     select connection_id, lot from supply
@@ -145,13 +189,9 @@ const broken_rules: Sql = """
   union select 'disconnected' from notice join feeds using (connection_id) join occupant using (lot)
     where kind = 'disconnection' and status = 'standing'
       and occupant.id in (select occupant_id from protection)
-  union select 'protection lost' where 1 not in (select occupant_id from protection)
-  union select 'occupant lost' where (select count(*) from occupant) <> 3
-  union select 'note lost' where 3 <>
-    (select count(distinct text) from access_note join property using (lot) where not is_retired)
   """
 
-test "the rules hold through any history of splits, mergers, moves and notices" (seed: sim.Seed) {
+test "the rules hold through any history of plans and everyday requests" (seed: sim.Seed) {
   set_time_limit(5m)
   with_server(() => {
     (officer, developer) = (new_street(["A", "B", "C"]), new_user("dev", "developer"))
@@ -170,8 +210,11 @@ test "the rules hold through any history of splits, mergers, moves and notices" 
     scenes.grant_protection(officer, 1)
     var rng = random.new(u64(seed)), approvals = 0
     for step in 0..20 {
-      expect everyday_request(edit rng, officer).status() is 201 | 204 | 409
-      expect texts(broken_rules) == []
+      for _ in 0..3 {
+        try_request(edit rng, officer)
+        expect texts(broken_rules) == []
+      }
+
       if try_plan(edit rng, officer, developer, step) { approvals += 1 }
       expect texts(broken_rules) == []
     }

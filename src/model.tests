@@ -91,11 +91,38 @@ pub fn Register.pipes_to(self, lots: [Lot]) -> List<Connection> {
   @connections.filter(pipe => @lots_on(pipe.id).any(lot => lots.has(lot)))
 }
 
-fn Register.replace_shares(edit self, connection_id: Int, split: [Share]) {
+pub fn Register.replace_shares(edit self, connection_id: Int, split: [Share]) {
   @supplies.retain(row => row.connection_id != connection_id)
   for share in split {
     @supplies.push(Supply { connection_id, lot: share.lot, percent: share.percent })
   }
+}
+
+// Returns the connections from the main down to this one, by following each to its feeder.
+pub fn Register.path_to(self, connection_id: Int?) -> List<Int> {
+  pipe = @connections.first_where(each => each.id == connection_id) else return []
+  @path_to(pipe.fed_by) + [pipe.id]
+}
+
+pub fn Register.is_protected(self, occupant_id: Int) -> Bool {
+  @protections.any(row => row.occupant_id == occupant_id)
+}
+
+// Whether a protected occupant's water comes through the connection.
+pub fn Register.is_covered(self, connection_id: Int) -> Bool {
+  homes = @occupants.filter(person => @is_protected(person.id)).map(person => person.lot)
+  @supplies.any(row => homes.has(row.lot) and @path_to(row.connection_id).has(connection_id))
+}
+
+// Whether the rows may be saved.
+pub fn Register.is_sound(self) -> Bool {
+  all_have_water = @occupants.all(person => @supplies.any(row => row.lot == person.lot))
+  are_fed = @supplies.all(row => @path_to(row.connection_id).all(id => @lots_on(id).has(row.lot)))
+  metered = @meters.filter(meter => meter.is_active).map(meter => meter.connection_id)
+  all_have_water
+    and are_fed
+    and Set.of(metered).size == metered.size
+    and metered.all(id => @shares_of(id).sum(share => share.percent) == 100)
 }
 
 // ## Approvals
@@ -125,12 +152,14 @@ pub fn Register.site_of(self, proposed: Plan) -> Site {
   }
 }
 
-fn Register.is_protected(self, occupant_id: Int) -> Bool {
-  @protections.any(row => row.occupant_id == occupant_id)
-}
-
-// Makes the changes that an approval should save.
-pub fn Register.carry_out(edit self, change_id: Int, proposed: Plan, outcome: Outcome) {
+// Makes the changes that an approval should save. New connections are numbered from `next_id`.
+pub fn Register.carry_out(
+  edit self,
+  change_id: Int,
+  proposed: Plan,
+  outcome: Outcome,
+  next_id: Int,
+) {
   old_lots = proposed.old_lots()
   for edit row in @properties {
     if old_lots.has(row.lot) { row.retired_by_change = change_id }
@@ -150,8 +179,8 @@ pub fn Register.carry_out(edit self, change_id: Int, proposed: Plan, outcome: Ou
   }
 
   for pipe in outcome.connections { @reroute(pipe) }
-  for pipe in outcome.new_connections {
-    id = @connections.size + 1
+  for i, pipe in outcome.new_connections {
+    id = next_id + i
     fed_by = pipe.upstream.last()
     @connections.push(Connection { id, location: pipe.location, fed_by, upstream: pipe.upstream })
     @replace_shares(id, pipe.shares)

@@ -97,7 +97,7 @@ pub fn meter_of(officer: TestClient, connection_id: Int) -> Text {
   "customer {reply.int_at("items.0.customer_id")}"
 }
 
-fn occupant_json(lot: Str, name: Str) -> Text {
+pub fn occupant_json(lot: Str, name: Str) -> Text {
   json.object().put("lot", lot).put("name", name).put("phone", "0491 570 006").finish()
 }
 

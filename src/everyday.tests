@@ -1,0 +1,149 @@
+// The requests that change the register without a plan, and what NOTES.md says that each does.
+import json
+import server/scenarios { Reply, TestClient }
+import ./model { Register }
+import ./notices { Cancellation, Kind }
+import ./scenes
+import ./shares { Share }
+import ./values { Lot }
+
+pub type Request =
+  | sell(lot: Lot, buyer_id: Int)
+  | add_note(lot: Lot, text: Text)
+  | connect(fed_by: Int?, split: List<Share>)
+  | share_out(connection_id: Int, split: List<Share>)
+  | fit_meter(connection_id: Int, customer_id: Int)
+  | assign_meter(id: Int, customer_id: Int)
+  | retire_meter(id: Int)
+  | move_in(lot: Lot)
+  | move(occupant_id: Int, lot: Lot)
+  | move_out(occupant_id: Int)
+  | protect(model.Protection)
+  | end_protection(model.Protection)
+  | serve_notice(connection_id: Int, kind: Kind)
+  | finish_notice(id: Int)
+  | cancel_notice(id: Int)
+
+pub fn send(request: Request, officer: TestClient) -> Reply {
+  body = json.object()
+  match request {
+    :sell(lot, buyer_id) => officer.put(
+      "/properties/{lot}",
+      body.put("address", "Sold").put("customer_id", buyer_id).finish(),
+    )
+    :add_note(lot, text) => officer.post("/properties/{lot}/notes", body.put("text", text).finish())
+    :connect(fed_by, split) => officer.post(
+      "/connections",
+      body.put("location", "Lane").put("fed_by", fed_by).put("shares", split).finish(),
+    )
+    :share_out(id, split) =>
+      officer.put("/connections/{id}/shares", body.put("shares", split).finish())
+    :fit_meter(id, customer_id) => officer.post(
+      "/connections/{id}/meters",
+      body.put("serial", "M{id}").put("customer_id", customer_id).finish(),
+    )
+    :assign_meter(id, customer_id) =>
+      officer.put("/meters/{id}/customer", body.put("customer_id", customer_id).finish())
+    :retire_meter(id) => officer.post("/meters/{id}/retire", "")
+    :move_in(lot) => officer.post("/occupants", scenes.occupant_json(lot, "Tom"))
+    :move(id, lot) => scenes.move(officer, id, lot)
+    :move_out(id) => officer.delete("/occupants/{id}")
+    :protect(row) => officer.put("/occupants/{row.occupant_id}/protections/{row.ground}", "")
+    :end_protection(row) => officer.delete("/occupants/{row.occupant_id}/protections/{row.ground}")
+    :serve_notice(id, kind) => scenes.serve_notice(officer, id, kind.name)
+    :finish_notice(id) => officer.post("/notices/{id}/finish", "")
+    :cancel_notice(id) => officer.post("/notices/{id}/cancel", "")
+  }
+}
+
+// Returns the register after the request, or none if that should be refused. A row that it adds
+// gets `new_id`.
+pub fn expected_after(request: Request, take register: Register, new_id: Int) -> Register? {
+  match request {
+    :sell(lot, buyer_id) => sell(edit register, lot, buyer_id)
+    :add_note(lot, text) => register.notes.push(model.Note { lot, text, written_for: lot })
+    :connect(fed_by, split) => {
+      upstream = register.path_to(fed_by)
+      register.connections.push(model.Connection { id: new_id, location: "Lane", fed_by, upstream })
+      register.replace_shares(new_id, split)
+    }
+    :share_out(id, split) => share_out(edit register, id, split)
+    :fit_meter(id, customer_id) => register.meters.push(model.Meter {
+      id: new_id,
+      connection_id: id,
+      serial: "M{id}",
+      customer_id,
+    })
+    :assign_meter(id, customer_id) => for edit meter in register.meters {
+      if meter.id == id { meter.customer_id = customer_id }
+    }
+    :retire_meter(id) => for edit meter in register.meters {
+      if meter.id == id { meter.is_active = false }
+    }
+    :move_in(lot) => register.occupants.push(model.Occupant { id: new_id, lot, name: "Tom" })
+    :move(id, lot) => for edit person in register.occupants {
+      if person.id == id { person.lot = lot }
+    }
+    :move_out(id) => {
+      if register.is_protected(id) { return none }
+      register.occupants.retain(person => person.id != id)
+    }
+    :protect(row) => _ = register.protections.push_unique(row)
+    :end_protection(row) => register.protections.retain(each => each != row)
+    :serve_notice(connection_id, kind) => {
+      if kind == :disconnection and register.is_covered(connection_id) { return none }
+      register.notices.push(model.Notice { id: new_id, connection_id, kind })
+    }
+    :finish_notice(id) | :cancel_notice(id) => {
+      edit notice = register.notices.first_where(row => row.id == id and row.status == :standing)
+        else return none
+      if request is :finish_notice(_) {
+        notice.status = :finished
+      } else {
+        notice.cancel(:by_officer)
+      }
+    }
+  }
+
+  enforce_protections(edit register)
+  if register.is_sound() { register } else { none }
+}
+
+fn sell(edit register: Register, lot: Lot, buyer_id: Int) {
+  own_pipes = register.connections.map(pipe => pipe.id).filter(id => register.lots_on(id) == [lot])
+  edit property =
+    register.properties.first_where(row => row.lot == lot) else panic("it's registered")
+  for edit meter in register.meters {
+    is_sellers = meter.is_active and meter.customer_id == property.customer_id
+    if is_sellers and own_pipes.has(meter.connection_id) { meter.customer_id = buyer_id }
+  }
+
+  property.address = "Sold"
+  property.customer_id = buyer_id
+}
+
+fn share_out(edit register: Register, id: Int, split: [Share]) {
+  gains_lot = split.any(share => not register.lots_on(id).has(share.lot))
+  register.replace_shares(id, split)
+  enforce_protections(edit register)
+  if gains_lot {
+    cancel_notices(edit register, id, [:disconnection], :reaches_new_people)
+  }
+
+  if split.is_empty() {
+    cancel_notices(edit register, id, Kind.all, :connection_capped)
+  }
+}
+
+fn enforce_protections(edit register: Register) {
+  for id in register.connections.map(pipe => pipe.id).filter(id => register.is_covered(id)) {
+    cancel_notices(edit register, id, [:disconnection], :protected_occupant)
+  }
+}
+
+fn cancel_notices(edit register: Register, connection_id: Int, kinds: [Kind], why: Cancellation) {
+  for edit notice in register.notices {
+    is_meant = notice.connection_id == connection_id and kinds.has(notice.kind)
+    if is_meant and notice.status == :standing { notice.cancel(why) }
+  }
+}
