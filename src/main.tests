@@ -10,7 +10,7 @@ import ./everyday
 import ./model { Register }
 import ./plan { NewLot, NewPipe, OldLot, Pipe, Plan }
 import ./reassign { Choices }
-import ./scenes { connect, new_meter, new_occupant, new_street, new_user, with_server }
+import ./scenes { column, connect, new_meter, new_occupant, new_street, new_user, with_server }
 import ./shares { Share }
 import ./site { Site }
 import ./values { Lot }
@@ -175,6 +175,35 @@ fn try_request(edit rng: Rng, officer: TestClient) {
   model.expect_stored(expected else before)
 }
 
+// ## Crews
+
+fn check_impact(crew: TestClient, register: Register, closed: Int) {
+  reply = crew.get("/connections/{closed}/impact")
+  below = register.connections.map(pipe => pipe.id).filter(id => register.path_to(id).has(closed))
+  lots = Set.of(below.flat_map(id => register.lots_on(id))).keys().sorted()
+  expect column(reply, "properties", "lot") == lots
+  expect reply.json_at("is_protected") == "{register.is_covered(closed)}"
+
+  same_supply = register.path_to(closed) + below
+  for i, lot in lots {
+    people = register.occupants.filter(person => person.lot == lot)
+    expect column(reply, "properties.{i}.occupants", "id") == people.map(person => "{person.id}")
+    expect column(reply, "properties.{i}.occupants", "needs_life_support") == people.map(person => {
+      "{register.protections.has(model.Protection { occupant_id: person.id, ground: "life_support" })}"
+    })
+
+    has_other_supply = register.pipes_to([lot]).any(pipe => not same_supply.has(pipe.id))
+    expect reply.json_at("properties.{i}.has_other_supply") == "{has_other_supply}"
+  }
+
+  meters = register.meters.filter(meter => meter.is_active and below.has(meter.connection_id))
+  expect column(reply, "meters", "serial").sorted() == meters.map(meter => meter.serial).sorted()
+  notes = register.notes.filter(note => lots.has(note.lot))
+  expect Set.of(column(reply, "access_notes", "text")) == Set.of(notes.map(note => note.text))
+  standing = register.notices.filter(row => row.connection_id == closed and row.status == :standing)
+  expect column(reply, "notices", "id") == standing.map(notice => "{notice.id}")
+}
+
 // ## The history
 
 // These come straight from the spec, in case the model and the server share a mistake.
@@ -195,6 +224,7 @@ test "the rules hold through any history of plans and everyday requests" (seed: 
   set_time_limit(5m)
   with_server(() => {
     (officer, developer) = (new_street(["A", "B", "C"]), new_user("dev", "developer"))
+    crew = new_user("cam", "crew")
     common = connect(officer, "A=70 B=30")
     for pipe in [common, connect(officer, "A=100", common), connect(officer, "C=100")] {
       _ = new_meter(officer, pipe, 3)
@@ -217,6 +247,8 @@ test "the rules hold through any history of plans and everyday requests" (seed: 
 
       if try_plan(edit rng, officer, developer, step) { approvals += 1 }
       expect texts(broken_rules) == []
+      register = model.stored()
+      check_impact(crew, register, pick(edit rng, register.connections).id)
     }
 
     expect approvals >= 5
