@@ -168,6 +168,41 @@ test "an occupant or a note that's added during an approval is carried over or r
   })
 }
 
+test "a plan that's withdrawn or rejected during its approval is decided once" {
+  with_server(() => {
+    (officer, developer) = house()
+    _ = added(developer.post("/changes", townhouses))
+    (approver, rival_status) = (each(0, 1), each("withdrawn", "rejected"))
+    statuses = tasks.map_index(2, i => {
+      if i == approver { return officer.post("/changes/1/approve", `{}`).status() }
+      if rival_status == "withdrawn" { return developer.post("/changes/1/withdraw", "").status() }
+      officer.post("/changes/1/reject", `{"reason":"No easement"}`).status()
+    })
+
+    replies = (statuses[approver], statuses[1 - approver])
+    status = officer.get("/changes/1").text_at("status")
+    expect (replies == (200, 409) and status == "approved")
+      or (replies == (409, 204) and status == rival_status)
+    if status == "approved" { expect_subdivided(officer) } else { expect_unchanged(officer) }
+  })
+}
+
+test "a protection that's granted during an approval covers the occupant's new home" {
+  with_server(() => {
+    (officer, developer) = house()
+    expect officer.delete("/occupants/1/protections/life_support").status() == 204
+    notice = added(serve_notice(officer, 1, "disconnection"))
+    _ = added(developer.post("/changes", townhouses))
+    approver = each(0, 1)
+    _ = tasks.map_index(2, i => {
+      if i != approver { return grant_protection(officer, 1) }
+      expect officer.post("/changes/1/approve", `{}`).status() == 200
+    })
+
+    expect covered(officer, 1) == "[1,2]" and notice_state(officer, notice) == "protected_occupant"
+  })
+}
+
 test "an approval is all or nothing whatever fails, and a retry doesn't repeat it" {
   set_time_limit(5m)
   with_server(() => {

@@ -54,3 +54,18 @@ test "the database keeps a branch's lots on its feeder, whichever side changes" 
     expect_refused("feeding", "update connection set fed_by = 1, upstream = array[1] where id = 4")
   })
 }
+
+test "the database keeps a decision final, a retired lot dry and a protected occupant listed" {
+  with_server(() => {
+    (officer, developer) = (new_street(["OLD", "B"]), scenes.new_user("dev", "developer"))
+    _ = connect(officer, "B=100")
+    grant_protection(officer, new_occupant(officer, "B", "Tom"))
+    proposed = `{"replaces":[{"lot":"OLD"}],"lots":[{"lot":"A","address":"Gum St"}],"pipes":[]}`
+    _ = added(developer.post("/changes", proposed))
+    expect officer.post("/changes/1/approve", `{}`).status() == 200
+
+    expect_refused("decision_is_final", "update change set status = 'submitted'")
+    expect_refused("retired_lot_has_no_supply", "insert into supply values (1, 'OLD', 0)")
+    expect_refused("protection_occupant_id_fkey", "delete from occupant")
+  })
+}
