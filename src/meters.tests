@@ -46,3 +46,15 @@ test "a sale hands over the lot's own meter, and not a common one" {
     expect meter_of(officer, own) == "customer 2" and meter_of(officer, common) == "customer 1"
   })
 }
+
+test "a sale leaves a retired meter, and one that isn't the seller's, as they were" {
+  with_server(() => {
+    officer = new_street(["A", "B", "C"])
+    pipe = connect(officer, "A=100")
+    expect officer.post("/meters/{new_meter(officer, pipe, 1)}/retire", "").status() == 204
+    _ = new_meter(officer, pipe, 3)
+    expect officer.put("/properties/A", `{"address":"1 Gum St","customer_id":2}`).status() == 204
+    listed = officer.get("/connections/{pipe}/meters")
+    expect scenes.column(listed, "items", "customer_id") == ["1", "3"]
+  })
+}
