@@ -10,6 +10,13 @@
 - **Should the register know whether a valve is shut?** Taken as no. A notice stands until a crew
   reports that the water is back on. If a disconnection is cancelled after it was carried out, as
   when a protection is granted, sending a crew to restore the water is left to the authority.
+- **Should a sale cancel a disconnection?** It doesn't, so a buyer can be cut off under the seller's
+  notice unless an officer cancels it. A plan that gave the lot to the same buyer would cancel it.
+- **Should a disconnection stand once a plan leaves only neighbours on its connection?** It does,
+  since a notice doesn't record whose debt it's for.
+- **May a developer learn anything from a decision or an id?** Taken as yes, despite rule 7. An
+  approval that leaves a lot without water shows that nobody lives there, and a rejection's reason
+  is shown as the officer wrote it. Gaps in plans' ids show how many others have been submitted.
 
 ## Rules that must always hold
 1. The shares of a common meter total exactly 100%.
@@ -54,6 +61,7 @@
   when the protection ends.
 - It's also cancelled if a plan would bring a new occupant or customer under it, or an officer adds
   a property to its connection. An unprotected occupant who simply moves in doesn't cancel it.
+  Only a lot's customer counts here, and not one who just answers for the meter.
 
 ### Plans
 - A plan has up to 500 old lots, 500 new lots and 2,000 pipe ends. A developer may submit 200 a day.

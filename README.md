@@ -96,24 +96,43 @@ request that would break a rule gets 409 with an `error`. A write can be retried
 
 ## What's proved, checked and tested
 
-**Proved** of the outcome that's worked out for an approval (src/reassign.stet):
+**Proved** of the outcome that's worked out for an approval (`work_out` in src/reassign.stet):
 
+- The lots on a connection are exactly the neighbours that were on it, and the new lots whose pipes
+  come through it. So nobody is charged for water that they don't get.
 - Each connection's shares total exactly 100%, or it supplies nothing and its meter is retired.
-  Every other meter stays active, with a customer.
-- No occupant is lost or loses their protection. Those on an old lot move to one of the new lots.
-  Neighbours stay where they are, and on every connection that they were on.
-- A lot where a pipe ends is on that connection and on each one above it.
-- No notice is lost, and one about works stands while its connection supplies anything.
-- No disconnection notice is left standing on a connection that supplies a protected occupant, or
-  an occupant whom it didn't supply before.
+- While a new lot is on a connection, its neighbours' shares don't move, and the new lots divide the
+  rest by entitlement. Otherwise the neighbours divide it in proportion. Both are to within 0.01.
+- No occupant is lost or loses their protection. Those on an old lot move to the new lot that the
+  officer names, or else the plan, or else to the only one. Neighbours stay where they are.
+- Each new lot, and each meter that still supplies something, goes to the customer whom the officer
+  names, or else to the one that NOTES.md gives.
+- No notice is lost. One is cancelled if its connection no longer supplies anything, or if it's a
+  disconnection that would reach a protected occupant, or an occupant or a lot's customer whom it
+  didn't reach before. Every other notice stands.
+- No outcome is refused unless one of the officer's choices is repeated or outside the plan, no rule
+  or choice places a lot, an occupant or a meter, or an occupant would have no water.
 
-Reading the rows for that outcome, and saving it, are only tested.
+The proofs stop at the database. They take the rows that were read as given, and say nothing of what's
+saved, of checking that a plan fits the register, or of any other route. Nor do they rule out a panic.
 
 **Checked at run time.** Every approval checks that each occupant's lot has a connection, and is
-refused if one hasn't. Whichever route writes, the database refuses a commit that would leave
-shares that don't total 100%, an occupant without a connection, a meter without a customer, or a
-disconnection notice standing against a protected occupant (src/database.stet).
+refused if one hasn't. Whichever route writes, the database (src/database.stet) refuses a commit
+that would leave shares that don't total 100%, an occupant without a connection, a meter without a
+customer, a lot on a branch but not on its feeder, a retired lot on a connection, or a disconnection
+notice standing against a protected occupant. It also refuses a second decision about a plan.
 
-**Only tested:** which customer gets a lot or a meter, which new lot an occupant gets, that shares
-follow entitlements, carrying over access notes, the answer to a crew, who may call each route, and
-that an approval is whole and happens once under races, crashes and retries.
+**Only tested:**
+
+- Reading and saving. Random histories of plans, sales, meter work, moves, protections and notices
+  compare the register's rows with a plain model after each step, including each new lot's access
+  notes (src/main.tests). For an approval, the model applies the proved outcome. The same histories
+  check the answer to a crew.
+- Privacy (src/privacy.tests). Replies to a developer are the same, byte for byte, in two registers
+  that differ in their occupants, customers and protections, or in what another developer's plan
+  says. So are replies to a crew where only the private grounds differ. A developer's requests also
+  work with the tables about people locked away. Timing isn't compared, and NOTES.md says what an
+  officer's decision can reveal.
+- Who may call each route, which plans fit the register, and which lots get the spare hundredths.
+- That an approval is whole and happens once under races, crashes and retries.
+- That the largest plans go through, and stay quick as a new register grows (test/).
