@@ -1,12 +1,13 @@
 #!/usr/bin/env python3
-"""Approves plans that take seconds, while other people go on changing an unrelated house."""
+"""Approves plans that take seconds, while other people go on changing unrelated houses."""
 import contextlib
 import itertools
 import threading
 from concurrent.futures import ThreadPoolExecutor
 
-from client import call, new_lots, server, token_for
+from client import MAX_LOTS, MAX_PIPE_ENDS, call, new_lots, server, token_for
 
+DAY = "2027-04-01"
 serials = itertools.count()
 
 
@@ -21,10 +22,18 @@ def add_house():
 
 
 def keep_working(stop):
-    while not stop.wait(0.2):
-        lot, _ = add_house()
-        add("/occupants", lot=lot, name="Una", phone="3")
+    """Takes one house after another from its registration to a plan of its own."""
+    builder = token_for("developer")
+    while not stop.wait(0.5):
+        lot, pipe = add_house()
+        add(f"/connections/{pipe}/meters", serial=lot, customer_id=1)
         add(f"/properties/{lot}/notes", text="Dog")
+        add(f"/connections/{pipe}/notices", kind="disconnection", reason="Unpaid", shutoff_on=DAY)
+        occupant = add("/occupants", lot=lot, name="Una", phone="3")
+        call(officer, "PUT", f"/occupants/{occupant}/protections/medical")
+        buyer = add("/customers", name="Bo", phone="2")
+        call(officer, "PUT", f"/properties/{lot}", {"address": "Sold", "customer_id": buyer})
+        approve(submit(builder, [lot], lots(1), pipe))
 
 
 @contextlib.contextmanager
@@ -41,14 +50,23 @@ def others_at_work():
             worker.result()
 
 
-def replace(old, new, common):
-    change = call(developer, "POST", "/changes", {
+def submit(by, old, new, common, new_pipes=()):
+    return call(by, "POST", "/changes", {
         "replaces": [{"lot": lot} for lot in old],
         "lots": new_lots(new),
         "pipes": [{"connection_id": common, "ends_at": new}],
-    })
+        "new_pipes": new_pipes,
+    })["id"]
+
+
+def approve(change):
+    call(officer, "POST", f"/changes/{change}/approve", {})
+
+
+def replace(old, new, common, new_pipes=()):
+    change = submit(developer, old, new, common, new_pipes)
     with others_at_work():
-        call(officer, "POST", f"/changes/{change['id']}/approve", {})
+        approve(change)
     shares = call(officer, "GET", f"/connections/{common}/shares")["shares"]
     assert sorted(share["lot"] for share in shares) == sorted(new)
 
@@ -62,10 +80,19 @@ with server():
     officer, developer = token_for("officer"), token_for("developer")
     add("/customers", name="Ann", phone="1")
 
+    # A building is renumbered, so each new lot gets every note. Then it's merged.
     house, common = add_house()
-    units = lots(250)
+    units, renumbered = lots(250), lots(250)
     replace([house], units, common)
     for lot in units:
         for text in ["Key", "Alarm"]:
             add(f"/properties/{lot}/notes", text=f"{text} for {lot}")
-    replace(units, lots(250), common)
+    replace(units, renumbered, common)
+    replace(renumbered, lots(1), common)
+
+    # A tower has as many lots and pipe ends as a plan can.
+    house, common = add_house()
+    units = lots(MAX_LOTS)
+    ends = units * (MAX_PIPE_ENDS // MAX_LOTS - 1)
+    risers = [{"location": "Riser", "fed_by": common, "ends_at": [lot]} for lot in ends]
+    replace([house], units, common, risers)
