@@ -67,3 +67,5 @@
 - A plan has up to 500 old lots, 500 new lots and 2,000 pipe ends. A developer may submit 200 a day.
 - Several plans for one lot may wait together. Each is checked against the register again when it's
   approved, so only the first can be.
+- Approving a very large plan may hold up other writes for about 15 s. Reads don't wait. One that
+  needs longer than that may get 503, having changed nothing, until the register is quiet.

@@ -135,4 +135,5 @@ notice standing against a protected occupant. It also refuses a second decision 
   officer's decision can reveal.
 - Who may call each route, which plans fit the register, and which lots get the spare hundredths.
 - That an approval is whole and happens once under races, crashes and retries.
-- That the largest plans go through, and stay quick as a new register grows (test/).
+- That the largest plans go through, and stay quick as a new register grows, and that large ones are
+  approved while other people are at work (test/).

@@ -53,6 +53,11 @@ pub fn main() {
   // Transactions behave as if they ran one at a time, across all copies of the server. So what a
   // handler has checked is still true when it commits.
   var opened = db.open_from_settings(db.all_serializable())
+
+  // A large approval takes seconds, and conflicts even with writes that are about other land. It
+  // gets through by running alone, which it only may if it takes less than this. That's half of a
+  // request's time, so the writes that wait for it still have time to run.
+  opened.max_write_pause = 15s
   opened.migrate<database.Migrations>()
 
   // Up to four cores serve requests. They share what's created above, and the database's
