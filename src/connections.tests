@@ -1,6 +1,8 @@
+import json
 import keys
 import server/scenarios
-import ./scenes { connect, new_street, new_user, refusal, share_out, with_server }
+import ./plan { NewLot, OldLot, Pipe, Plan }
+import ./scenes { added, connect, new_street, new_user, refusal, share_out, with_server }
 
 with scenarios
 with Keys, keys.KeyChecks = scenes.test_keys()
@@ -41,5 +43,28 @@ test "a developer can look up the pipes to a lot" {
     expect developer.get("/connections?lot=B").int_at("items.size") == 1
     expect developer.get("/connections?lot=A").json_at("items.2")
       == `{"id":3,"location":"Front fence","upstream":[1,2]}`
+  })
+}
+
+test "an officer can set the shares of an estate that was built in stages" {
+  with_server(() => {
+    (officer, developer) = (new_street(["FARM"]), new_user("dev", "developer"))
+    common = connect(officer, "FARM=100")
+    var balance: Lot = "FARM"
+    for stage in 1..=2 {
+      names = List.filled_by(plan.max_lots, i => Lot("{i}SP{stage}".pad_start(40, '0')))
+      proposed = Plan {
+        replaces: [OldLot { lot: balance }],
+        lots: names.map(lot => NewLot { lot, address: "Gum St" }),
+        pipes: [Pipe { connection_id: common, ends_at: names }],
+      }
+
+      id = added(developer.post("/changes", json.encode(proposed)))
+      expect officer.post("/changes/{id}/approve", `{}`).status() == 200
+      balance = names[0]
+    }
+
+    path = "/connections/{common}/shares"
+    expect officer.put(path, officer.get(path).body).status() == 204
   })
 }
