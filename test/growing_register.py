@@ -6,7 +6,7 @@ A large plan on an empty database doesn't show what that costs.
 """
 from client import MAX_LOTS, MAX_PIPE_ENDS, call, carry_out, new_lots, server, timings, token_for
 
-# The slowest request takes about a second. The rest is room for a slow or busy machine.
+# The slowest request takes about two seconds. The rest is room for a slow or busy machine.
 MAX_SECONDS = 15
 
 
@@ -53,6 +53,35 @@ def renumber_under_notice(common, units):
     assert len(impact["notices"]) == 1
 
 
+def build_estate(stages):
+    """Splits a farm in stages, so that its common meter has far more lots than a plan does."""
+    balance = "FARM"
+    add("/properties", lot=balance, address="5 Gum St", customer_id=1)
+    common = add("/connections", location="Gate", shares=[{"lot": balance, "percent": 100}])
+    for stage in range(stages):
+        units = [lot.rjust(40, "0") for lot in lots(MAX_LOTS, survey=stage)]
+        carry_out(developer, officer, {
+            "replaces": [{"lot": balance}],
+            "lots": new_lots(units),
+            "pipes": [{"connection_id": common, "ends_at": units}],
+        })
+        balance = units[0]
+    return common
+
+
+def check_manageable(common):
+    """Whatever plans have built, each route that lists a connection's lots has to cope with it."""
+    path = f"/connections/{common}/shares"
+    supplied = sorted(share["lot"] for share in call(officer, "GET", path)["shares"])
+    shares = [{"lot": lot, "percent": 100 if lot == supplied[-1] else 0} for lot in supplied]
+    call(officer, "PUT", path, {"shares": shares})
+    for pipe in [common, add("/connections", location="Ring main", fed_by=common, shares=shares)]:
+        saved = call(officer, "GET", f"/connections/{pipe}/shares")["shares"]
+        assert sorted(saved, key=lambda share: share["lot"]) == shares
+        affected = call(officer, "GET", f"/connections/{pipe}/impact")["properties"]
+        assert sorted(each["lot"] for each in affected) == supplied
+
+
 def check_speed():
     slow = [(request, seconds) for request, seconds in timings if seconds > MAX_SECONDS]
     assert not slow, slow
@@ -79,4 +108,7 @@ with server():
     units = lots(MAX_LOTS, survey=2)
     build_tower(units, [units] * (MAX_PIPE_ENDS // MAX_LOTS))
     build_tower(["DEPOT"], [["DEPOT"]] * MAX_PIPE_ENDS)
+    check_speed()
+
+    check_manageable(build_estate(stages=10))
     check_speed()
