@@ -48,6 +48,7 @@
 - The new lots on a connection divide what the old lots bore, by entitlement, and neighbours'
   shares don't move. If no new lot is on it, the neighbours take that over in proportion.
 - A connection has a share for each property on the connections that it feeds.
+- A request that sets a connection's shares may have 1 MiB, which holds about 15,000 lots or more.
 - A connection has at most one active meter. A new pipe has none until an officer fits one.
 - After a change, a meter stays with its customer if they hold a lot on it. A common meter whose
   customer held none, such as an owners corporation, stays with them while it's still common.

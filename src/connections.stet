@@ -14,10 +14,14 @@ import ./shares { Share }
 import ./values { Added, Line, Lot, Paging }
 
 pub fn add_routes(edit router: http.Router<Text>) {
-  router.change("POST /connections", add_connection)
   router.read("GET /connections", list_connections)
   router.query("GET /connections/:id/shares", show_shares)
-  router.change("PUT /connections/:id/shares", set_shares)
+
+  // These list every lot on a connection, and an estate may have thousands.
+  router.with(http.Options { max_body: 1 << 20 }, group => {
+    group.change("POST /connections", add_connection)
+    group.change("PUT /connections/:id/shares", set_shares)
+  })
 }
 
 // `upstream` lists the connections that its water comes through, starting at the main.
