@@ -1,3 +1,4 @@
+import json
 import keys
 import server/scenarios
 import ./scenes { connect, meter_of, new_meter, new_street, refusal, share_out, with_server }
@@ -56,5 +57,17 @@ test "a sale leaves a retired meter, and one that isn't the seller's, as they we
     expect officer.put("/properties/A", `{"address":"1 Gum St","customer_id":2}`).status() == 204
     listed = officer.get("/connections/{pipe}/meters")
     expect scenes.column(listed, "items", "customer_id") == ["1", "3"]
+  })
+}
+
+test "a meter is on one connection at a time, however its serial is pasted" {
+  with_server(() => {
+    officer = new_street(["A", "B"])
+    _ = new_meter(officer, connect(officer, "A=100"), 1)
+    path = "/connections/{connect(officer, "B=100")}/meters"
+    for serial in ["M1", "m1", " M1 ", "M1\t", "M1\r\n", "\u{a0}M1"] {
+      body = json.object().put("serial", serial).put("customer_id", 2)
+      expect refusal(officer.post(path, body.finish())) == "meter_exists"
+    }
   })
 }
