@@ -50,6 +50,7 @@
 - A connection has a share for each property on the connections that it feeds.
 - A request that sets a connection's shares may have 1 MiB, which holds about 15,000 lots or more.
 - A connection has at most one active meter. A new pipe has none until an officer fits one.
+- No two active meters have one serial. Its case, and any white space around it, don't count.
 - After a change, a meter stays with its customer if they hold a lot on it. A common meter whose
   customer held none, such as an owners corporation, stays with them while it's still common.
   Otherwise it goes to the customer who holds every lot on it, or the officer has to name one.

@@ -3,6 +3,7 @@
 import error
 import json { Json }
 import sql { Row }
+import unicode
 import server/db { Page, Tx }
 import server/http { Created }
 import server/verbs { Verbs }
@@ -24,9 +25,10 @@ data NewMeter is Json { serial: Line, customer_id: Int }
 fn fit_meter(officer: Officer, edit tx: Tx, id: Int, new: NewMeter) -> Created<Added> {
   _ = connections.find(edit tx, id)
   customers.check_known(officer, edit tx, [new.customer_id])
+  serial = unicode.trim(new.serial)
   added = tx.execute_one<Added>("""
     insert into {access.meters(officer)} (connection_id, serial, customer_id)
-    values ({id}, {new.serial}, {new.customer_id}) on conflict do nothing returning id
+    values ({id}, {serial}, {new.customer_id}) on conflict do nothing returning id
     """)
     else fail error.conflict("an active meter has that connection or serial", code: "meter_exists")
   Created(added)
