@@ -61,3 +61,25 @@ test "a crew isn't told the private grounds for a protection" {
     expect crew.get("/occupants/1/protections").status() == 403
   })
 }
+
+test "a crew gets each address, phone number and date as it was recorded" {
+  with_server(() => {
+    (officer, crew) = (new_user("olive", "officer"), new_user("cam", "crew"))
+    holder = added(officer.post("/customers", `{"name":"Ann","phone":"07 5550 0001"}`))
+    agent = added(officer.post("/customers", `{"name":"Bo","phone":"07 5550 0002"}`))
+    scenes.new_property(officer, "A", holder)
+    pipe = connect(officer, "A=100")
+    _ = new_meter(officer, pipe, agent)
+    _ = new_occupant(officer, "A", "Tom")
+    _ = added(serve_notice(officer, pipe, "works"))
+
+    reply = crew.get("/connections/{pipe}/impact")
+    expect reply.text_at("connection.location") == "Front fence"
+    expect reply.text_at("properties.0.address") == "A Wattle St"
+    expect reply.json_at("properties.0.customer") == `{"name":"Ann","phone":"07 5550 0001"}`
+    expect reply.text_at("properties.0.occupants.0.phone") == "0491 570 006"
+    expect reply.json_at("meters.0.customer") == `{"name":"Bo","phone":"07 5550 0002"}`
+    expect reply.text_at("notices.0.reason") == "As advised"
+    expect reply.text_at("notices.0.shutoff_on") == "2027-04-01"
+  })
+}
