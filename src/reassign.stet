@@ -107,6 +107,7 @@ pub fn work_out(before: Site, proposed: Plan, choices: Choices) -> Outcome {
     result.new_connections.size == proposed.new_pipes.size and every i, pipe in proposed.new_pipes {
       reaches_all(result.new_connections[i].shares, pipe.ends_at, proposed.lots)
         and is_fed_as_planned(result.new_connections[i], pipe, before)
+        and result.new_connections[i].location == pipe.location
     }
   }
 
@@ -491,6 +492,7 @@ fn reassign_meter(meter: Meter, before: [Holding], after: [Holding], choices: Ch
 }
 
 fn lay(pipe: NewPipe, before: Site, lots: [NewLot]) -> Laid {
+  claim result.location == pipe.location
   claim is_fed_as_planned(result, pipe, before) and is_laid_fairly(result, pipe, lots)
   claim every share in result.shares {
     pipe.ends_at.has(share.lot) and any new in lots { new.lot == share.lot }
