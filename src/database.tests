@@ -31,6 +31,7 @@ test "the database keeps the rules even if a route doesn't" {
 
     expect_refused("shares_total_100", "update supply set percent = 49.99 where lot = 'A'")
     expect_refused("shares_total_100", "delete from supply where lot = 'A'")
+    expect_refused("supply_pkey", "insert into supply values (1, 'A', 0)")
     expect_refused("active meter", "delete from supply where connection_id = 1")
     expect_refused("occupied property", "delete from supply where lot = 'C'")
     expect_refused("customer_id", "update meter set customer_id = null")
