@@ -1,6 +1,12 @@
 # Notes
 
 ## Open questions about the spec
+- **Should the register keep where each pipe ends?** It only keeps shares, so it can't tell a lot
+  that's plumbed to a feeder from one that's only on its branch. In README.md's example, an officer
+  can take Tom's lot off the driveway pipe, which is his only water. He still counts as connected,
+  despite rule 2, and his lot still bears half of the common meter. Likewise a crew that closes a
+  branch is told that a lot has no other supply, even if its feeder ends there too. To do better,
+  officers would have to say where pipes end, including those that are already registered.
 - **Are "shared charges" more than the shares of a common meter?** Taken as no. The register says
   what percentage each property bears, and a billing system works out the amounts.
 - **Does a protection also stop a temporary shutoff for works?** Taken as no, or a burst pipe could
@@ -13,7 +19,17 @@
 - **Should a sale cancel a disconnection?** It doesn't, so a buyer can be cut off under the seller's
   notice unless an officer cancels it. A plan that gave the lot to the same buyer would cancel it.
 - **Should a disconnection stand once a plan leaves only neighbours on its connection?** It does,
-  since a notice doesn't record whose debt it's for.
+  since a notice doesn't record whose debt it's for. So a debtor can move to a new pipe that has no
+  notice, and leave a neighbour with both the old meter and the disconnection.
+- **Should a seller go on answering for a common meter?** They do, even once they've sold every lot
+  on it, until an officer names someone else. So does a customer whose lot an officer takes off a
+  connection. A later plan takes them for an owners corporation. A plan that gave the same lots to
+  the same buyers would have moved the meter, or asked the officer.
+- **Should a unit's access notes follow its occupants, when a building is renumbered?** Taken as no,
+  so each new lot gets a copy of every note. A crew then sees all 500 units' notes against each
+  one, and the copying is slow. With 500 old lots and 500 new, one note on each takes 6 to 10 s, or
+  40 s while others are at work. With four on each, it's only approved while the register is quiet,
+  and with a dozen or more it may run past the two minutes that an approval has.
 - **May a developer learn anything from a decision or an id?** Taken as yes, despite rule 7. An
   approval that leaves a lot without water shows that nobody lives there, and a rejection's reason
   is shown as the officer wrote it. Gaps in plans' ids show how many others have been submitted.
@@ -59,6 +75,7 @@
 ### Notices
 - A notice stays with its connection, so it passes to the new lots there. It's cancelled if the
   connection no longer supplies anything.
+- A notice may have a date in the past, or be served on a connection that supplies nothing.
 - A disconnection is cancelled as soon as it would reach a protected occupant. It isn't revived
   when the protection ends.
 - It's also cancelled if a plan would bring a new occupant or customer under it, or an officer adds

@@ -99,7 +99,7 @@ request that would break a rule gets 409 with an `error`. A write can be retried
 **Proved** of the outcome that's worked out for an approval (`work_out` in src/reassign.stet):
 
 - The lots on a connection are exactly the neighbours that were on it, and the new lots whose pipes
-  come through it. So nobody is charged for water that they don't get.
+  come through it. Each new pipe has the location and the feeder that its plan gives.
 - Each connection's shares total exactly 100%, or it supplies nothing and its meter is retired.
 - While a new lot is on a connection, its neighbours' shares don't move, and the new lots divide the
   rest by entitlement. Otherwise the neighbours divide it in proportion. Both are to within 0.01.
@@ -118,9 +118,13 @@ saved, of checking that a plan fits the register, or of any other route. Nor do 
 
 **Checked at run time.** Every approval checks that each occupant's lot has a connection, and is
 refused if one hasn't. Whichever route writes, the database (src/database.stet) refuses a commit
-that would leave shares that don't total 100%, an occupant without a connection, a meter without a
-customer, a lot on a branch but not on its feeder, a retired lot on a connection, or a disconnection
-notice standing against a protected occupant. It also refuses a second decision about a plan.
+that would leave shares that don't total 100%, a lot with two shares of one connection, an occupant
+without a connection, a meter without a customer, a lot on a branch but not on its feeder, a retired
+lot on a connection, or a disconnection notice standing against a protected occupant. It also refuses
+a second decision about a plan.
+
+Here and in the proofs, a lot has a connection if it has a share of one. So a lot that an officer
+takes off its only branch still counts as connected to the feeder (see the top of NOTES.md).
 
 **Only tested:**
 
@@ -137,3 +141,4 @@ notice standing against a protected occupant. It also refuses a second decision 
 - That an approval is whole and happens once under races, crashes and retries.
 - That the largest plans go through, and stay quick as a new register grows, and that large ones are
   approved while other people are at work (test/).
+- That officers and crews can manage an estate of 5,000 lots on one connection (test/).
