@@ -1,6 +1,7 @@
 import json
 import keys
 import server/scenarios
+import ./model
 import ./plan { NewLot, OldLot, Pipe, Plan }
 import ./scenes { added, connect, new_street, new_user, refusal, share_out, with_server }
 
@@ -66,5 +67,20 @@ test "an officer can set the shares of an estate that was built in stages" {
 
     path = "/connections/{common}/shares"
     expect officer.put(path, officer.get(path).body).status() == 204
+  })
+}
+
+// ## Pipe ends
+
+test "a home's only pipe can't be capped, and an empty lot's takes its common share with it" {
+  with_server(() => {
+    officer = scenes.townhouses()
+    before = model.stored()
+    expect refusal(share_out(officer, 2, "")) == "left_without_water"
+    model.expect_stored(before)
+
+    expect scenes.move(officer, 1, "1SP678").status() == 204
+    expect share_out(officer, 2, "").status() == 204
+    expect scenes.shares_of(officer, 1) == "1SP678=50.00 2SP678=50.00"
   })
 }

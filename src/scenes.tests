@@ -127,3 +127,20 @@ pub fn notice_state(client: TestClient, id: Int) -> Text {
   reply = client.get("/notices/{id}")
   reply.text_at(if reply.text_at("status") == "cancelled" { "cancellation" } else { "status" })
 }
+
+// Sets up README.md's example, and returns the officer. Ann is customer 1, and Tom is occupant 1.
+// Connection 1 is the common pipe, which ends at `ends_at`, and connection 2 is the driveway's.
+pub fn townhouses(ends_at: [Str] = ["1SP678", "2SP678"]) -> TestClient {
+  officer = new_street(["12RP345"])
+  _ = new_meter(officer, connect(officer, "12RP345=100"), 1)
+  grant_protection(officer, new_occupant(officer, "12RP345", "Tom"))
+  proposed = `{"replaces":[{"lot":"12RP345","occupants_to":"3SP678"}],`
+    + `"lots":[{"lot":"1SP678","address":"1/5 Gum St"},{"lot":"2SP678","address":"2/5 Gum St"},`
+    + `{"lot":"3SP678","address":"3/5 Gum St","entitlement":2}],`
+    + `"pipes":[{"connection_id":1,"ends_at":ENDS}],`
+    + `"new_pipes":[{"location":"Driveway","fed_by":1,"ends_at":["3SP678"]}]}`
+  ends = json.encode(ends_at.map(lot => "{lot}"))
+  _ = added(new_user("dev", "developer").post("/changes", proposed.replace("ENDS", ends)))
+  expect officer.post("/changes/1/approve", `{}`).status() == 200
+  officer
+}
