@@ -10,7 +10,7 @@ import server/verbs { Verbs }
 import ./access { Officer }
 import ./notices
 import ./properties
-import ./shares { Share }
+import ./shares { Portion, Share }
 import ./values { Added, Line, Lot, Paging }
 
 pub fn add_routes(edit router: http.Router<Text>) {
@@ -18,7 +18,7 @@ pub fn add_routes(edit router: http.Router<Text>) {
   router.query("GET /connections/:id/shares", show_shares)
 
   // These list every lot on a connection, and an estate may have thousands.
-  router.with(http.Options { max_body: 1 << 20 }, group => {
+  router.with(http.Options { max_body: 1536 << 10 }, group => {
     group.change("POST /connections", add_connection)
     group.change("PUT /connections/:id/shares", set_shares)
   })
@@ -40,7 +40,7 @@ pub fn insert(officer: Officer, edit tx: Tx, location: Str, upstream: [Int]) -> 
     """))
 }
 
-data NewConnection is Json { location: Line, fed_by: Int?, shares: List<Share> }
+data NewConnection is Json { location: Line, fed_by: Int?, shares: List<NewShare> }
 
 fn add_connection(officer: Officer, edit tx: Tx, new: NewConnection) -> Created<Added> {
   var upstream = List<Int>()
@@ -51,7 +51,7 @@ fn add_connection(officer: Officer, edit tx: Tx, new: NewConnection) -> Created<
   }
 
   id = insert(officer, edit tx, new.location, upstream)
-  set_shares(officer, edit tx, id, Shares { shares: new.shares })
+  set_shares(officer, edit tx, id, NewShares { shares: new.shares })
   Created(Added { id })
 }
 
@@ -67,21 +67,48 @@ data Shares is Json { shares: List<Share> }
 
 fn show_shares(officer: Officer, edit tx: Tx, id: Int) -> Shares {
   _ = find(edit tx, id)
-  Shares {
-    shares: tx.all<Share>(
-      "select lot, percent from {access.supplies(officer)} where connection_id = {id} order by lot"
-    ),
-  }
+  Shares { shares: shares_of(officer, edit tx, id) }
 }
 
-fn set_shares(officer: Officer, edit tx: Tx, id: Int, new: Shares) {
-  supplied = show_shares(officer, edit tx, id).shares.map(share => share.lot)
-  lots = new.shares.map(share => share.lot)
+fn shares_of(officer: Officer, edit tx: Tx, id: Int) -> List<Share> {
+  tx.all<Share>("select * from {access.supplies(officer)} where connection_id = {id} order by lot")
+}
+
+data NewShare { lot: Lot, percent: Portion, ends_here: Bool? }
+data NewShares is Json { shares: List<NewShare> }
+
+fn set_shares(officer: Officer, edit tx: Tx, id: Int, new: NewShares) {
+  connection = find(edit tx, id)
+  before = shares_of(officer, edit tx, id)
+  after = with_ends(new.shares, before)
+  lots = after.map(share => share.lot)
   error.check(values.first_repeat(lots) is none, "a lot has two shares", code: "repeated_lot")
-  error.check(shares.add_up(new.shares), "the shares must total 100", code: "shares_not_100")
+  error.check(shares.add_up(after), "the shares must total 100", code: "shares_not_100")
   properties.check_current(edit tx, lots)
-  save_shares(officer, edit tx, id, new.shares)
-  notices.follow_supply(officer, edit tx, id, before: supplied, after: lots)
+  save_shares(officer, edit tx, id, after)
+  if connection.upstream.last() is some(feeder_id) {
+    tx.execute("""
+      update {access.supplies(officer)} set ends_here = false
+      where connection_id = {feeder_id} and lot = any({lots_only_in(after, before)})
+      """)
+  }
+
+  notices.follow_supply(officer, edit tx, id, before: before.map(share => share.lot), after: lots)
+}
+
+// Unless the officer says, a pipe ends where it did, and at each lot that's new to it.
+fn with_ends(given: [NewShare], before: [Share]) -> List<Share> {
+  ended = Map.of(before, share => (share.lot, share.ends_here))
+  given.map(share => Share {
+    lot: share.lot,
+    percent: share.percent,
+    ends_here: share.ends_here else ended.get(share.lot) else true,
+  })
+}
+
+fn lots_only_in(these: [Share], others: [Share]) -> List<Lot> {
+  excluded = Set.of(others.map(share => share.lot))
+  these.map(share => share.lot).filter(lot => not excluded.has(lot))
 }
 
 pub data Supply is Row { connection_id: Int, share: Share }

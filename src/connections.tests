@@ -3,7 +3,7 @@ import keys
 import server/scenarios
 import ./model
 import ./plan { NewLot, OldLot, Pipe, Plan }
-import ./scenes { added, connect, new_street, new_user, refusal, share_out, with_server }
+import ./scenes { added, connect, ends_of, new_street, new_user, refusal, share_out, with_server }
 
 with scenarios
 with Keys, keys.KeyChecks = scenes.test_keys()
@@ -71,6 +71,32 @@ test "an officer can set the shares of an estate that was built in stages" {
 }
 
 // ## Pipe ends
+
+test "a plan says where each pipe ends" {
+  with_server(() => {
+    officer = scenes.townhouses()
+    expect scenes.shares_of(officer, 1) == "1SP678=25.00 2SP678=25.00 3SP678=50.00"
+    expect ends_of(officer, 1) == "true true false"
+    expect officer.get("/connections/2/shares").body
+      == `{"shares":[{"lot":"3SP678","percent":100.00,"ends_here":true}]}`
+  })
+}
+
+test "putting a lot on a branch clears the feeder's end, and an officer may set it again" {
+  with_server(() => {
+    officer = new_street(["A", "B"])
+    common = connect(officer, "A=50 B=50")
+    branch = connect(officer, "A=100", fed_by: common)
+    expect share_out(officer, common, "A=60 B=40").status() == 204
+    expect ends_of(officer, common) == "false true"
+
+    expect share_out(officer, common, "A=60:true B=40").status() == 204
+    expect share_out(officer, branch, "A=50 B=50").status() == 204
+    expect ends_of(officer, common) == "true false" and ends_of(officer, branch) == "true true"
+    expect share_out(officer, common, "A=60:false B=40").status() == 204
+    expect ends_of(officer, common) == "false false"
+  })
+}
 
 test "a home's only pipe can't be capped, and an empty lot's takes its common share with it" {
   with_server(() => {

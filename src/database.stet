@@ -196,5 +196,16 @@ pub Migrations is db.Schema {
       message: "A connection can only supply properties that the one feeding it supplies.",
     ),
     db_rules.drop("feeder_supplies_its_branches"),
+    // Nothing says where the pipes that are already registered end, so each is taken to end at the
+    // lots that none of its branches supplies. An older build couldn't save a share after this.
+    db.step(
+      "add_ends_here",
+      """
+        alter table supply add ends_here boolean not null default true;
+        alter table supply alter ends_here drop default;
+        update supply set ends_here = false where (connection_id, lot) in (
+          select fed_by, lot from supply join connection on id = connection_id)
+        """,
+    ).block_rollback(),
   ]
 }

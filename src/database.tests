@@ -2,6 +2,7 @@ import keys
 import sql
 import server/scenarios
 import server/test_db
+import ./main
 import ./scenes {
   added, connect, grant_protection, new_meter, new_occupant, new_street, serve_notice, with_server,
 }
@@ -31,12 +32,12 @@ test "the database keeps the rules even if a route doesn't" {
 
     expect_refused("shares_total_100", "update supply set percent = 49.99 where lot = 'A'")
     expect_refused("shares_total_100", "delete from supply where lot = 'A'")
-    expect_refused("supply_pkey", "insert into supply values (1, 'A', 0)")
+    expect_refused("supply_pkey", "insert into supply values (1, 'A', 0, true)")
     expect_refused("active meter", "delete from supply where connection_id = 1")
     expect_refused("occupied property", "delete from supply where lot = 'C'")
     expect_refused("customer_id", "update meter set customer_id = null")
     expect_refused("protected", "update occupant set lot = 'A'")
-    expect_refused("protected", "insert into supply values (1, 'C', 0)")
+    expect_refused("protected", "insert into supply values (1, 'C', 0, true)")
   })
 }
 
@@ -47,8 +48,8 @@ test "the database keeps a branch's lots on its feeder, whichever side changes" 
     _ = connect(officer, "A=100", fed_by: connect(officer, "A=100", fed_by: common))
     _ = connect(officer, "C=100")
 
-    expect_refused("feeding", "insert into supply values (2, 'C', 0)")
-    expect_refused("feeding", "insert into supply values (3, 'B', 0)")
+    expect_refused("feeding", "insert into supply values (2, 'C', 0, true)")
+    expect_refused("feeding", "insert into supply values (3, 'B', 0, true)")
     expect_refused("feeding", "delete from supply where connection_id = 1 and lot = 'A'")
     expect_refused("feeding", "delete from supply where connection_id = 2")
     expect_refused("feeding", "update supply set lot = 'C' where connection_id = 1 and lot = 'A'")
@@ -66,7 +67,28 @@ test "the database keeps a decision final, a retired lot dry and a protected occ
     expect officer.post("/changes/1/approve", `{}`).status() == 200
 
     expect_refused("decision_is_final", "update change set status = 'submitted'")
-    expect_refused("retired_lot_has_no_supply", "insert into supply values (1, 'OLD', 0)")
+    expect_refused("retired_lot_has_no_supply", "insert into supply values (1, 'OLD', 0, true)")
     expect_refused("protection_occupant_id_fkey", "delete from occupant")
+  })
+}
+
+// Connection 1 feeds 2 and 4, and 2 feeds 3. Connection 5 comes from the main.
+const rows_without_ends: Sql = """
+  insert into customer (name, phone) values ('Ann', '1');
+  insert into property select lot, 'Gum St', 1 from unnest(array['A', 'B', 'C']) lot;
+  insert into connection (location, fed_by, upstream) values
+    ('Fence', null, array[]::bigint[]), ('Lane', 1, array[1]), ('Shed', 2, array[1, 2]),
+    ('Yard', 1, array[1]), ('Rear', null, array[]::bigint[]);
+  insert into supply values
+    (1, 'A', 10), (1, 'B', 20), (1, 'C', 70), (2, 'B', 50), (2, 'C', 50), (3, 'C', 100),
+    (4, 'C', 100), (5, 'B', 100);
+  insert into occupant (lot, name, phone) values ('C', 'Tom', '2')
+  """
+
+test "a pipe that was registered without its ends has one at each lot that no branch supplies" {
+  test_db.run(main.main, Migrations.steps[..19], inserts: [rows_without_ends], () => {
+    officer = scenes.new_user("olive", "officer")
+    expect [1, 2, 3, 4, 5].map(id => scenes.ends_of(officer, id))
+      == ["true false false", "true false", "true", "true", "true"]
   })
 }

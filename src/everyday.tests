@@ -4,14 +4,16 @@ import server/scenarios { Reply, TestClient }
 import ./model { Register }
 import ./notices { Cancellation, Kind }
 import ./scenes
-import ./shares { Share }
+import ./shares { Portion, Share }
 import ./values { Lot }
+
+pub data GivenShare is json.Json { lot: Lot, percent: Portion, ends_here: Bool? }
 
 pub type Request =
   | sell(lot: Lot, buyer_id: Int)
   | add_note(lot: Lot, text: Text)
-  | connect(fed_by: Int?, split: List<Share>)
-  | share_out(connection_id: Int, split: List<Share>)
+  | connect(fed_by: Int?, split: List<GivenShare>)
+  | share_out(connection_id: Int, split: List<GivenShare>)
   | fit_meter(connection_id: Int, customer_id: Int)
   | assign_meter(id: Int, customer_id: Int)
   | retire_meter(id: Int)
@@ -65,7 +67,7 @@ pub fn expected_after(request: Request, take register: Register, new_id: Int) ->
     :connect(fed_by, split) => {
       upstream = register.path_to(fed_by)
       register.connections.push(model.Connection { id: new_id, location: "Lane", fed_by, upstream })
-      register.replace_shares(new_id, split)
+      share_out(edit register, new_id, split)
     }
     :share_out(id, split) => share_out(edit register, id, split)
     :fit_meter(id, customer_id) => register.meters.push(model.Meter {
@@ -122,11 +124,21 @@ fn sell(edit register: Register, lot: Lot, buyer_id: Int) {
   property.customer_id = buyer_id
 }
 
-fn share_out(edit register: Register, id: Int, split: [Share]) {
-  gains_lot = split.any(share => not register.lots_on(id).has(share.lot))
-  register.replace_shares(id, split)
+fn share_out(edit register: Register, id: Int, split: [GivenShare]) {
+  before = register.shares_of(id)
+  gained = split.map(share => share.lot).filter(lot => not register.lots_on(id).has(lot))
+  register.replace_shares(id, split.map(given => {
+    ended_here = before.all(share => share.lot != given.lot or share.ends_here)
+    Share { lot: given.lot, percent: given.percent, ends_here: given.ends_here else ended_here }
+  }))
+
+  feeder_id = register.connections.first_where(pipe => pipe.id == id)?.fed_by
+  for edit row in register.supplies {
+    if row.connection_id == feeder_id and gained.has(row.lot) { row.ends_here = false }
+  }
+
   enforce_protections(edit register)
-  if gains_lot {
+  if not gained.is_empty() {
     cancel_notices(edit register, id, [:disconnection], :reaches_new_people)
   }
 

@@ -11,7 +11,7 @@ import ./model { Register }
 import ./plan { NewLot, NewPipe, OldLot, Pipe, Plan }
 import ./reassign { Choices }
 import ./scenes { column, connect, new_meter, new_occupant, new_street, new_user, with_server }
-import ./shares { Share }
+import ./shares
 import ./site { Site }
 import ./values { Lot }
 
@@ -128,9 +128,11 @@ fn try_plan(edit rng: Rng, officer: TestClient, developer: TestClient, step: Int
 
 // ## Everyday requests
 
-fn shares_among(lots: [Lot]) -> List<Share> {
-  List.filled_by(lots.size, i => {
-    Share { lot: lots[i], percent: shares.Percent(if i == 0 { 101 - lots.size } else { 1 }) }
+fn shares_among(edit rng: Rng, lots: [Lot]) -> List<everyday.GivenShare> {
+  List.filled_by(lots.size, i => everyday.GivenShare {
+    lot: lots[i],
+    percent: shares.Percent(if i == 0 { 101 - lots.size } else { 1 }),
+    ends_here: if rng.below(4) == 0 { rng.below(2) == 0 } else { none },
   })
 }
 
@@ -147,9 +149,9 @@ fn any_request(edit rng: Rng, register: Register) -> everyday.Request? {
   match rng.below(22) {
     0 | 1 => :sell(lot, customer_id)
     2 => :add_note(lot, pick(edit rng, ["Dog", "Gate"]))
-    3 => :connect(if rng.below(2) == 0 { pipe_id } else { none }, shares_among([lot]))
-    4 => :share_out(pipe_id, shares_among(kept))
-    5 => :share_out(pipe_id, shares_among(Set.of(kept + [lot]).keys()))
+    3 => :connect(if rng.below(2) == 0 { pipe_id } else { none }, shares_among(edit rng, [lot]))
+    4 => :share_out(pipe_id, shares_among(edit rng, kept))
+    5 => :share_out(pipe_id, shares_among(edit rng, Set.of(kept + [lot]).keys()))
     6 | 7 => :fit_meter(pipe_id, customer_id)
     8 => :assign_meter(try meter_id, customer_id)
     9 => :retire_meter(try meter_id)

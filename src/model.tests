@@ -24,7 +24,7 @@ pub data Register is Json {
 pub data Property { lot: Lot, address: Text, customer_id: Int, retired_by_change: Int? = none }
 pub data Note { lot: Lot, text: Text, written_for: Lot }
 pub data Connection { id: Int, location: Text, fed_by: Int?, upstream: List<Int> }
-pub data Supply { connection_id: Int, lot: Lot, percent: Portion }
+pub data Supply { connection_id: Int, lot: Lot, percent: Portion, ends_here: Bool }
 
 pub data Meter {
   id: Int,
@@ -77,10 +77,10 @@ fn Register.sorted(take self) -> Register {
   self
 }
 
-fn Register.shares_of(self, connection_id: Int) -> List<Share> {
+pub fn Register.shares_of(self, connection_id: Int) -> List<Share> {
   @supplies
     .filter(row => row.connection_id == connection_id)
-    .map(row => Share { lot: row.lot, percent: row.percent })
+    .map(row => Share { lot: row.lot, percent: row.percent, ends_here: row.ends_here })
 }
 
 pub fn Register.lots_on(self, connection_id: Int) -> List<Lot> {
@@ -94,7 +94,8 @@ pub fn Register.pipes_to(self, lots: [Lot]) -> List<Connection> {
 pub fn Register.replace_shares(edit self, connection_id: Int, split: [Share]) {
   @supplies.retain(row => row.connection_id != connection_id)
   for share in split {
-    @supplies.push(Supply { connection_id, lot: share.lot, percent: share.percent })
+    Share { lot, percent, ends_here } = share
+    @supplies.push(Supply { connection_id, lot, percent, ends_here })
   }
 }
 

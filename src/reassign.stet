@@ -359,10 +359,22 @@ fn reshare_all(before: Site, proposed: Plan) -> List<List<Share>> {
 
   runs = pipe_runs(before, proposed)
   retired = proposed.old_lots()
-  before.connections.map(pipe => reshare(pipe, runs, retired, proposed.lots))
+  before.connections.map(pipe => {
+    reshare(pipe, planned_ends(pipe.id, proposed), runs, retired, proposed.lots)
+  })
 }
 
-fn reshare(pipe: Connection, runs: [Run], retired: [Lot], lots: [NewLot]) -> List<Share> {
+fn planned_ends(connection_id: Int, proposed: Plan) -> List<Lot> {
+  proposed.pipes.filter(pipe => pipe.connection_id == connection_id).flat_map(pipe => pipe.ends_at)
+}
+
+fn reshare(
+  pipe: Connection,
+  ends_at: [Lot],
+  runs: [Run],
+  retired: [Lot],
+  lots: [NewLot],
+) -> List<Share> {
   claim every run in runs {
     if run.path.has(pipe.id) { reaches_all(result, run.ends_at, lots) }
   }
@@ -385,7 +397,7 @@ fn reshare(pipe: Connection, runs: [Run], retired: [Lot], lots: [NewLot]) -> Lis
   through = runs.filter(run => run.path.has(pipe.id))
   joining = lots.filter(new => through.any(run => run.ends_at.has(new.lot)))
   prove joining == lots.filter(new => carries(runs, pipe.id, new.lot))
-  shares.redistribute(pipe.shares, retired, joining)
+  shares.redistribute(pipe.shares, retired, joining, ends_at)
 }
 
 // The site's lots and people once the plan has been carried out.
@@ -498,10 +510,11 @@ fn lay(pipe: NewPipe, before: Site, lots: [NewLot]) -> Laid {
     pipe.ends_at.has(share.lot) and any new in lots { new.lot == share.lot }
   }
 
+  joining = lots.filter(new => pipe.ends_at.has(new.lot))
   Laid {
     location: pipe.location,
     upstream: path_to(pipe.fed_by, before),
-    shares: shares.redistribute([], [], lots.filter(new => pipe.ends_at.has(new.lot))),
+    shares: shares.redistribute([], [], joining, pipe.ends_at),
   }
 }
 

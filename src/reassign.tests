@@ -1,7 +1,8 @@
 import ./plan { OldLot, Pipe }
 
 fn connection(id: Int, split: [(Lot, shares.Portion)], upstream: [Int] = []) -> Connection {
-  Connection { id, upstream, shares: split.map(((lot, percent)) => Share { lot, percent }) }
+  ends = split.map(((lot, percent)) => Share { lot, percent, ends_here: true })
+  Connection { id, upstream, shares: ends }
 }
 
 // Customer 1's house, where protected occupant 7 lives, is alone on connection 1.

@@ -59,9 +59,12 @@ pub fn new_street(lots: [Str]) -> TestClient {
   officer
 }
 
-// Shares are written like "A=60 B=40".
+// Shares are written like "A=60 B=40", or with `ends_here` like "A=60:false B=40".
 fn shares_json(shares: Str) -> Text {
-  items = shares.words().map(share => `{"lot":"` + share.replace("=", `","percent":`) + "}")
+  items = shares.words().map(share => {
+    `{"lot":"` + share.replace(":", `,"ends_here":`).replace("=", `","percent":`) + "}"
+  })
+
   "[{items.join(",")}]"
 }
 
@@ -83,6 +86,10 @@ pub fn shares_of(officer: TestClient, connection_id: Int) -> Text {
   reply = officer.get("/connections/{connection_id}/shares")
   (lots, percents) = (column(reply, "shares", "lot"), column(reply, "shares", "percent"))
   List.filled_by(lots.size, i => "{lots[i]}={percents[i]}").join(" ")
+}
+
+pub fn ends_of(officer: TestClient, connection_id: Int) -> Text {
+  column(officer.get("/connections/{connection_id}/shares"), "shares", "ends_here").join(" ")
 }
 
 pub fn new_meter(officer: TestClient, connection_id: Int, customer_id: Int) -> Int {

@@ -7,7 +7,8 @@ import ./values { Lot }
 pub type Percent = Decimal(2)
 pub type Portion = Percent where 0 <= it <= 100
 
-pub data Share is Json, Row { lot: Lot, percent: Portion }
+// `ends_here` is true if the pipe itself ends at the lot, whether or not a branch of it does too.
+pub data Share is Json, Row { lot: Lot, percent: Portion, ends_here: Bool }
 
 // A connection either supplies nothing, or is shared out completely.
 pub fn add_up(shares: [Share]) -> Bool {
@@ -17,8 +18,14 @@ pub fn add_up(shares: [Share]) -> Bool {
 pub fn includes(shares: [Share], lot: Lot) -> Bool { shares.any(share => share.lot == lot) }
 
 // Returns a connection's shares once the `retired` lots have left it, and the `joining` ones are on
-// it. Those take over what the retired lots bore. If there are none, the neighbours do.
-pub fn redistribute(before: [Share], retired: [Lot], joining: [NewLot]) -> List<Share> {
+// it. Those take over what the retired lots bore. If there are none, the neighbours do. `ends_at`
+// has the joining lots where the pipe itself ends.
+pub fn redistribute(
+  before: [Share],
+  retired: [Lot],
+  joining: [NewLot],
+  ends_at: [Lot],
+) -> List<Share> {
   claim result.is_empty() or result.sum(share => share.percent) == 100
 
   // The lots with a share are exactly the neighbours and those that join.
@@ -39,14 +46,16 @@ pub fn redistribute(before: [Share], retired: [Lot], joining: [NewLot]) -> List<
   neighbours = before.filter(share => not retired.has(share.lot))
   if not joining.is_empty() {
     freed = 100 - neighbours.sum(share => share.percent)
-    return neighbours
-      + divide(freed, joining.map(new => Weight { lot: new.lot, weight: new.entitlement }))
+    return neighbours + divide(freed, joining.map(new => {
+      Weight { lot: new.lot, weight: new.entitlement, ends_here: ends_at.has(new.lot) }
+    }))
   }
 
   if neighbours.is_empty() { return [] }
   are_all_zero = neighbours.all(share => share.percent == 0)
   weights = neighbours.map(share => {
-    Weight { lot: share.lot, weight: if are_all_zero { 1 } else { share.percent.units } }
+    weight = if are_all_zero { 1 } else { share.percent.units }
+    Weight { lot: share.lot, weight, ends_here: share.ends_here }
   })
 
   spec borne = neighbours.sum(share => share.percent.units)
@@ -56,7 +65,7 @@ pub fn redistribute(before: [Share], retired: [Lot], joining: [NewLot]) -> List<
   divide(100, weights)
 }
 
-data Weight { lot: Lot, weight: Size }
+data Weight { lot: Lot, weight: Size, ends_here: Bool }
 
 fn divide(amount: Portion, among: [Weight]) -> List<Share> {
   claim result.sum(share => share.percent) == amount
@@ -67,7 +76,9 @@ fn divide(amount: Portion, among: [Weight]) -> List<Share> {
 
   percents = Percent.split_by_weights(amount, among.map(each => Int(each.weight)))
     else panic("some lot has a weight")
-  List.filled_by(among.size, i => Share { lot: among[i].lot, percent: percents[i] })
+  List.filled_by(among.size, i => {
+    Share { lot: among[i].lot, percent: percents[i], ends_here: among[i].ends_here }
+  })
 }
 
 // ## Terms for claims

@@ -1,8 +1,9 @@
 fn after(before: [(Lot, Portion)], joining: [(Lot, plan.Entitlement)]) -> Text {
   shares = redistribute(
-    before.map(((lot, percent)) => Share { lot, percent }),
+    before.map(((lot, percent)) => Share { lot, percent, ends_here: true }),
     ["OLD"],
     joining.map(((lot, entitlement)) => NewLot { lot, address: "Gum St", entitlement }),
+    [],
   )
   shares.map(share => "{share.lot}={share.percent}").join(" ")
 }
@@ -19,13 +20,16 @@ test "a new lot's share is within 0.01 of its entitlement" (
   freed: Portion,
   entitlements: List<plan.Entitlement>,
 ) {
-  before = [Share { lot: "OLD", percent: freed }, Share { lot: "N", percent: 100 - freed }]
+  before = [
+    Share { lot: "OLD", percent: freed, ends_here: true },
+    Share { lot: "N", percent: 100 - freed, ends_here: true },
+  ]
   joining = List.filled_by(entitlements.size, i => {
     NewLot { lot: "{i}", address: "Gum St", entitlement: entitlements[i] }
   })
 
   whole = entitlements.sum()
-  for i, share in redistribute(before, ["OLD"], joining)[1..] {
+  for i, share in redistribute(before, ["OLD"], joining, [])[1..] {
     expect (share.percent.units * whole - freed.units * entitlements[i]).abs() < whole
   }
 }

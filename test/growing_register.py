@@ -73,11 +73,16 @@ def check_manageable(common):
     """Whatever plans have built, each route that lists a connection's lots has to cope with it."""
     path = f"/connections/{common}/shares"
     supplied = sorted(share["lot"] for share in call(officer, "GET", path)["shares"])
-    shares = [{"lot": lot, "percent": 100 if lot == supplied[-1] else 0} for lot in supplied]
+    shares = [
+        {"lot": lot, "percent": 100 if lot == supplied[-1] else 0, "ends_here": True}
+        for lot in supplied
+    ]
     call(officer, "PUT", path, {"shares": shares})
-    for pipe in [common, add("/connections", location="Ring main", fed_by=common, shares=shares)]:
+    ring = add("/connections", location="Ring main", fed_by=common, shares=shares)
+    for pipe in [common, ring]:
         saved = call(officer, "GET", f"/connections/{pipe}/shares")["shares"]
-        assert sorted(saved, key=lambda share: share["lot"]) == shares
+        expected = [{**share, "ends_here": pipe == ring} for share in shares]
+        assert sorted(saved, key=lambda share: share["lot"]) == expected
         affected = call(officer, "GET", f"/connections/{pipe}/impact")["properties"]
         assert sorted(each["lot"] for each in affected) == supplied
 
