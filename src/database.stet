@@ -207,5 +207,17 @@ pub Migrations is db.Schema {
           select fed_by, lot from supply join connection on id = connection_id)
         """,
     ).block_rollback(),
+    // With feeder_supplies_each_lot, this gives a lot a share exactly when the pipe or one below it
+    // ends there. So occupant_has_a_connection now means that a pipe ends at each home.
+    db_rules.always(
+      "each_share_leads_to_an_end",
+      "supply",
+      """
+        ends_here or exists (
+          select 1 from supply below where below.lot = supply.lot and supply.connection_id =
+            (select fed_by from connection where id = below.connection_id))
+        """,
+      message: "A pipe has to end at each property that none of its branches supplies.",
+    ),
   ]
 }

@@ -57,6 +57,25 @@ test "the database keeps a branch's lots on its feeder, whichever side changes" 
   })
 }
 
+test "the database only gives a lot a share if the pipe, or one below it, ends there" {
+  with_server(() => {
+    officer = new_street(["A", "B"])
+    common = connect(officer, "A=50 B=50")
+    _ = connect(officer, "A=100", fed_by: connect(officer, "A=100", fed_by: common))
+    _ = connect(officer, "A=100")
+
+    expect_refused("has to end", "delete from supply where connection_id = 3")
+    expect_refused("has to end", "delete from supply where connection_id in (2, 3)")
+    expect_refused("has to end", "update supply set ends_here = false where connection_id = 3")
+    expect_refused("has to end", "update supply set ends_here = false where lot = 'B'")
+    expect_refused("has to end", "insert into supply values (2, 'B', 0, false)")
+    expect_refused(
+      "has to end",
+      "update connection set fed_by = 4, upstream = array[4] where id = 2",
+    )
+  })
+}
+
 test "the database keeps a decision final, a retired lot dry and a protected occupant listed" {
   with_server(() => {
     (officer, developer) = (new_street(["OLD", "B"]), scenes.new_user("dev", "developer"))

@@ -137,13 +137,24 @@ fn share_out(edit register: Register, id: Int, split: [GivenShare]) {
     if row.connection_id == feeder_id and gained.has(row.lot) { row.ends_here = false }
   }
 
+  var changed: List<Int> = [id]
+  for above in register.path_to(feeder_id) {
+    held = register.shares_of(above)
+    cut_off = held.map(share => share.lot).filter(lot => not register.reaches(above, lot))
+    if cut_off.is_empty() { continue }
+    register.replace_shares(above, shares.redistribute(held, cut_off, [], []))
+    changed.push(above)
+  }
+
   enforce_protections(edit register)
   if not gained.is_empty() {
     cancel_notices(edit register, id, [:disconnection], :reaches_new_people)
   }
 
-  if split.is_empty() {
-    cancel_notices(edit register, id, Kind.all, :connection_capped)
+  for pipe_id in changed {
+    if register.lots_on(pipe_id).is_empty() {
+      cancel_notices(edit register, pipe_id, Kind.all, :connection_capped)
+    }
   }
 }
 

@@ -186,7 +186,6 @@ fn check_impact(crew: TestClient, register: Register, closed: Int) {
   expect column(reply, "properties", "lot") == lots
   expect reply.json_at("is_protected") == "{register.is_covered(closed)}"
 
-  same_supply = register.path_to(closed) + below
   for i, lot in lots {
     people = register.occupants.filter(person => person.lot == lot)
     expect column(reply, "properties.{i}.occupants", "id") == people.map(person => "{person.id}")
@@ -194,7 +193,10 @@ fn check_impact(crew: TestClient, register: Register, closed: Int) {
       "{register.protections.has(model.Protection { occupant_id: person.id, ground: "life_support" })}"
     })
 
-    has_other_supply = register.pipes_to([lot]).any(pipe => not same_supply.has(pipe.id))
+    has_other_supply = register.supplies.any(row => {
+      row.lot == lot and row.ends_here and not below.has(row.connection_id)
+    })
+
     expect reply.json_at("properties.{i}.has_other_supply") == "{has_other_supply}"
   }
 
@@ -211,12 +213,16 @@ fn check_impact(crew: TestClient, register: Register, closed: Int) {
 // These come straight from the spec, in case the model and the server share a mistake.
 const broken_rules: Sql = """
   with recursive feeds (connection_id, lot) as (
-    select connection_id, lot from supply
-    union select fed_by, lot from feeds join connection on id = connection_id)
+    select connection_id, lot from supply where ends_here
+    union select fed_by, lot from feeds join connection on id = connection_id
+      where fed_by is not null)
   select 'shares' from meter where is_active and 100 is distinct from
     (select sum(percent) from supply where connection_id = meter.connection_id)
   union select 'no water' from occupant join property using (lot)
-    where (is_retired or lot not in (select lot from supply))
+    where (is_retired or lot not in (select lot from feeds))
+  union select 'share without water' from supply where (connection_id, lot) not in (table feeds)
+  union select 'water without a share' from feeds
+    where (connection_id, lot) not in (select connection_id, lot from supply)
   union select 'disconnected' from notice join feeds using (connection_id) join occupant using (lot)
     where kind = 'disconnection' and status = 'standing'
       and occupant.id in (select occupant_id from protection)

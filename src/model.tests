@@ -115,13 +115,24 @@ pub fn Register.is_covered(self, connection_id: Int) -> Bool {
   @supplies.any(row => homes.has(row.lot) and @path_to(row.connection_id).has(connection_id))
 }
 
+// Whether the connection, or one below it, ends at the lot.
+pub fn Register.reaches(self, connection_id: Int, lot: Lot) -> Bool {
+  @supplies.any(row => {
+    row.lot == lot and row.ends_here and @path_to(row.connection_id).has(connection_id)
+  })
+}
+
 // Whether the rows may be saved.
 pub fn Register.is_sound(self) -> Bool {
-  all_have_water = @occupants.all(person => @supplies.any(row => row.lot == person.lot))
+  all_have_water = @occupants.all(person => {
+    @supplies.any(row => row.lot == person.lot and row.ends_here)
+  })
+
   are_fed = @supplies.all(row => @path_to(row.connection_id).all(id => @lots_on(id).has(row.lot)))
   metered = @meters.filter(meter => meter.is_active).map(meter => meter.connection_id)
   all_have_water
     and are_fed
+    and @supplies.all(row => @reaches(row.connection_id, row.lot))
     and Set.of(metered).size == metered.size
     and metered.all(id => @shares_of(id).sum(share => share.percent) == 100)
 }
