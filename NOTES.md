@@ -1,12 +1,6 @@
 # Notes
 
 ## Open questions about the spec
-- **Should the register keep where each pipe ends?** It only keeps shares, so it can't tell a lot
-  that's plumbed to a feeder from one that's only on its branch. In README.md's example, an officer
-  can take Tom's lot off the driveway pipe, which is his only water. He still counts as connected,
-  despite rule 2, and his lot still bears half of the common meter. Likewise a crew that closes a
-  branch is told that a lot has no other supply, even if its feeder ends there too. To do better,
-  officers would have to say where pipes end, including those that are already registered.
 - **Are "shared charges" more than the shares of a common meter?** Taken as no. The register says
   what percentage each property bears, and a billing system works out the amounts.
 - **Does a protection also stop a temporary shutoff for works?** Taken as no, or a burst pipe could
@@ -36,13 +30,15 @@
 
 ## Rules that must always hold
 1. The shares of a common meter total exactly 100%.
-2. Nobody lives in a property that has no connection.
+2. A pipe ends at every occupied lot, and a lot has a share of a connection exactly when that pipe,
+   or one below it, ends there.
 3. Every active meter has a customer who is responsible for it.
 4. A protection goes wherever its occupant goes, and no disconnection notice stands on any
    connection that supplies them, however far upstream.
 5. A split or a merger loses no occupant and no access note, and cuts off no neighbour.
 6. A plan changes the register only when an officer approves it, and then wholly and once.
 7. A developer learns nothing about occupants or customers, and sees no other developer's plans.
+8. A refused request changes nothing, on any connection.
 
 ## Other rules
 
@@ -58,13 +54,24 @@
 - A protection lasts until an officer ends it, and its occupant can't be removed before then.
 - A crew is told who is protected and who needs life support, but no other ground.
 
+### Pipe ends
+- A plan's `ends_at` sets `ends_here` for its new lots, and neighbours keep theirs.
+- If an officer leaves `ends_here` out, it's unchanged, or true for a lot that's new to the
+  connection. It can only be false if a branch supplies the lot.
+- An officer who puts a lot on a branch clears it on that branch's feeder, and may set it again.
+  The lot has to be on the feeder first, and can't be taken off that while a branch supplies it.
+- A lot that's taken off a branch also leaves each connection above that no longer reaches it, and
+  the remaining lots take over its share, as neighbours do in a plan. That's refused if it would
+  leave an occupant without a pipe end (`left_without_water`), or an active meter with no lot.
+- A crew is told that a lot `has_other_supply` exactly when some pipe ends there that's neither the
+  closed one nor below it.
+
 ### Shares and meters
 - Shares have two decimal places, and may be zero. Spare hundredths go to the lots that lost most
   by rounding, and then to those listed first.
 - The new lots on a connection divide what the old lots bore, by entitlement, and neighbours'
   shares don't move. If no new lot is on it, the neighbours take that over in proportion.
-- A connection has a share for each property on the connections that it feeds.
-- A request that sets a connection's shares may have 1 MiB, which holds about 15,000 lots or more.
+- A request that sets a connection's shares may have 1.5 MiB, which holds about 15,000 lots or more.
 - A connection has at most one active meter. A new pipe has none until an officer fits one.
 - No two active meters have one serial. Its case, and any white space around it, don't count.
 - After a change, a meter stays with its customer if they hold a lot on it. A common meter whose

@@ -14,6 +14,13 @@ names another.
     export ADMIN_TOKEN=$(openssl rand -hex 16)
     kit/bin/with-database tmp/main &
 
+**If your register is from before pipe ends were kept,** stop the old build before you start this
+one. Each pipe in it is taken to end at the lots that none of its branches supplies. That's a guess:
+
+- A feeder that ends at a lot as well as its branch loses that end, until an officer sets it again.
+- A lot whose only branch had already been capped is taken to have the feeder's water, until an
+  officer takes it off the feeder.
+
 ## A house becomes three townhouses
 
     as() { token=$1 path=$2; shift 2; curl -s -w '\n' -H "Authorization: Bearer $token" "127.0.0.1:8080$path" "$@"; }
@@ -47,7 +54,8 @@ The developer submits a plan, the officer approves it, and a crew asks about the
     as $CREW /connections/1/impact
 
 The meter is now a common one, shared 25%, 25% and 50%, and Tom's protection covers both
-connections. A merger is a plan that replaces several lots. `pipes` has to list every connection
+connections. His lot's share of connection 1 has `ends_here` false, since only the driveway pipe ends
+there. A merger is a plan that replaces several lots. `pipes` has to list every connection
 to the old lots, and a new pipe with no `fed_by` comes from the main.
 
 An approval's body overrides the usual rules, which are in NOTES.md. Each list is optional:
@@ -87,7 +95,7 @@ request that would break a rule gets 409 with an `error`. A write can be retried
 | | `GET /occupants/:id/protections` | |
 | | `PUT`, `DELETE /occupants/:id/protections/:ground` | the ground is `life_support`, `medical`, `hardship` or `family_violence` |
 | | `POST /connections` | `location`, `fed_by`, `shares` |
-| | `GET`, `PUT /connections/:id/shares` | `shares` |
+| | `GET`, `PUT /connections/:id/shares` | `shares`, each with `lot`, `percent` and optionally `ends_here` |
 | | `GET`, `POST /connections/:id/meters` | `serial`, `customer_id` |
 | | `PUT /meters/:id/customer` | `customer_id` |
 | | `POST /meters/:id/retire` | |
@@ -119,12 +127,10 @@ saved, of checking that a plan fits the register, or of any other route. Nor do 
 **Checked at run time.** Every approval checks that each occupant's lot has a connection, and is
 refused if one hasn't. Whichever route writes, the database (src/database.stet) refuses a commit
 that would leave shares that don't total 100%, a lot with two shares of one connection, an occupant
-without a connection, a meter without a customer, a lot on a branch but not on its feeder, a retired
-lot on a connection, or a disconnection notice standing against a protected occupant. It also refuses
-a second decision about a plan.
-
-Here and in the proofs, a lot has a connection if it has a share of one. So a lot that an officer
-takes off its only branch still counts as connected to the feeder (see the top of NOTES.md).
+without a pipe end, a share of a pipe that neither ends at the lot nor has a branch to it, a meter
+without a customer, a lot on a branch but not on its feeder, a retired lot on a connection, or a
+disconnection notice standing against a protected occupant. It also refuses a second decision about
+a plan.
 
 **Only tested:**
 

@@ -66,10 +66,7 @@ fn explain(refusal: Refusal) -> error.Error {
       error.conflict("occupant {id} needs a new lot", "occupant_needs_home")
     :meter_needs_customer(id) =>
       error.conflict("meter {id} needs a customer", "meter_needs_customer")
-    :left_without_water(lot) => error.with_field(
-      error.conflict("is occupied, and no pipe reaches it", "left_without_water"),
-      lot,
-    )
+    :left_without_water(lot) => connections.left_without_water(lot)
   }
 }
 

@@ -93,7 +93,12 @@ fn set_shares(officer: Officer, edit tx: Tx, id: Int, new: NewShares) {
       """)
   }
 
-  notices.follow_supply(officer, edit tx, id, before: before.map(share => share.lot), after: lots)
+  taken_off = lots_only_in(before, after)
+  above = leave_upstream(officer, edit tx, connection.upstream, taken_off)
+  check_water(officer, edit tx, taken_off)
+  for change in [Change.of(id, before, after)] + above {
+    notices.follow_supply(officer, edit tx, change.id, change.before, change.after)
+  }
 }
 
 // Unless the officer says, a pipe ends where it did, and at each lot that's new to it.
@@ -109,6 +114,54 @@ fn with_ends(given: [NewShare], before: [Share]) -> List<Share> {
 fn lots_only_in(these: [Share], others: [Share]) -> List<Lot> {
   excluded = Set.of(others.map(share => share.lot))
   these.map(share => share.lot).filter(lot => not excluded.has(lot))
+}
+
+// The lots that were on a connection, and those that are now.
+data Change { id: Int, before: List<Lot>, after: List<Lot> }
+
+fn Change.of(id: Int, before: [Share], after: [Share]) -> Change {
+  Change { id, before: before.map(share => share.lot), after: after.map(share => share.lot) }
+}
+
+// Takes lots that have left a branch off each connection above it that no longer reaches them.
+fn leave_upstream(officer: Officer, edit tx: Tx, upstream: [Int], lots: [Lot]) -> List<Change> {
+  var changes = List<Change>(), leaving = Set.of(lots)
+  for id in upstream.reversed() {
+    if leaving.is_empty() { break }
+    leaving = leaving.difference(on_branches(officer, edit tx, id, leaving.keys()))
+    before = shares_of(officer, edit tx, id)
+    staying = before.filter(share => share.ends_here or not leaving.has(share.lot))
+    leaving = Set.of(lots_only_in(before, staying))
+    if leaving.is_empty() { break }
+
+    after = shares.redistribute(staying, retired: [], joining: [], ends_at: [])
+    save_shares(officer, edit tx, id, after)
+    changes.push(Change.of(id, before, after))
+  }
+
+  changes
+}
+
+// Returns those of the lots that a branch of the connection supplies.
+fn on_branches(officer: Officer, edit tx: Tx, id: Int, lots: [Lot]) -> Set<Lot> {
+  Set.of(tx.all<Lot>("""
+    select lot from {access.supplies(officer)} where lot = any({lots})
+      and (select fed_by from {access.network()} where id = supply.connection_id) = {id}
+    """))
+}
+
+// The database would refuse this too, but couldn't say which lot it is.
+fn check_water(officer: Officer, edit tx: Tx, lots: [Lot]) {
+  if lots.is_empty() { return }
+  dry = tx.all<Lot>("""
+    select lot from {access.occupants(officer)} where lot = any({lots})
+    except select lot from {access.supplies(officer)} where lot = any({lots}) and ends_here
+    """)
+  if dry.min() is some(lot) { fail left_without_water(lot) }
+}
+
+pub fn left_without_water(lot: Lot) -> error.Error {
+  error.with_field(error.conflict("is occupied, and no pipe reaches it", "left_without_water"), lot)
 }
 
 pub data Supply is Row { connection_id: Int, share: Share }

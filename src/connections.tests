@@ -1,5 +1,6 @@
 import json
 import keys
+import tasks
 import server/scenarios
 import ./model
 import ./plan { NewLot, OldLot, Pipe, Plan }
@@ -31,7 +32,7 @@ test "a connection supplies all that the connections below it do" {
     expect share_out(officer, branch, "C=100").status() == 409
     expect share_out(officer, common, "B=100").status() == 409
     expect share_out(officer, branch, "").status() == 204
-    expect share_out(officer, common, "B=100").status() == 204
+    expect scenes.shares_of(officer, common) == "B=100.00"
   })
 }
 
@@ -108,5 +109,54 @@ test "a home's only pipe can't be capped, and an empty lot's takes its common sh
     expect scenes.move(officer, 1, "1SP678").status() == 204
     expect share_out(officer, 2, "").status() == 204
     expect scenes.shares_of(officer, 1) == "1SP678=50.00 2SP678=50.00"
+  })
+}
+
+test "a lot that's taken off a branch leaves each connection above, unless that's refused" {
+  with_server(() => {
+    officer = new_street(["A", "B", "C"])
+    common = connect(officer, "A=10 B=20 C=70")
+    middle = connect(officer, "C=100", fed_by: common)
+    last = connect(officer, "C=100", fed_by: middle)
+    works = added(scenes.serve_notice(officer, middle, "works"))
+    expect [common, middle, last].map(id => ends_of(officer, id))
+      == ["true true false", "false", "true"]
+
+    meter = scenes.new_meter(officer, middle, 3)
+    before = model.stored()
+    expect share_out(officer, common, "A=10:false B=20 C=70").status() == 409
+    reply = share_out(officer, last, "")
+    expect reply.status() == 409 and reply.contains("active meter")
+    model.expect_stored(before)
+
+    expect officer.post("/meters/{meter}/retire", "").status() == 204
+    expect share_out(officer, last, "").status() == 204
+    expect [common, middle].map(id => scenes.shares_of(officer, id)) == ["A=33.33 B=66.67", ""]
+    expect scenes.notice_state(officer, works) == "connection_capped"
+  })
+}
+
+test "a lot stays on a feeder that another branch takes to it, and leaves one beside it alone" {
+  with_server(() => {
+    officer = new_street(["A", "B"])
+    common = connect(officer, "A=100 B=0")
+    branches = [common, common].map(feeder => connect(officer, "A=100", fed_by: feeder))
+    spare = connect(officer, "A=100")
+    _ = scenes.new_occupant(officer, "A", "Tom")
+    expect share_out(officer, branches[0], "").status() == 204
+    expect scenes.shares_of(officer, common) == "A=100.00 B=0.00"
+    expect share_out(officer, branches[1], "B=100").status() == 204
+    expect [common, spare].map(id => scenes.shares_of(officer, id)) == ["B=100.00", "A=100.00"]
+    expect ends_of(officer, common) == "false"
+  })
+}
+
+test "of a home's two pipes that are capped at once, one stays" {
+  with_server(() => {
+    officer = scenes.townhouses()
+    pipes = [2, connect(officer, "3SP678=100", fed_by: 1)]
+    statuses = tasks.map_index(2, i => share_out(officer, pipes[i], "").status())
+    expect statuses.sorted() == [204, 409]
+    expect scenes.shares_of(officer, 1) == "1SP678=25.00 2SP678=25.00 3SP678=50.00"
   })
 }

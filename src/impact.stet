@@ -61,12 +61,12 @@ data Supplied is Row { lot: Lot, address: Text, has_other_supply: Bool, customer
 fn affected_properties(crew: Crew, edit tx: Tx, closed: Connection) -> List<Affected> {
   site = access.supplied_by(crew, closed.id)
 
-  // A connection above or below the closed one is part of the same supply.
+  // A pipe above the closed one still runs, so it counts if it ends at the lot itself.
   supplied = tx.all<Supplied>("""
     select lot, address, name, phone, exists (
       select 1 from {site.supplies} join {access.network()} on connection.id = supply.connection_id
-      where supply.lot = holder.lot and connection.id <> {closed.id}
-        and connection.id <> all({closed.upstream}) and {closed.id} <> all(connection.upstream)
+      where supply.lot = holder.lot and supply.ends_here
+        and connection.id <> {closed.id} and {closed.id} <> all(connection.upstream)
       ) as has_other_supply
     from {site.holders} holder order by lot
     """)

@@ -36,7 +36,7 @@ test "a crew sees everyone below a connection, and nobody beside it" {
   })
 }
 
-test "only a pipe that's neither above nor below the closed one counts as another supply" {
+test "a feeder that only reaches a lot through the closed pipe isn't another supply" {
   with_server(() => {
     officer = new_street(["A", "B"])
     common = connect(officer, "A=50 B=50")
@@ -47,6 +47,19 @@ test "only a pipe that's neither above nor below the closed one counts as anothe
     })
 
     expect answers == ["false true", "false", "true"]
+  })
+}
+
+test "a feeder that ends at a lot is another supply, and keeps the lot when its branch is capped" {
+  with_server(() => {
+    officer = scenes.townhouses(ends_at: ["1SP678", "2SP678", "3SP678"])
+    answers = [1, 2].map(pipe => {
+      column(officer.get("/connections/{pipe}/impact"), "properties", "has_other_supply").join(" ")
+    })
+
+    expect answers == ["false false false", "true"]
+    expect scenes.share_out(officer, 2, "").status() == 204
+    expect scenes.shares_of(officer, 1) == "1SP678=25.00 2SP678=25.00 3SP678=50.00"
   })
 }
 
