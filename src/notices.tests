@@ -2,8 +2,9 @@ import keys
 import tasks
 import server/scenarios
 import ./scenes {
-  added, connect, grant_protection, move, new_occupant, new_street, new_user, notice_state,
-  serve_notice, refusal, share_out, with_server,
+  added, connect, give_meter, grant_protection, meter_of, move, new_customer, new_meter,
+  new_occupant, new_street, new_user, notice_state, serve_notice, refusal, sell, share_out,
+  with_server,
 }
 
 with scenarios
@@ -88,5 +89,48 @@ test "a protection wins a race with a disconnection" {
     })
 
     expect officer.get("/notices?status=standing").int_at("items.size") == 0
+  })
+}
+
+// ## Other people's debts
+
+test "neither a buyer nor a new tenant inherits a disconnection" {
+  with_server(() => {
+    officer = new_street(["A"])
+    (bob, cy) = (new_customer(officer, "Bob"), new_customer(officer, "Cy"))
+    pipe = connect(officer, "A=100")
+    meter = new_meter(officer, pipe, 1)
+    ids = ["disconnection", "works"].map(kind => added(serve_notice(officer, pipe, kind)))
+    expect officer.put("/properties/A", `{"address":"5 Gum St","customer_id":1}`).status() == 204
+    give_meter(officer, meter, 1)
+    expect ids.map(id => notice_state(officer, id)) == ["standing", "standing"]
+
+    expect sell(officer, "A", bob).status() == 204 and meter_of(officer, pipe) == "customer {bob}"
+    expect ids.map(id => notice_state(officer, id)) == ["reaches_new_people", "standing"]
+
+    second = added(serve_notice(officer, pipe, "disconnection"))
+    give_meter(officer, meter, cy)
+    expect [second, ids[1]].map(id => notice_state(officer, id)) == ["customer_left", "standing"]
+    expect sell(officer, "A", new_customer(officer, "Di")).status() == 204
+    expect meter_of(officer, pipe) == "customer {cy}"
+  })
+}
+
+test "a debtor who moves to a new pipe doesn't leave the disconnection to a neighbour" {
+  with_server(() => {
+    (officer, developer) = (new_street(["A", "B"]), new_user("dev", "developer"))
+    pipe = connect(officer, "A=50 B=50")
+    _ = new_meter(officer, pipe, 1)
+    notice = added(serve_notice(officer, pipe, "disconnection"))
+    proposed = `{"replaces":[{"lot":"A"}],"lots":[{"lot":"A1","address":"5 Gum St"}],`
+      + `"pipes":[{"connection_id":1,"ends_at":[]}],`
+      + `"new_pipes":[{"location":"Lane","ends_at":["A1"]}]}`
+    _ = added(developer.post("/changes", proposed))
+    previewed = officer.post("/changes/1/preview", `{}`)
+    expect previewed.text_at("connections.0.notices.0.cancellation") == "customer_left"
+
+    expect officer.post("/changes/1/approve", `{}`).status() == 200
+    expect (meter_of(officer, pipe), notice_state(officer, notice))
+      == ("customer 2", "customer_left")
   })
 }

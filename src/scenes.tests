@@ -49,6 +49,11 @@ pub fn new_property(officer: TestClient, lot: Str, customer_id: Int) {
   expect officer.post("/properties", body.put("customer_id", customer_id).finish()).status() == 201
 }
 
+pub fn sell(officer: TestClient, lot: Str, buyer_id: Int) -> Reply {
+  body = json.object().put("address", "Sold").put("customer_id", buyer_id)
+  officer.put("/properties/{lot}", body.finish())
+}
+
 // Registers the lots to customers 1, 2 and so on, and returns the officer who did it.
 pub fn new_street(lots: [Str]) -> TestClient {
   officer = new_user("olive", "officer")
@@ -95,6 +100,11 @@ pub fn ends_of(officer: TestClient, connection_id: Int) -> Text {
 pub fn new_meter(officer: TestClient, connection_id: Int, customer_id: Int) -> Int {
   body = json.object().put("serial", "M{connection_id}").put("customer_id", customer_id)
   added(officer.post("/connections/{connection_id}/meters", body.finish()))
+}
+
+pub fn give_meter(officer: TestClient, id: Int, customer_id: Int) {
+  body = json.object().put("customer_id", customer_id)
+  expect officer.put("/meters/{id}/customer", body.finish()).status() == 204
 }
 
 // Describes a connection's first meter, as "customer 2" or "retired".
