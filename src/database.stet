@@ -219,5 +219,14 @@ pub Migrations is db.Schema {
         """,
       message: "A pipe has to end at each property that none of its branches supplies.",
     ),
+    db_rules.on_update(
+      "meter_passes_without_disconnection",
+      "meter",
+      """
+        new.customer_id = old.customer_id or not exists (
+          select 1 from notice where connection_id = new.connection_id
+            and kind = 'disconnection' and status = 'standing')
+        """,
+    ),
   ]
 }

@@ -36,6 +36,7 @@ test "the database keeps the rules even if a route doesn't" {
     expect_refused("active meter", "delete from supply where connection_id = 1")
     expect_refused("occupied property", "delete from supply where lot = 'C'")
     expect_refused("customer_id", "update meter set customer_id = null")
+    expect_refused("meter_passes_without_disconnection", "update meter set customer_id = 2")
     expect_refused("protected", "update occupant set lot = 'A'")
     expect_refused("protected", "insert into supply values (1, 'C', 0, true)")
   })

@@ -120,6 +120,7 @@ fn try_plan(edit rng: Rng, officer: TestClient, developer: TestClient, step: Int
     return false
   }
 
+  check_step(register, model.stored())
   expect reply.json_at("outcome") == json.encode(outcome)
   register.carry_out(id, proposed, outcome, next_id)
   model.expect_stored(register)
@@ -136,8 +137,12 @@ fn shares_among(edit rng: Rng, lots: [Lot]) -> List<everyday.GivenShare> {
   })
 }
 
+// The first ten draws are about land, pipes and meters, and the rest about occupants and notices.
+const land_draws = 10
+const all_draws = 22
+
 // Returns none if the register has nothing for the kind of request that was drawn.
-fn any_request(edit rng: Rng, register: Register) -> everyday.Request? {
+fn any_request(edit rng: Rng, register: Register, draws: Int) -> everyday.Request? {
   lot = any_lot(edit rng, register)
   customer_id = 1 + rng.below(3)
   pipe_id = pick(edit rng, register.connections + register.pipes_to([lot])).id
@@ -146,7 +151,7 @@ fn any_request(edit rng: Rng, register: Register) -> everyday.Request? {
   meter_id = rng.choice(register.meters.filter(meter => meter.is_active).map(meter => meter.id))
   notice_id = rng.choice(register.notices.map(notice => notice.id))
   ground: Text = pick(edit rng, ["life_support", "medical"])
-  match rng.below(22) {
+  match rng.below(draws) {
     0 | 1 => :sell(lot, customer_id)
     2 => :add_note(lot, pick(edit rng, ["Dog", "Gate"]))
     3 => :connect(if rng.below(2) == 0 { pipe_id } else { none }, shares_among(edit rng, [lot]))
@@ -167,13 +172,14 @@ fn any_request(edit rng: Rng, register: Register) -> everyday.Request? {
   }
 }
 
-fn try_request(edit rng: Rng, officer: TestClient) {
+fn try_request(edit rng: Rng, officer: TestClient, draws: Int) {
   before = model.stored()
-  request = any_request(edit rng, before) else return
+  request = any_request(edit rng, before, draws) else return
   reply = everyday.send(request, officer)
   new_id = if reply.status() == 201 { reply.int_at("id") } else { 0 }
   expected = everyday.expected_after(request, before, new_id)
   expect (reply.status(), expected is none) is (201 | 204, false) | (409, true)
+  check_step(before, model.stored())
   model.expect_stored(expected else before)
 }
 
@@ -228,6 +234,18 @@ const broken_rules: Sql = """
       and occupant.id in (select occupant_id from protection)
   """
 
+// Checks the rules about a change, whatever made it.
+fn check_step(before: Register, after: Register) {
+  expect texts(broken_rules) == []
+  for notice in after.notices.filter(
+    row => row.kind == :disconnection and row.status == :standing
+  ) {
+    id = notice.connection_id
+    expect after.holders_on(id) == before.holders_on(id)
+    expect before.metered_to(id) is none or after.metered_to(id) == before.metered_to(id)
+  }
+}
+
 test "the rules hold through any history of plans and everyday requests" (seed: sim.Seed) {
   set_time_limit(5m)
   with_server(() => {
@@ -248,17 +266,43 @@ test "the rules hold through any history of plans and everyday requests" (seed: 
     scenes.grant_protection(officer, 1)
     var rng = random.new(u64(seed)), approvals = 0
     for step in 0..20 {
-      for _ in 0..3 {
-        try_request(edit rng, officer)
-        expect texts(broken_rules) == []
-      }
-
+      for _ in 0..3 { try_request(edit rng, officer, all_draws) }
       if try_plan(edit rng, officer, developer, step) { approvals += 1 }
-      expect texts(broken_rules) == []
       register = model.stored()
       check_impact(crew, register, pick(edit rng, register.connections).id)
     }
 
     expect approvals >= 5
+  })
+}
+
+// In the history above, a protection usually gets to a disconnection before anything else can.
+test "the rules hold as land changes hands, with a disconnection on every pipe" (seed: sim.Seed) {
+  set_time_limit(5m)
+  with_server(() => {
+    (officer, developer) = (new_street(["A", "B", "C"]), new_user("dev", "developer"))
+    common = connect(officer, "A=50 B=30 C=20")
+    branch = connect(officer, "A=60 B=40", common)
+    for pipe in [common, branch, connect(officer, "A=100", branch)] {
+      _ = new_meter(officer, pipe, 1)
+    }
+
+    var rng = random.new(u64(seed))
+    for step in 1..=30 {
+      register = model.stored()
+      for pipe in register.connections {
+        if not register.notices.any(
+          row => row.connection_id == pipe.id and row.status == :standing
+        ) {
+          _ = scenes.added(scenes.serve_notice(officer, pipe.id, "disconnection"))
+        }
+      }
+
+      if step % 6 == 0 {
+        _ = try_plan(edit rng, officer, developer, step)
+      } else {
+        try_request(edit rng, officer, land_draws)
+      }
+    }
   })
 }

@@ -87,6 +87,17 @@ pub fn Register.lots_on(self, connection_id: Int) -> List<Lot> {
   @shares_of(connection_id).map(share => share.lot)
 }
 
+// Returns the customers who hold a lot on the connection.
+pub fn Register.holders_on(self, connection_id: Int) -> Set<Int> {
+  lots = @lots_on(connection_id)
+  Set.of(@properties.filter(row => lots.has(row.lot)).map(row => row.customer_id))
+}
+
+// Returns the customer of the connection's latest meter, even if that has been retired.
+pub fn Register.metered_to(self, connection_id: Int) -> Int? {
+  @meters.last_where(row => row.connection_id == connection_id)?.customer_id
+}
+
 pub fn Register.pipes_to(self, lots: [Lot]) -> List<Connection> {
   @connections.filter(pipe => @lots_on(pipe.id).any(lot => lots.has(lot)))
 }

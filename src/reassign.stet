@@ -183,6 +183,18 @@ pub fn work_out(before: Site, proposed: Plan, choices: Choices) -> Outcome {
     }
   }
 
+  // Nor does one stand unless the same customers hold its lots, and the same one has its meter.
+  claim if succeeds {
+    every i, pipe in before.connections {
+      is_fair_to_customers(
+        pipe,
+        result.connections[i],
+        before.holdings,
+        holdings_after(before, proposed, result.lots),
+      )
+    }
+  }
+
   // A notice is cancelled exactly when there's a reason to, and that's the reason it's given.
   claim if succeeds {
     every i, pipe in before.connections {
@@ -419,6 +431,7 @@ fn reroute_all(before: Site, proposed: Plan, after: Resettled, choices: Choices)
         and keeps_notices(pipe, result[i])
         and has_right_customer(pipe, result[i], before.holdings, after.holdings, choices)
         and has_right_notices(pipe, result[i], before.holdings, after.holdings, after.occupants)
+        and is_fair_to_customers(pipe, result[i], before.holdings, after.holdings)
         and every person in after.occupants { is_fair_to(person, pipe, result[i]) }
     }
   }
@@ -453,6 +466,10 @@ fn reroute(
   claim if succeeds { keeps_meter(pipe, result) and keeps_notices(pipe, result) }
   claim if succeeds {
     every person in after.occupants { is_fair_to(person, pipe, result) }
+  }
+
+  claim if succeeds {
+    is_fair_to_customers(pipe, result, before.holdings, after.holdings)
   }
 
   claim if succeeds {

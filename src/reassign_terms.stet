@@ -189,6 +189,27 @@ spec fn is_fair_to(person: Relocation, before: Connection, after: Rerouted) -> B
   not is_threatened or (not person.is_protected and reaches(before.shares, person.from))
 }
 
+spec fn is_fair_to_customers(
+  before: Connection,
+  after: Rerouted,
+  old_holdings: [Holding],
+  holdings: [Holding],
+) -> Bool {
+  opaque
+  is_threatened = any notice in after.notices {
+    notice.kind == :disconnection and notice.cancellation is none
+  }
+
+  has_same_holders = every id: Int {
+    holds_some(id, holdings_on(before.shares, old_holdings))
+      == holds_some(id, holdings_on(after.shares, holdings))
+  }
+
+  has_same_meter =
+    before.meter is none or (after.meter is some(:active(meter)) and before.meter == meter)
+  not is_threatened or (has_same_holders and has_same_meter)
+}
+
 spec fn has_right_notices(
   before: Connection,
   after: Rerouted,
