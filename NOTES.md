@@ -10,11 +10,10 @@
 - **Should the register know whether a valve is shut?** Taken as no. A notice stands until a crew
   reports that the water is back on. If a disconnection is cancelled after it was carried out, as
   when a protection is granted, sending a crew to restore the water is left to the authority.
-- **Should a sale cancel a disconnection?** It doesn't, so a buyer can be cut off under the seller's
-  notice unless an officer cancels it. A plan that gave the lot to the same buyer would cancel it.
-- **Should a disconnection stand once a plan leaves only neighbours on its connection?** It does,
-  since a notice doesn't record whose debt it's for. So a debtor can move to a new pipe that has no
-  notice, and leave a neighbour with both the old meter and the disconnection.
+- **Has a meter changed hands if it's retired, and a new one is fitted for another customer?** Taken
+  as yes, or the new customer could be cut off for the old one's debt. So that cancels the
+  connection's disconnections, even one that was served between the two meters. Retiring a meter,
+  or fitting a connection's first, cancels nothing.
 - **Should a seller go on answering for a common meter?** They do, even once they've sold every lot
   on it, until an officer names someone else. So does a customer whose lot an officer takes off a
   connection. A later plan takes them for an owners corporation. A plan that gave the same lots to
@@ -38,7 +37,9 @@
 5. A split or a merger loses no occupant and no access note, and cuts off no neighbour.
 6. A plan changes the register only when an officer approves it, and then wholly and once.
 7. A developer learns nothing about occupants or customers, and sees no other developer's plans.
-8. A refused request changes nothing, on any connection.
+8. A disconnection stands only while the same customers hold the lots on its connection, and its
+   meter hasn't changed hands.
+9. A refused request changes nothing, on any connection.
 
 ## Other rules
 
@@ -85,9 +86,12 @@
 - A notice may have a date in the past, or be served on a connection that supplies nothing.
 - A disconnection is cancelled as soon as it would reach a protected occupant. It isn't revived
   when the protection ends.
-- It's also cancelled if a plan would bring a new occupant or customer under it, or an officer adds
-  a property to its connection. An unprotected occupant who simply moves in doesn't cancel it.
-  Only a lot's customer counts here, and not one who just answers for the meter.
+- It's cancelled as `reaches_new_people` if a plan would bring a new occupant or a lot's new customer
+  under it, an officer adds a property to its connection, or a lot there is sold to a buyer who held
+  none on it. An unprotected occupant who simply moves in doesn't cancel it.
+- Failing those reasons, it's cancelled as `customer_left` when a customer who held a lot on its
+  connection no longer holds any there, or when that connection's meter passes to another customer.
+- A works notice stands, whoever comes or goes.
 
 ### Plans
 - A plan has up to 500 old lots, 500 new lots and 2,000 pipe ends. A developer may submit 200 a day.

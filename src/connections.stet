@@ -8,6 +8,7 @@ import server/http { Created, SignedIn }
 import server/row
 import server/verbs { Verbs }
 import ./access { Officer }
+import ./holders
 import ./notices
 import ./properties
 import ./shares { Portion, Share }
@@ -98,6 +99,7 @@ fn set_shares(officer: Officer, edit tx: Tx, id: Int, new: NewShares) {
   check_water(officer, edit tx, taken_off)
   for change in [Change.of(id, before, after)] + above {
     notices.follow_supply(officer, edit tx, change.id, change.before, change.after)
+    holders.follow_supply(officer, edit tx, change.id, change.before, change.after)
   }
 }
 

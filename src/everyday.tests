@@ -60,7 +60,8 @@ pub fn send(request: Request, officer: TestClient) -> Reply {
 
 // Returns the register after the request, or none if that should be refused. A row that it adds
 // gets `new_id`.
-pub fn expected_after(request: Request, take register: Register, new_id: Int) -> Register? {
+pub fn expected_after(request: Request, before: Register, new_id: Int) -> Register? {
+  var register = before
   match request {
     :sell(lot, buyer_id) => sell(edit register, lot, buyer_id)
     :add_note(lot, text) => register.notes.push(model.Note { lot, text, written_for: lot })
@@ -108,6 +109,7 @@ pub fn expected_after(request: Request, take register: Register, new_id: Int) ->
   }
 
   enforce_protections(edit register)
+  spare_other_customers(edit register, before)
   if register.is_sound() { register } else { none }
 }
 
@@ -154,6 +156,18 @@ fn share_out(edit register: Register, id: Int, split: [GivenShare]) {
   for pipe_id in changed {
     if register.lots_on(pipe_id).is_empty() {
       cancel_notices(edit register, pipe_id, Kind.all, :connection_capped)
+    }
+  }
+}
+
+fn spare_other_customers(edit register: Register, before: Register) {
+  for id in before.connections.map(pipe => pipe.id) {
+    (held, holding) = (before.holders_on(id), register.holders_on(id))
+    has_passed = before.metered_to(id) is some(last) and register.metered_to(id) != last
+    if not held.has_all(holding) {
+      cancel_notices(edit register, id, [:disconnection], :reaches_new_people)
+    } else if has_passed or not holding.has_all(held) {
+      cancel_notices(edit register, id, [:disconnection], :customer_left)
     }
   }
 }

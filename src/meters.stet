@@ -10,6 +10,7 @@ import server/verbs { Verbs }
 import ./access { Officer }
 import ./connections
 import ./customers
+import ./notices
 import ./values { Added, Line, Lot, Paging }
 
 pub fn add_routes(edit router: http.Router<Text>) {
@@ -25,6 +26,7 @@ data NewMeter is Json { serial: Line, customer_id: Int }
 fn fit_meter(officer: Officer, edit tx: Tx, id: Int, new: NewMeter) -> Created<Added> {
   _ = connections.find(edit tx, id)
   customers.check_known(officer, edit tx, [new.customer_id])
+  spare_next_customer(officer, edit tx, id, new.customer_id)
   serial = unicode.trim(new.serial)
   added = tx.execute_one<Added>("""
     insert into {access.meters(officer)} (connection_id, serial, customer_id)
@@ -43,7 +45,23 @@ data Responsible is Json { customer_id: Int }
 
 fn set_customer(officer: Officer, edit tx: Tx, id: Int, new: Responsible) {
   customers.check_known(officer, edit tx, [new.customer_id])
+  connection_id = error.found(
+    tx.one<Int>("select connection_id from {access.meters(officer)} where id = {id} and is_active")
+  )
+  spare_next_customer(officer, edit tx, connection_id, new.customer_id)
   assign(officer, edit tx, id, new.customer_id)
+}
+
+// Cancels a connection's disconnections if its meter is about to pass to another customer. A
+// retired meter counts, or replacing it would be a way to leave them with the debt.
+fn spare_next_customer(officer: Officer, edit tx: Tx, connection_id: Int, customer_id: Int) {
+  latest = tx.one<Int>("""
+    select customer_id from {access.meters(officer)} where connection_id = {connection_id}
+    order by id desc limit 1
+    """)
+  if latest is some(previous_id) and previous_id != customer_id {
+    notices.cancel_disconnections(officer, edit tx, connection_id, :customer_left)
+  }
 }
 
 pub fn assign(officer: Officer, edit tx: Tx, id: Int, customer_id: Int) {

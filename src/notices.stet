@@ -29,7 +29,13 @@ pub type Status = standing | finished | cancelled
 pub Status is Json
 pub Status is Row
 
-pub type Cancellation = by_officer | protected_occupant | connection_capped | reaches_new_people
+pub type Cancellation =
+  | by_officer
+  | protected_occupant
+  | connection_capped
+  | reaches_new_people
+  | customer_left
+
 pub Cancellation is Json
 pub Cancellation is Row
 
@@ -99,6 +105,10 @@ pub fn cancel(
     """)
 }
 
+pub fn cancel_disconnections(officer: Officer, edit tx: Tx, connection_id: Int, why: Cancellation) {
+  cancel(officer, edit tx, "kind = 'disconnection' and connection_id = {connection_id}", why)
+}
+
 // Cancels the disconnections that would reach a protected occupant of one of these lots.
 pub fn enforce_protections(officer: Officer, edit tx: Tx, lots: [Lot]) {
   covered = tx.all<Int>("""
@@ -121,6 +131,6 @@ pub fn follow_supply(officer: Officer, edit tx: Tx, id: Int, before: [Lot], afte
     cancel(officer, edit tx, "connection_id = {id}", :connection_capped)
   } else if not Set.of(before).has_all(Set.of(after)) {
     enforce_protections(officer, edit tx, after)
-    cancel(officer, edit tx, "kind = 'disconnection' and connection_id = {id}", :reaches_new_people)
+    cancel_disconnections(officer, edit tx, id, :reaches_new_people)
   }
 }

@@ -50,7 +50,8 @@ test "a disconnection is cancelled as soon as it would reach a protected occupan
 
 test "a disconnection doesn't spread to another property, and no notice outlives its pipe" {
   with_server(() => {
-    officer = new_street(["A", "B"])
+    officer = new_street(["A"])
+    scenes.new_property(officer, "B", 1)
     pipe = connect(officer, "A=50 B=50")
     ids = ["disconnection", "works"].map(kind => added(serve_notice(officer, pipe, kind)))
     expect share_out(officer, pipe, "A=100").status() == 204
@@ -132,5 +133,35 @@ test "a debtor who moves to a new pipe doesn't leave the disconnection to a neig
     expect officer.post("/changes/1/approve", `{}`).status() == 200
     expect (meter_of(officer, pipe), notice_state(officer, notice))
       == ("customer 2", "customer_left")
+  })
+}
+
+test "a disconnection stands until a customer's last lot has gone, whichever pipe it left" {
+  with_server(() => {
+    officer = new_street(["A", "B", "C"])
+    scenes.new_property(officer, "A2", 1)
+    common = connect(officer, "A=25 A2=25 B=25 C=25")
+    branch = connect(officer, "C=100", fed_by: common)
+    first = added(serve_notice(officer, common, "disconnection"))
+    expect sell(officer, "A", 2).status() == 204 and notice_state(officer, first) == "standing"
+    expect sell(officer, "A2", 2).status() == 204
+      and notice_state(officer, first) == "customer_left"
+
+    ids = [common, branch].map(pipe => added(serve_notice(officer, pipe, "disconnection")))
+    expect share_out(officer, branch, "").status() == 204
+    expect ids.map(id => notice_state(officer, id)) == ["customer_left", "connection_capped"]
+  })
+}
+
+test "a meter that's replaced only cancels a disconnection if its customer changes" {
+  with_server(() => {
+    officer = new_street(["A", "B"])
+    pipe = connect(officer, "A=100")
+    notice = added(serve_notice(officer, pipe, "disconnection"))
+    for (customer_id, state) in [(2, "standing"), (2, "standing"), (1, "customer_left")] {
+      meter = new_meter(officer, pipe, customer_id)
+      expect officer.post("/meters/{meter}/retire", "").status() == 204
+      expect notice_state(officer, notice) == state
+    }
   })
 }

@@ -9,6 +9,7 @@ import server/row_ids { Id }
 import server/verbs { Verbs }
 import ./access { Officer }
 import ./customers
+import ./holders
 import ./meters
 import ./values { Added, Line, Lot, Paging, Paragraph }
 
@@ -91,6 +92,8 @@ fn update_property(officer: Officer, edit tx: Tx, lot: Lot, details: Details) {
     update {access.properties(officer)}
     set address = {details.address}, customer_id = {details.customer_id} where lot = {lot}
     """)
+  if details.customer_id == property.customer_id { return }
+  holders.follow_sale(officer, edit tx, lot, seller_id: property.customer_id)
   meters.hand_over(officer, edit tx, lot, property.customer_id, details.customer_id)
 }
 

@@ -9,7 +9,7 @@ import ./notices { Cancellation, Kind }
 import ./plan { NewLot, NewPipe, Plan }
 import ./shares { Share, includes }
 import ./site {
-  Connection, Holding, Meter, Occupant, Site, holds_all, holds_any, holds_some, sole_customer,
+  Connection, Holding, Meter, Occupant, Site, has_stranger, holds_all, holds_some, sole_customer,
 }
 import ./values { Lot, first_repeat }
 
@@ -488,20 +488,22 @@ fn reroute(
   old_holders = before.holdings.filter(holding => includes(pipe.shares, holding.lot))
   holders = after.holdings.filter(holding => includes(split, holding.lot))
   people = after.occupants.filter(person => includes(split, person.to))
-  reach = Reach {
-    is_capped: split.is_empty(),
-    has_protected: people.any(person => person.is_protected),
-    has_newcomer: people.any(person => not includes(pipe.shares, person.from))
-      or holders.any(holding => not holds_any(holding.customer_id, old_holders)),
-  }
-
   var meter: MeterFate? = none
   if pipe.meter is some(current) {
-    meter = if reach.is_capped {
+    meter = if split.is_empty() {
       :retired(current)
     } else {
       :active(reassign_meter(current, old_holders, holders, choices))
     }
+  }
+
+  reach = Reach {
+    is_capped: split.is_empty(),
+    has_protected: people.any(person => person.is_protected),
+    has_newcomer: people.any(person => not includes(pipe.shares, person.from))
+      or has_stranger(holders, old_holders),
+    has_leaver: has_stranger(old_holders, holders)
+      or (meter is some(:active(next)) and pipe.meter != next),
   }
 
   fates = pipe.notices.map(notice => NoticeFate {

@@ -161,3 +161,14 @@ test "a merger doesn't bring anyone under the other lot's disconnection" {
   expected: Cancellation = if is_protected { :protected_occupant } else { :reaches_new_people }
   expect disconnection(before, proposed, sold([("A", 2)])) == expected
 }
+
+test "a disconnection doesn't stay behind when a customer or the meter's customer goes" {
+  var before = metered(duplex(), 2)
+  before.occupants[0].is_protected = false
+  expect disconnection(before, townhouses(["A"])) is none
+  expect disconnection(before, with_pipe_to_a(townhouses([]), fed_by: none)) == :customer_left
+  var choices = Choices { meters: [Meter { meter_id: 5, customer_id: 1 }] }
+  expect disconnection(before, townhouses(["A"]), choices) == :customer_left
+  choices.lots = sold([("A", 3)]).lots
+  expect disconnection(before, townhouses(["A"]), choices) == :reaches_new_people
+}

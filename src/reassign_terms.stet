@@ -227,15 +227,25 @@ spec fn has_right_notices(
     not holds_some(holding.customer_id, holdings_on(before.shares, old_holdings))
   }
 
+  has_lost_holder = any holding in holdings_on(before.shares, old_holdings) {
+    not holds_some(holding.customer_id, holdings_on(after.shares, holdings))
+  }
+
+  has_passed_meter =
+    after.meter is some(:active(meter)) and before.meter?.customer_id != meter.customer_id
   has_newcomer = has_new_occupant or has_new_customer
+  has_leaver = has_lost_holder or has_passed_meter
   every notice in after.notices {
     match notice.cancellation {
-      none =>
-        after.shares.size > 0 and (notice.kind == :works or not (has_protected or has_newcomer))
+      none => after.shares.size > 0
+        and (notice.kind == :works or not (has_protected or has_newcomer or has_leaver))
       some(:connection_capped) => after.shares.size == 0
       some(:protected_occupant) => notice.kind == :disconnection and has_protected
       some(:reaches_new_people) =>
         notice.kind == :disconnection and has_newcomer and not has_protected
+      some(:customer_left) => notice.kind == :disconnection
+        and has_leaver
+        and not (after.shares.size == 0 or has_protected or has_newcomer)
       some(:by_officer) => false
     }
   }

@@ -26,6 +26,14 @@ pub fn holds_any(customer_id: Int, holdings: [Holding]) -> Bool {
   holdings.any(holding => holding.customer_id == customer_id)
 }
 
+// Whether some customer holds one of these lots, and none of the others.
+pub fn has_stranger(holdings: [Holding], others: [Holding]) -> Bool {
+  claim result == any holding in holdings { not holds_some(holding.customer_id, others) }
+
+  known = Set.of(others.map(holding => holding.customer_id))
+  holdings.any(holding => not known.has(holding.customer_id))
+}
+
 // Returns the customer who holds all of these lots, if one does.
 pub fn sole_customer(holdings: [Holding]) -> Int? {
   claim every id: Int { (result == id) == holds_all(id, holdings) }
