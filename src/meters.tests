@@ -1,7 +1,11 @@
 import json
 import keys
 import server/scenarios
-import ./scenes { connect, meter_of, new_meter, new_street, refusal, share_out, with_server }
+import ./model
+import ./scenes {
+  connect, give_meter, meter_of, new_customer, new_meter, new_street, refusal, sell, share_out,
+  with_server,
+}
 
 with scenarios
 with Keys, keys.KeyChecks = scenes.test_keys()
@@ -69,5 +73,49 @@ test "a meter is on one connection at a time, however its serial is pasted" {
       body = json.object().put("serial", serial).put("customer_id", 2)
       expect refusal(officer.post(path, body.finish())) == "meter_exists"
     }
+  })
+}
+
+// ## Customers who leave
+
+test "a common meter needs a new customer before its customer's last lot is sold" {
+  with_server(() => {
+    officer = scenes.townhouses()
+    ids = ["Bob", "Cy", "Di", "Owners corporation"].map(name => new_customer(officer, name))
+    expect sell(officer, "1SP678", ids[0]).status() == 204
+    expect sell(officer, "2SP678", ids[1]).status() == 204
+    expect meter_of(officer, 1) == "customer 1"
+
+    before = model.stored()
+    reply = sell(officer, "3SP678", ids[2])
+    expect refusal(reply) == "meter_needs_customer" and reply.contains("meter 1 ")
+    model.expect_stored(before)
+
+    give_meter(officer, 1, ids[3])
+    expect sell(officer, "3SP678", ids[2]).status() == 204
+    expect meter_of(officer, 1) == "customer {ids[3]}"
+  })
+}
+
+test "whoever buys every lot on a common meter gets it with the last" {
+  with_server(() => {
+    officer = scenes.townhouses()
+    bob = new_customer(officer, "Bob")
+    for (lot, customer_id) in [("1SP678", 1), ("2SP678", 1), ("3SP678", bob)] {
+      expect sell(officer, lot, bob).status() == 204
+      expect meter_of(officer, 1) == "customer {customer_id}"
+    }
+  })
+}
+
+test "a customer whose last lot is taken off a pipe leaves its meter, and not its disconnection" {
+  with_server(() => {
+    officer = new_street(["A", "B"])
+    pipe = connect(officer, "A=50 B=50")
+    _ = new_meter(officer, pipe, 1)
+    notice = scenes.added(scenes.serve_notice(officer, pipe, "disconnection"))
+    expect share_out(officer, pipe, "B=100").status() == 204
+    expect meter_of(officer, pipe) == "customer 2"
+    expect scenes.notice_state(officer, notice) == "customer_left"
   })
 }
