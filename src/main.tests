@@ -120,7 +120,7 @@ fn try_plan(edit rng: Rng, officer: TestClient, developer: TestClient, step: Int
     return false
   }
 
-  check_step(register, model.stored())
+  check_step(register, model.stored(), choices.meters.map(meter => meter.meter_id))
   expect reply.json_at("outcome") == json.encode(outcome)
   register.carry_out(id, proposed, outcome, next_id)
   model.expect_stored(register)
@@ -235,7 +235,7 @@ const broken_rules: Sql = """
   """
 
 // Checks the rules about a change, whatever made it.
-fn check_step(before: Register, after: Register) {
+fn check_step(before: Register, after: Register, named_meters: [Int] = []) {
   expect texts(broken_rules) == []
   for notice in after.notices.filter(
     row => row.kind == :disconnection and row.status == :standing
@@ -243,6 +243,14 @@ fn check_step(before: Register, after: Register) {
     id = notice.connection_id
     expect after.holders_on(id) == before.holders_on(id)
     expect before.metered_to(id) is none or after.metered_to(id) == before.metered_to(id)
+  }
+
+  // Nobody goes on answering for a meter once their land has left it, unless they're named.
+  for meter in after.meters.filter(row => row.is_active and not named_meters.has(row.id)) {
+    id = meter.connection_id
+    if before.holders_on(id).has(meter.customer_id) {
+      expect after.holders_on(id).has(meter.customer_id)
+    }
   }
 }
 
