@@ -14,10 +14,6 @@
   as yes, or the new customer could be cut off for the old one's debt. So that cancels the
   connection's disconnections, even one that was served between the two meters. Retiring a meter,
   or fitting a connection's first, cancels nothing.
-- **Should a seller go on answering for a common meter?** They do, even once they've sold every lot
-  on it, until an officer names someone else. So does a customer whose lot an officer takes off a
-  connection. A later plan takes them for an owners corporation. A plan that gave the same lots to
-  the same buyers would have moved the meter, or asked the officer.
 - **Should a unit's access notes follow its occupants, when a building is renumbered?** Taken as no,
   so each new lot gets a copy of every note. A crew then sees all 500 units' notes against each
   one, and the copying is slow. With 500 old lots and 500 new, one note on each takes 6 to 10 s, or
@@ -75,10 +71,13 @@
 - A request that sets a connection's shares may have 1.5 MiB, which holds about 15,000 lots or more.
 - A connection has at most one active meter. A new pipe has none until an officer fits one.
 - No two active meters have one serial. Its case, and any white space around it, don't count.
-- After a change, a meter stays with its customer if they hold a lot on it. A common meter whose
+- After a plan, a meter stays with its customer if they hold a lot on it. A common meter whose
   customer held none, such as an owners corporation, stays with them while it's still common.
   Otherwise it goes to the customer who holds every lot on it, or the officer has to name one.
-- When a property changes customer, so do the old customer's meters that serve only that property.
+- When a sale or an officer's change of shares takes away the last lot that a meter's customer held
+  on it, the meter goes to the customer who holds every lot on it. If there's none, the request is
+  refused (`meter_needs_customer`) until the officer has named someone. A customer who held no lot
+  there, such as a tenant or an owners corporation, keeps the meter through those requests.
 
 ### Notices
 - A notice stays with its connection, so it passes to the new lots there. It's cancelled if the

@@ -64,8 +64,7 @@ fn explain(refusal: Refusal) -> error.Error {
       error.with_field(error.conflict("needs a customer", "lot_needs_customer"), lot)
     :occupant_needs_home(id) =>
       error.conflict("occupant {id} needs a new lot", "occupant_needs_home")
-    :meter_needs_customer(id) =>
-      error.conflict("meter {id} needs a customer", "meter_needs_customer")
+    :meter_needs_customer(id) => meters.needs_customer(id)
     :left_without_water(lot) => connections.left_without_water(lot)
   }
 }

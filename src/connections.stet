@@ -95,6 +95,7 @@ fn set_shares(officer: Officer, edit tx: Tx, id: Int, new: NewShares) {
   }
 
   taken_off = lots_only_in(before, after)
+  check_off_branches(officer, edit tx, id, taken_off)
   above = leave_upstream(officer, edit tx, connection.upstream, taken_off)
   check_water(officer, edit tx, taken_off)
   for change in [Change.of(id, before, after)] + above {
@@ -150,6 +151,12 @@ fn on_branches(officer: Officer, edit tx: Tx, id: Int, lots: [Lot]) -> Set<Lot> 
     select lot from {access.supplies(officer)} where lot = any({lots})
       and (select fed_by from {access.network()} where id = supply.connection_id) = {id}
     """))
+}
+
+// The database would refuse this too, but only once the officer had been asked to move the meter.
+fn check_off_branches(officer: Officer, edit tx: Tx, id: Int, lots: [Lot]) {
+  if lots.is_empty() or on_branches(officer, edit tx, id, lots).is_empty() { return }
+  fail error.conflict("A connection can only supply properties that the one feeding it supplies.")
 }
 
 // The database would refuse this too, but couldn't say which lot it is.

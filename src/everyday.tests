@@ -109,19 +109,17 @@ pub fn expected_after(request: Request, before: Register, new_id: Int) -> Regist
   }
 
   enforce_protections(edit register)
+  if request is :sell(_, _) | :share_out(_, _) and not pass_meters_on(edit register, before) {
+    return none
+  }
+
   spare_other_customers(edit register, before)
   if register.is_sound() { register } else { none }
 }
 
 fn sell(edit register: Register, lot: Lot, buyer_id: Int) {
-  own_pipes = register.connections.map(pipe => pipe.id).filter(id => register.lots_on(id) == [lot])
   edit property =
     register.properties.first_where(row => row.lot == lot) else panic("it's registered")
-  for edit meter in register.meters {
-    is_sellers = meter.is_active and meter.customer_id == property.customer_id
-    if is_sellers and own_pipes.has(meter.connection_id) { meter.customer_id = buyer_id }
-  }
-
   property.address = "Sold"
   property.customer_id = buyer_id
 }
@@ -158,6 +156,20 @@ fn share_out(edit register: Register, id: Int, split: [GivenShare]) {
       cancel_notices(edit register, pipe_id, Kind.all, :connection_capped)
     }
   }
+}
+
+// Returns false if a meter's customer has left, and there's nobody to take it.
+fn pass_meters_on(edit register: Register, before: Register) -> Bool {
+  for i, meter in before.meters {
+    id = meter.connection_id
+    leavers = before.holders_on(id).difference(register.holders_on(id))
+    if meter.is_active and leavers.has(meter.customer_id) {
+      [heir] = register.holders_on(id).keys() else return false
+      register.meters[i].customer_id = heir
+    }
+  }
+
+  true
 }
 
 fn spare_other_customers(edit register: Register, before: Register) {

@@ -1,8 +1,8 @@
 // Decides what a change does to a meter.
 import ./site { Holding, holds_all, holds_any, holds_some, sole_customer }
 
-// Returns who answers for a meter once the lots on it have gone from `before` to `after`, or none
-// if an officer has to say.
+// Returns who answers for a meter once a plan has taken the lots on it from `before` to `after`, or
+// none if an officer has to say.
 pub fn next_customer(current: Int, before: [Holding], after: [Holding]) -> Int? {
   claim every id: Int { (result == id) == is_responsible(id, current, before, after) }
 
@@ -23,6 +23,21 @@ pub fn next_customer(current: Int, before: [Holding], after: [Holding]) -> Int? 
   is_manager = before.size > 1 and not holds_any(current, before)
   if holds_any(current, after) or (is_manager and after.size > 1) { return current }
   sole_customer(after)
+}
+
+// Like `next_customer`, after a sale or an officer's change of shares.
+pub fn next_customer_without_plan(current: Int, before: [Holding], after: [Holding]) -> Int? {
+  // It only moves when its customer's last lot goes, so a tenant or an owners corporation keeps it.
+  claim (result == current) == (holds_some(current, after) or not holds_some(current, before))
+
+  // Nobody is handed a meter unless every lot on it is theirs, and then no officer is asked.
+  claim if result is some(id) and id != current { holds_all(id, after) }
+  claim if result is none {
+    every id: Int { not holds_all(id, after) }
+  }
+
+  has_left = holds_any(current, before) and not holds_any(current, after)
+  if has_left { sole_customer(after) } else { current }
 }
 
 // The rule in NOTES.md, for claims: whether `id` should answer for a meter that `current` had.

@@ -11,7 +11,7 @@ import ./access { Officer }
 import ./connections
 import ./customers
 import ./notices
-import ./values { Added, Line, Lot, Paging }
+import ./values { Added, Line, Paging }
 
 pub fn add_routes(edit router: http.Router<Text>) {
   router.change("POST /connections/:id/meters", fit_meter)
@@ -74,15 +74,6 @@ pub fn retire(officer: Officer, edit tx: Tx, id: Int) {
   tx.must_change("update {access.meters(officer)} set is_active = false where id = {id}")
 }
 
-// A buyer takes over the seller's meters that serve only the lot that was sold.
-pub fn hand_over(officer: Officer, edit tx: Tx, lot: Lot, seller_id: Int, buyer_id: Int) {
-  supplies = access.supplies(officer)
-  tx.execute("""
-    update {access.meters(officer)} set customer_id = {buyer_id}
-    where is_active and customer_id = {seller_id}
-      and connection_id in (select own.connection_id from {supplies} own where own.lot = {lot})
-      and not exists (
-        select 1 from {supplies} other
-        where other.connection_id = meter.connection_id and other.lot <> {lot})
-    """)
+pub fn needs_customer(id: Int) -> error.Error {
+  error.conflict("meter {id} needs a customer", "meter_needs_customer")
 }

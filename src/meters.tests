@@ -1,5 +1,6 @@
 import json
 import keys
+import tasks
 import server/scenarios
 import ./model
 import ./scenes {
@@ -41,10 +42,11 @@ test "a connection has one active meter, and keeps its shares until that's retir
   })
 }
 
-test "a sale hands over the lot's own meter, and not a common one" {
+test "a sale hands over the lot's own meter, and not a common one where the seller stays" {
   with_server(() => {
     officer = new_street(["A", "B"])
-    common = connect(officer, "A=50 B=50")
+    scenes.new_property(officer, "A2", 1)
+    common = connect(officer, "A=50 A2=25 B=25")
     own = connect(officer, "A=100", fed_by: common)
     for pipe in [common, own] { _ = new_meter(officer, pipe, 1) }
     expect officer.put("/properties/A", `{"address":"1 Gum St","customer_id":2}`).status() == 204
@@ -117,5 +119,47 @@ test "a customer whose last lot is taken off a pipe leaves its meter, and not it
     expect share_out(officer, pipe, "B=100").status() == 204
     expect meter_of(officer, pipe) == "customer 2"
     expect scenes.notice_state(officer, notice) == "customer_left"
+  })
+}
+
+test "a lot that leaves a branch takes its customer off the meters above, or changes nothing" {
+  with_server(() => {
+    officer = new_street(["A", "B", "C"])
+    common = connect(officer, "A=10 B=20 C=70")
+    branch = connect(officer, "C=100", fed_by: common)
+    _ = new_meter(officer, common, 3)
+    tom = scenes.new_occupant(officer, "C", "Tom")
+
+    // Naming another customer wouldn't get either of these through.
+    expect share_out(officer, common, "A=50 B=50").contains("the one feeding it")
+    expect refusal(share_out(officer, branch, "")) == "left_without_water"
+
+    expect scenes.move(officer, tom, "A").status() == 204
+    before = model.stored()
+    expect refusal(share_out(officer, branch, "")) == "meter_needs_customer"
+    model.expect_stored(before)
+
+    expect sell(officer, "A", 2).status() == 204 and share_out(officer, branch, "").status() == 204
+    expect meter_of(officer, common) == "customer 2"
+  })
+}
+
+test "an owners corporation keeps a meter that an officer leaves with one lot" {
+  with_server(() => {
+    officer = new_street(["A", "B"])
+    pipe = connect(officer, "A=50 B=50")
+    _ = new_meter(officer, pipe, new_customer(officer, "Owners corporation"))
+    expect share_out(officer, pipe, "B=100").status() == 204
+    expect meter_of(officer, pipe) == "customer 3"
+  })
+}
+
+test "of a customer's last two lots on a meter that are sold at once, one waits for the officer" {
+  with_server(() => {
+    officer = scenes.townhouses()
+    buyers = ["Bob", "Cy", "Di"].map(name => new_customer(officer, name))
+    expect sell(officer, "3SP678", buyers[2]).status() == 204
+    statuses = tasks.map_index(2, i => sell(officer, "{i + 1}SP678", buyers[i]).status())
+    expect statuses.sorted() == [204, 409] and meter_of(officer, 1) == "customer 1"
   })
 }

@@ -10,7 +10,6 @@ import server/verbs { Verbs }
 import ./access { Officer }
 import ./customers
 import ./holders
-import ./meters
 import ./values { Added, Line, Lot, Paging, Paragraph }
 
 pub fn add_routes(edit router: http.Router<Text>) {
@@ -94,7 +93,6 @@ fn update_property(officer: Officer, edit tx: Tx, lot: Lot, details: Details) {
     """)
   if details.customer_id == property.customer_id { return }
   holders.follow_sale(officer, edit tx, lot, seller_id: property.customer_id)
-  meters.hand_over(officer, edit tx, lot, property.customer_id, details.customer_id)
 }
 
 // ## Access notes
