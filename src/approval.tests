@@ -118,6 +118,26 @@ test "a plan can't be approved once its land has gained a pipe that it doesn't m
   })
 }
 
+test "an old lot's notes go only where the plan says, or else to every new lot" {
+  with_server(() => {
+    (officer, developer) = (new_street(["U1"]), new_user("dev", "developer"))
+    scenes.new_property(officer, "U2", 1)
+    _ = added(officer.post("/properties/U1/notes", `{"text":"Key under the pot"}`))
+    _ = added(officer.post("/properties/U2/notes", `{"text":"Dog"}`))
+    proposed = `{"replaces":[{"lot":"U1","notes_to":"TO"},{"lot":"U2"}],"pipes":[],"lots":[`
+      + `{"lot":"N1","address":"1"},{"lot":"N2","address":"2"},{"lot":"N3","address":"3"}]}`
+    for stray in ["U2", "U1", "N4"] {
+      reply = developer.post("/changes", proposed.replace("TO", stray))
+      expect reply.status() == 400 and reply.text_at("code") == "invalid_plan"
+    }
+
+    id = added(developer.post("/changes", proposed.replace("TO", "N1")))
+    expect officer.post("/changes/{id}/approve", `{}`).status() == 200
+    expect notes_of(officer, "N1") == ["Key under the pot", "Dog"]
+    for lot in ["N2", "N3"] { expect notes_of(officer, lot) == ["Dog"] }
+  })
+}
+
 // ## Races and failures
 
 test "of two plans for one lot that are approved at once, one takes effect" {

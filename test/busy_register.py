@@ -50,9 +50,9 @@ def others_at_work():
             worker.result()
 
 
-def submit(by, old, new, common, new_pipes=()):
+def submit(by, old, new, common, new_pipes=(), notes_to=()):
     return call(by, "POST", "/changes", {
-        "replaces": [{"lot": lot} for lot in old],
+        "replaces": [{"lot": lot, "notes_to": to} for lot, to in itertools.zip_longest(old, notes_to)],
         "lots": new_lots(new),
         "pipes": [{"connection_id": common, "ends_at": new}],
         "new_pipes": new_pipes,
@@ -63,8 +63,8 @@ def approve(change):
     call(officer, "POST", f"/changes/{change}/approve", {})
 
 
-def replace(old, new, common, new_pipes=()):
-    change = submit(developer, old, new, common, new_pipes)
+def replace(old, new, common, new_pipes=(), notes_to=()):
+    change = submit(developer, old, new, common, new_pipes, notes_to)
     with others_at_work():
         approve(change)
     shares = call(officer, "GET", f"/connections/{common}/shares")["shares"]
@@ -89,6 +89,19 @@ with server():
             add(f"/properties/{lot}/notes", text=f"{text} for {lot}")
     replace(units, renumbered, common)
     replace(renumbered, lots(1), common)
+
+    # The largest building is renumbered, and each unit's notes follow it.
+    house, common = add_house()
+    units, renumbered = lots(MAX_LOTS), lots(MAX_LOTS)
+    replace([house], units, common)
+    texts = {lot: [f"{text} for {lot}" for text in ["Key", "Alarm", "Dog", "Gate"]] for lot in units}
+    for lot in units:
+        for text in texts[lot]:
+            add(f"/properties/{lot}/notes", text=text)
+    replace(units, renumbered, common, notes_to=renumbered)
+    for old, new in zip(units, renumbered):
+        notes = call(officer, "GET", f"/properties/{new}/notes")["items"]
+        assert [note["text"] for note in notes] == texts[old]
 
     # A tower has as many lots and pipe ends as a plan can.
     house, common = add_house()
