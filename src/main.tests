@@ -54,7 +54,8 @@ fn any_plan(edit rng: Rng, register: Register, step: Int) -> Plan {
   pipe_ids = register.pipes_to(old_lots).map(pipe => pipe.id)
   var proposed = Plan { replaces: [], lots: [], pipes: [] }
   for lot in old_lots {
-    proposed.replaces.push(OldLot { lot, occupants_to: pick(edit rng, names) })
+    notes_to = names.get(rng.below(2 * names.size))
+    proposed.replaces.push(OldLot { lot, occupants_to: pick(edit rng, names), notes_to })
   }
 
   for lot in names {

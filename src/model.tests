@@ -188,10 +188,11 @@ pub fn Register.carry_out(
     if old_lots.has(row.lot) { row.retired_by_change = change_id }
   }
 
-  carried = @notes.filter(note => old_lots.has(note.lot))
   for i, new in proposed.lots {
     customer_id = outcome.lots[i].customer_id
     @properties.push(Property { lot: new.lot, address: new.address, customer_id })
+    sources = proposed.replaces.filter(each => each.notes_to is none or each.notes_to == new.lot)
+    carried = @notes.filter(note => sources.any(source => source.lot == note.lot))
     for note in carried { _ = @notes.push_unique(Note { ..note, lot: new.lot }) }
   }
 

@@ -16,7 +16,7 @@ pub data Plan {
 
 pub Plan is Json { is_saved = true }
 
-pub data OldLot { lot: Lot, occupants_to: Lot? = none }
+pub data OldLot { lot: Lot, occupants_to: Lot? = none, notes_to: Lot? = none }
 
 // A lot's weight when charges are shared, as in a strata plan's schedule.
 pub type Entitlement = Int where 1 <= it <= 1_000_000
