@@ -14,11 +14,6 @@
   as yes, or the new customer could be cut off for the old one's debt. So that cancels the
   connection's disconnections, even one that was served between the two meters. Retiring a meter,
   or fitting a connection's first, cancels nothing.
-- **Should a unit's access notes follow its occupants, when a building is renumbered?** Taken as no,
-  so each new lot gets a copy of every note. A crew then sees all 500 units' notes against each
-  one, and the copying is slow. With 500 old lots and 500 new, one note on each takes 6 to 10 s, or
-  40 s while others are at work. With four on each, it's only approved while the register is quiet,
-  and with a dozen or more it may run past the two minutes that an approval has.
 - **May a developer learn anything from a decision or an id?** Taken as yes, despite rule 7. An
   approval that leaves a lot without water shows that nobody lives there, and a rejection's reason
   is shown as the officer wrote it. Gaps in plans' ids show how many others have been submitted.
@@ -47,7 +42,8 @@
 - Occupants go where the officer says, or else where the plan says, or else to the only new lot.
   Failing those, the approval is refused.
 - An empty lot may have no connection. Nobody can move in until it has one.
-- Every new lot gets the access notes of all the lots that its plan replaces.
+- An old lot's access notes go to the new lot that its `notes_to` names, or else to every new lot.
+  A lot gets a note once, even if several old lots had copies of it.
 - A protection lasts until an officer ends it, and its occupant can't be removed before then.
 - A crew is told who is protected and who needs life support, but no other ground.
 

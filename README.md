@@ -58,6 +58,12 @@ connections. His lot's share of connection 1 has `ends_here` false, since only t
 there. A merger is a plan that replaces several lots. `pipes` has to list every connection
 to the old lots, and a new pipe with no `fed_by` comes from the main.
 
+An old lot may have `notes_to`, one of the new lots, which alone gets its access notes. Without it,
+they're copied to every new lot, which becomes slow at about 100,000 copies (notes times new lots).
+That takes a few seconds. With 250,000, as for 500 units with a note each, it takes 7 s, or 30 s while
+others are at work, and from about 500,000 it may get 503 until the register is quiet. With
+`notes_to`, 500 units with four notes each take under a second.
+
 An approval's body overrides the usual rules, which are in NOTES.md. Each list is optional:
 
 ```json

@@ -134,16 +134,21 @@ fn replace_lots(officer: Officer, edit tx: Tx, change_id: Int, proposed: Plan, o
     """)
 }
 
-// Nothing says which part of the land a dog or a locked gate is on, so each new lot gets every
-// note.
+// Without `notes_to`, nothing says which part of the land a dog or a locked gate is on, so each new
+// lot gets the note. Several old lots may have copies of one, and a new lot only gets it once.
 fn carry_notes(officer: Officer, edit tx: Tx, proposed: Plan) {
   notes = access.notes(officer)
+  named = proposed.replaces.map(replaced => replaced.notes_to)
   tx.execute("""
     insert into {notes} (lot, text, written_for)
-    select new_lot, carried.text, carried.written_for
-    from unnest({proposed.new_lots()}::text[]) new_lot, (
-      select min(id) as id, text, written_for from {notes}
-      where lot = any({proposed.old_lots()}) group by text, written_for) carried
+    select new_lot, carried.text, carried.written_for from (
+      select min(id) as id, text, written_for,
+        case when bool_or(notes_to is null) then {proposed.new_lots()}::text[]
+          else array_agg(distinct notes_to) end as new_lots
+      from {notes}
+      join unnest({proposed.old_lots()}::text[], {named}::text[]) replaced (old_lot, notes_to)
+        on old_lot = lot
+      group by text, written_for) carried, unnest(carried.new_lots) new_lot
     order by carried.id
     """)
 }

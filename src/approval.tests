@@ -138,6 +138,23 @@ test "an old lot's notes go only where the plan says, or else to every new lot" 
   })
 }
 
+test "a note that several old lots have reaches each of their new lots once" {
+  with_server(() => {
+    (officer, developer) = house()
+    _ = added(developer.post("/changes", townhouses))
+    expect officer.post("/changes/1/approve", `{}`).status() == 200
+    of_c = each(`"X"`, `"Y"`, "null")
+    proposed = `{"replaces":[{"lot":"A","notes_to":"X"},{"lot":"B","notes_to":"X"},`
+      + `{"lot":"C","occupants_to":"X","notes_to":TO}],`
+      + `"lots":[{"lot":"X","address":"1"},{"lot":"Y","address":"2"},{"lot":"Z","address":"3"}],`
+      + `"pipes":[{"connection_id":1,"ends_at":["X"]},{"connection_id":2,"ends_at":[]}]}`
+    _ = added(developer.post("/changes", proposed.replace("TO", of_c)))
+    expect officer.post("/changes/2/approve", `{}`).status() == 200
+    counts = ["X", "Y", "Z"].map(lot => notes_of(officer, lot).size)
+    expect (of_c, counts) is (`"X"`, [1, 0, 0]) | (`"Y"`, [1, 1, 0]) | ("null", [1, 1, 1])
+  })
+}
+
 // ## Races and failures
 
 test "of two plans for one lot that are approved at once, one takes effect" {

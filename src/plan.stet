@@ -48,7 +48,8 @@ pub fn Plan.check(self) {
   if first_repeat(@old_lots() + @new_lots()) is some(lot) { fail Flaw.repeated_lot(lot) }
 
   new_lots = Set.of(@new_lots())
-  for lot in ends + @replaces.filter_map(replaced => replaced.occupants_to) {
+  homes = @replaces.filter_map(replaced => replaced.occupants_to)
+  for lot in ends + homes + @replaces.filter_map(replaced => replaced.notes_to) {
     if not new_lots.has(lot) { fail Flaw.unlisted_lot(lot) }
   }
 

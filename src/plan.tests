@@ -11,9 +11,11 @@ expect Plan { ..halves(), replaces: [] }.check() fails :lot_count
 expect Plan { ..halves(), replaces: [OldLot { lot: "A" }] }.check() fails :repeated_lot("A")
 expect Plan { ..halves(), pipes: halves().pipes + halves().pipes }.check() fails :repeated_pipe(1)
 
-test "pipes and occupants only go to the plan's new lots" {
+test "pipes, occupants and notes only go to the plan's new lots" {
   replaces: List<OldLot> = [OldLot { lot: "OLD", occupants_to: "C" }]
   expect Plan { ..halves(), replaces }.check() fails :unlisted_lot("C")
+  noted: List<OldLot> = [OldLot { lot: "OLD", notes_to: "OLD" }]
+  expect Plan { ..halves(), replaces: noted }.check() fails :unlisted_lot("OLD")
   pipes: List<Pipe> = [Pipe { connection_id: 1, ends_at: ["OLD"] }]
   expect Plan { ..halves(), pipes }.check() fails :unlisted_lot("OLD")
 }
