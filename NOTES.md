@@ -1,22 +1,10 @@
 # Notes
 
 ## Open questions about the spec
-- **Are "shared charges" more than the shares of a common meter?** Taken as no. The register says
-  what percentage each property bears, and a billing system works out the amounts.
-- **Does a protection also stop a temporary shutoff for works?** Taken as no, or a burst pipe could
-  never be mended. It stops a disconnection, and crews are told who is protected before any shutoff.
-- **Does a developer have to own the land?** The register can't tell. Any developer may submit a
-  plan for any lot, and the officer judges whether they're entitled to.
-- **Should the register know whether a valve is shut?** Taken as no. A notice stands until a crew
-  reports that the water is back on. If a disconnection is cancelled after it was carried out, as
-  when a protection is granted, sending a crew to restore the water is left to the authority.
 - **Has a meter changed hands if it's retired, and a new one is fitted for another customer?** Taken
   as yes, or the new customer could be cut off for the old one's debt. So that cancels the
   connection's disconnections, even one that was served between the two meters. Retiring a meter,
   or fitting a connection's first, cancels nothing.
-- **May a developer learn anything from a decision or an id?** Taken as yes, despite rule 7. An
-  approval that leaves a lot without water shows that nobody lives there, and a rejection's reason
-  is shown as the officer wrote it. Gaps in plans' ids show how many others have been submitted.
 
 ## Rules that must always hold
 1. The shares of a common meter total exactly 100%.
@@ -27,7 +15,8 @@
    connection that supplies them, however far upstream.
 5. A split or a merger loses no occupant and no access note, and cuts off no neighbour.
 6. A plan changes the register only when an officer approves it, and then wholly and once.
-7. A developer learns nothing about occupants or customers, and sees no other developer's plans.
+7. A developer learns nothing about occupants or customers, and sees no other developer's plans,
+   apart from what they can infer from a decision or an id.
 8. A disconnection stands only while the same customers hold the lots on its connection, and its
    meter hasn't changed hands.
 9. A refused request changes nothing, on any connection.
@@ -60,6 +49,7 @@
   closed one nor below it.
 
 ### Shares and meters
+- Shares are only percentages for now, and a billing system works out the amounts.
 - Shares have two decimal places, and may be zero. Spare hundredths go to the lots that lost most
   by rounding, and then to those listed first.
 - The new lots on a connection divide what the old lots bore, by entitlement, and neighbours'
@@ -78,6 +68,9 @@
 ### Notices
 - A notice stays with its connection, so it passes to the new lots there. It's cancelled if the
   connection no longer supplies anything.
+- Valves aren't tracked. A notice stands until a crew reports that the water is back on. If a
+  disconnection is cancelled after it was carried out, restoring the water is left to the authority.
+- A protection bars a disconnection, but not works. Crews are told who is protected before either.
 - A notice may have a date in the past, or be served on a connection that supplies nothing.
 - A disconnection is cancelled as soon as it would reach a protected occupant. It isn't revived
   when the protection ends.
@@ -89,6 +82,9 @@
 - A works notice stands, whoever comes or goes.
 
 ### Plans
+- Any developer may submit a plan for any lot, and the officer judges whether they're entitled to.
+- An approval that leaves a lot without water shows its developer that nobody lives there, and a
+  rejection's reason is shown as it was written. Gaps in plans' ids show how many others there are.
 - A plan has up to 500 old lots, 500 new lots and 2,000 pipe ends. A developer may submit 200 a day.
 - Several plans for one lot may wait together. Each is checked against the register again when it's
   approved, so only the first can be.
