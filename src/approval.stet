@@ -41,7 +41,7 @@ fn approve(officer: Officer, edit tx: Tx, id: Int, choices: Choices) -> Approved
   for pipe in outcome.connections { save_rerouted(officer, edit tx, pipe) }
   for pipe in outcome.new_connections {
     connection_id = connections.insert(officer, edit tx, pipe.location, pipe.upstream)
-    connections.save_shares(officer, edit tx, connection_id, pipe.shares)
+    connections.add_shares(officer, edit tx, connection_id, pipe.shares)
   }
 
   changes.record_decision(officer, edit tx, id, :approved)

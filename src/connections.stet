@@ -175,8 +175,21 @@ pub fn left_without_water(lot: Lot) -> error.Error {
 
 pub data Supply is Row { connection_id: Int, share: Share }
 
+// Leaves alone the rows that are already right, since the database checks its rules for each one
+// that's written, and an estate has thousands.
 pub fn save_shares(officer: Officer, edit tx: Tx, connection_id: Int, new: [Share]) {
-  supplies = access.supplies(officer)
-  tx.execute("delete from {supplies} where connection_id = {connection_id}")
-  _ = tx.insert_all(supplies, new.map(share => Supply { connection_id, share }))
+  tx.execute("""
+    delete from {access.supplies(officer)} where connection_id = {connection_id}
+      and (lot, percent, ends_here) not in (select * from unnest(
+        {new.map(share => share.lot)}::text[],
+        {new.map(share => share.percent)}::numeric[],
+        {new.map(share => share.ends_here)}::boolean[]))
+    """)
+  add_shares(officer, edit tx, connection_id, new)
+}
+
+// Adds the shares of the lots that have none on the connection.
+pub fn add_shares(officer: Officer, edit tx: Tx, connection_id: Int, new: [Share]) {
+  rows = new.map(share => Supply { connection_id, share })
+  _ = tx.insert_all(access.supplies(officer), rows, on_conflict: "(connection_id, lot) do nothing")
 }
