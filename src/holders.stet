@@ -11,18 +11,7 @@ import ./values { Lot }
 
 // Call this once the sale has been saved.
 pub fn follow_sale(officer: Officer, edit tx: Tx, lot: Lot, seller_id: Int) {
-  // An estate's connection has thousands of lots, so they're only read if something is at stake.
-  ids = tx.all<Int>("""
-    select connection_id from {access.supplies(officer)} where lot = {lot} and (
-      exists (
-        select 1 from {access.meters(officer)} where meter.connection_id = supply.connection_id
-          and is_active and customer_id = {seller_id})
-      or exists (
-        select 1 from {access.notices(officer)} where notice.connection_id = supply.connection_id
-          and kind = 'disconnection' and status = 'standing'))
-    order by connection_id
-    """)
-  for id in ids {
+  for id in affected_by_sale(officer, edit tx, lot, seller_id) {
     lots = tx.all<Lot>("select lot from {access.supplies(officer)} where connection_id = {id}")
     after = holdings_of(officer, edit tx, lots)
     before = after.filter(holding => holding.lot != lot) + [Holding { lot, customer_id: seller_id }]
@@ -30,6 +19,26 @@ pub fn follow_sale(officer: Officer, edit tx: Tx, lot: Lot, seller_id: Int) {
   }
 }
 
+// Returns the lot's connections that have a disconnection, or a meter whose customer has just left.
+// The rest aren't read, since an estate's has thousands of lots, and its sales would all conflict.
+fn affected_by_sale(officer: Officer, edit tx: Tx, lot: Lot, seller_id: Int) -> List<Int> {
+  supplies = access.supplies(officer)
+  tx.all<Int>("""
+    select connection_id from {supplies} sold where lot = {lot} and (
+      exists (
+        select 1 from {access.notices(officer)} where connection_id = sold.connection_id
+          and kind = 'disconnection' and status = 'standing')
+      or exists (
+        select 1 from {access.meters(officer)} where connection_id = sold.connection_id
+          and is_active and customer_id = {seller_id})
+      and not exists (
+        select 1 from {supplies} other where connection_id = sold.connection_id and {seller_id} =
+          (select customer_id from {access.properties(officer)} where lot = other.lot)))
+    order by connection_id
+    """)
+}
+
+// Call this once a connection's shares have been saved.
 pub fn follow_supply(officer: Officer, edit tx: Tx, id: Int, before: [Lot], after: [Lot]) {
   if Set.of(after).has_all(Set.of(before)) { return }
   old_holdings = holdings_of(officer, edit tx, before)

@@ -4,9 +4,11 @@
 Postgres chooses how to check each rule while the tables are small, and keeps to that as they grow.
 A large plan on an empty database doesn't show what that costs.
 """
+from concurrent.futures import ThreadPoolExecutor
+
 from client import MAX_LOTS, MAX_PIPE_ENDS, call, carry_out, new_lots, server, timings, token_for
 
-# The slowest request takes about two seconds. The rest is room for a slow or busy machine.
+# The slowest request takes about five seconds. The rest is room for a slow or busy machine.
 MAX_SECONDS = 15
 
 
@@ -85,6 +87,17 @@ def check_manageable(common):
         assert sorted(saved, key=lambda share: share["lot"]) == expected
         affected = call(officer, "GET", f"/connections/{pipe}/impact")["properties"]
         assert sorted(each["lot"] for each in affected) == supplied
+
+    # Half of the lots leave the ring main, and so the common pipe, where none of them ends.
+    half = len(shares) // 2
+    call(officer, "PUT", f"/connections/{ring}/shares", {"shares": shares[half:]})
+    assert sorted(share["lot"] for share in call(officer, "GET", path)["shares"]) == supplied[half:]
+
+    # Several officers record sales at once, for the customer who has the common meter.
+    add(f"/connections/{common}/meters", serial="ESTATE", customer_id=1)
+    sold = {"address": "Sold", "customer_id": add("/customers", name="Bo", phone="2")}
+    with ThreadPoolExecutor(8) as pool:
+        list(pool.map(lambda lot: call(officer, "PUT", f"/properties/{lot}", sold), supplied[-80:]))
 
 
 def check_speed():
