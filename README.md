@@ -114,6 +114,7 @@ request that would break a rule gets 409 with an `error`. A write can be retried
 
 - The lots on a connection are exactly the neighbours that were on it, and the new lots whose pipes
   come through it. Each new pipe has the location and the feeder that its plan gives.
+- A pipe ends at a new lot exactly if the plan says so, and at a neighbour exactly if it did before.
 - Each connection's shares total exactly 100%, or it supplies nothing and its meter is retired.
 - While a new lot is on a connection, its neighbours' shares don't move, and the new lots divide the
   rest by entitlement. Otherwise the neighbours divide it in proportion. Both are to within 0.01.

@@ -136,6 +136,19 @@ pub fn work_out(before: Site, proposed: Plan, choices: Choices) -> Outcome {
     }
   }
 
+  // A pipe ends at a new lot exactly if the plan says so, and at a neighbour if it did before.
+  claim if succeeds {
+    every i, pipe in before.connections {
+      has_right_ends(result.connections[i].shares, pipe, proposed)
+    }
+  }
+
+  claim if succeeds {
+    every pipe in result.new_connections {
+      every share in pipe.shares { share.ends_here }
+    }
+  }
+
   // A neighbour's share doesn't move while any of the land stays on the connection.
   claim if succeeds {
     every i, pipe in before.connections {
@@ -363,6 +376,7 @@ fn reshare_all(before: Site, proposed: Plan) -> List<List<Share>> {
   claim result.size == before.connections.size
   claim every split in result { split.is_empty() or totals_100(split) }
   claim every i, pipe in before.connections { has_right_lots(result[i], pipe, before, proposed) }
+  claim every i, pipe in before.connections { has_right_ends(result[i], pipe, proposed) }
   claim every i, pipe in before.connections {
     keeps_neighbours_shares(result[i], pipe, before, proposed)
   }
@@ -377,6 +391,10 @@ fn reshare_all(before: Site, proposed: Plan) -> List<List<Share>> {
 }
 
 fn planned_ends(connection_id: Int, proposed: Plan) -> List<Lot> {
+  claim every lot: Lot {
+    result.has(lot) == is_planned_end(connection_id, lot, proposed)
+  }
+
   proposed.pipes.filter(pipe => pipe.connection_id == connection_id).flat_map(pipe => pipe.ends_at)
 }
 
@@ -394,6 +412,11 @@ fn reshare(
   claim every share in result {
     (reaches(pipe.shares, share.lot) and not retired.has(share.lot))
       or any new in lots { new.lot == share.lot and carries(runs, pipe.id, new.lot) }
+  }
+
+  claim every share in result {
+    (lots.any(new => new.lot == share.lot) and share.ends_here == ends_at.has(share.lot))
+      or (shares.keeps_end(share, pipe.shares) and not retired.has(share.lot))
   }
 
   claim if any new in lots { carries(runs, pipe.id, new.lot) } {
@@ -425,6 +448,7 @@ fn reroute_all(before: Site, proposed: Plan, after: Resettled, choices: Choices)
     every i, pipe in before.connections {
       result[i].id == pipe.id
         and has_right_lots(result[i].shares, pipe, before, proposed)
+        and has_right_ends(result[i].shares, pipe, proposed)
         and keeps_neighbours_shares(result[i].shares, pipe, before, proposed)
         and is_shared_fairly(result[i].shares, pipe, before, proposed)
         and keeps_meter(pipe, result[i])
@@ -526,7 +550,7 @@ fn lay(pipe: NewPipe, before: Site, lots: [NewLot]) -> Laid {
   claim result.location == pipe.location
   claim is_fed_as_planned(result, pipe, before) and is_laid_fairly(result, pipe, lots)
   claim every share in result.shares {
-    pipe.ends_at.has(share.lot) and any new in lots { new.lot == share.lot }
+    share.ends_here and pipe.ends_at.has(share.lot) and any new in lots { new.lot == share.lot }
   }
 
   joining = lots.filter(new => pipe.ends_at.has(new.lot))

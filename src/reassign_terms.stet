@@ -28,6 +28,21 @@ spec fn has_right_lots(shares: [Share], pipe: Connection, before: Site, proposed
     })
 }
 
+spec fn has_right_ends(split: [Share], pipe: Connection, proposed: Plan) -> Bool {
+  opaque
+  every share in split {
+    (is_new(share.lot, proposed)
+        and share.ends_here == is_planned_end(pipe.id, share.lot, proposed))
+      or (shares.keeps_end(share, pipe.shares) and not is_replaced(share.lot, proposed))
+  }
+}
+
+spec fn is_planned_end(connection_id: Int, lot: Lot, proposed: Plan) -> Bool {
+  any pipe in proposed.pipes {
+    pipe.connection_id == connection_id and pipe.ends_at.has(lot)
+  }
+}
+
 spec fn keeps_neighbours_shares(
   shares: [Share],
   pipe: Connection,

@@ -36,6 +36,12 @@ pub fn redistribute(
       or (includes(before, share.lot) and not retired.has(share.lot))
   }
 
+  // The pipe ends at the joining lots that `ends_at` has, and at the neighbours where it did.
+  claim every share in result {
+    (joining.any(new => new.lot == share.lot) and share.ends_here == ends_at.has(share.lot))
+      or (keeps_end(share, before) and not retired.has(share.lot))
+  }
+
   // A neighbour's share doesn't move while the land stays on the connection.
   claim if not joining.is_empty() {
     every share in before { retired.has(share.lot) or result.has(share) }
@@ -69,7 +75,10 @@ data Weight { lot: Lot, weight: Size, ends_here: Bool }
 
 fn divide(amount: Portion, among: [Weight]) -> List<Share> {
   claim result.sum(share => share.percent) == amount
-  claim result.size == among.size and every i in 0..among.size { result[i].lot == among[i].lot }
+  claim result.size == among.size and every i in 0..among.size {
+    result[i].lot == among[i].lot and result[i].ends_here == among[i].ends_here
+  }
+
   claim every i in 0..among.size {
     is_in_proportion(result[i], amount.units, among[i].weight, among.sum(each => each.weight))
   }
@@ -82,6 +91,12 @@ fn divide(amount: Portion, among: [Weight]) -> List<Share> {
 }
 
 // ## Terms for claims
+
+pub spec fn keeps_end(share: Share, before: [Share]) -> Bool {
+  any earlier in before {
+    earlier.lot == share.lot and earlier.ends_here == share.ends_here
+  }
+}
 
 // Whether the share is less than 0.01 from `weight` parts in `whole` of an amount.
 spec fn is_in_proportion(share: Share, hundredths: Int, weight: Int, whole: Int) -> Bool {
