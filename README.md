@@ -21,6 +21,9 @@ one. Each pipe in it is taken to end at the lots that none of its branches suppl
 - A lot whose only branch had already been capped is taken to have the feeder's water, until an
   officer takes it off the feeder.
 
+Earlier sales aren't looked at again, so check any disconnection that a buyer has already inherited,
+and any common meter that's still with a seller.
+
 ## A house becomes three townhouses
 
     as() { token=$1 path=$2; shift 2; curl -s -w '\n' -H "Authorization: Bearer $token" "127.0.0.1:8080$path" "$@"; }
@@ -59,10 +62,10 @@ there. A merger is a plan that replaces several lots. `pipes` has to list every 
 to the old lots, and a new pipe with no `fed_by` comes from the main.
 
 An old lot may have `notes_to`, one of the new lots, which alone gets its access notes. Without it,
-they're copied to every new lot, which becomes slow at about 100,000 copies (notes times new lots).
-That takes a few seconds. With 250,000, as for 500 units with a note each, it takes 7 s, or 30 s while
-others are at work, and from about 500,000 it may get 503 until the register is quiet. With
-`notes_to`, 500 units with four notes each take under a second.
+they're copied to every new lot. That becomes slow at about 100,000 copies (notes times new lots),
+where an approval takes 3 to 5 s. With 250,000, as for 500 units with a note each, it takes 7 s, or
+30 s while others are at work, and from about 500,000 it may get 503 until the register is quiet.
+With `notes_to`, 500 units with four notes each take under a second.
 
 An approval's body overrides the usual rules, which are in NOTES.md. Each list is optional:
 
@@ -124,12 +127,21 @@ request that would break a rule gets 409 with an `error`. A write can be retried
   names, or else to the one that NOTES.md gives.
 - No notice is lost. One is cancelled if its connection no longer supplies anything, or if it's a
   disconnection that would reach a protected occupant, or an occupant or a lot's customer whom it
-  didn't reach before. Every other notice stands.
+  didn't reach before. A disconnection is also cancelled if a customer no longer holds a lot on its
+  connection, or the meter goes to another. Every other notice stands.
 - No outcome is refused unless one of the officer's choices is repeated or outside the plan, no rule
   or choice places a lot, an occupant or a meter, or an occupant would have no water.
 
+**Proved** of two decisions that follow a sale or an officer's change of shares, given who held a
+connection's lots before and after:
+
+- The change of holders cancels a disconnection exactly if they aren't the same customers.
+- A meter stays with its customer unless their last lot on it has gone. Then it goes to the customer
+  who holds every lot on it, and the officer is only asked if there's none.
+
 The proofs stop at the database. They take the rows that were read as given, and say nothing of what's
-saved, of checking that a plan fits the register, or of any other route. Nor do they rule out a panic.
+saved, of checking that a plan fits the register, or of which connections a sale or a change of shares
+affects. Nor do they rule out a panic.
 
 **Checked at run time.** Every approval checks that each occupant's lot has a connection, and is
 refused if one hasn't. Whichever route writes, the database (src/database.stet) refuses a commit
@@ -137,7 +149,7 @@ that would leave shares that don't total 100%, a lot with two shares of one conn
 without a pipe end, a share of a pipe that neither ends at the lot nor has a branch to it, a meter
 without a customer, a lot on a branch but not on its feeder, a retired lot on a connection, or a
 disconnection notice standing against a protected occupant. It also refuses a second decision about
-a plan.
+a plan, and a change to a meter's customer while a disconnection stands on its connection.
 
 **Only tested:**
 
@@ -145,6 +157,9 @@ a plan.
   compare the register's rows with a plain model after each step, including each new lot's access
   notes (src/main.tests). For an approval, the model applies the proved outcome. The same histories
   check the answer to a crew.
+- In those histories too: where an officer's shares leave pipes ending, which connections a lot leaves
+  with its branch, and that after every request a disconnection only stands for the same customers.
+- The pipe ends that are given to a register from before they were kept.
 - Privacy (src/privacy.tests). Replies to a developer are the same, byte for byte, in two registers
   that differ in their occupants, customers and protections, or in what another developer's plan
   says. So are replies to a crew where only the private grounds differ. A developer's requests also
