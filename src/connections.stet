@@ -98,7 +98,7 @@ fn set_shares(officer: Officer, edit tx: Tx, id: Int, new: NewShares) {
   check_off_branches(officer, edit tx, id, taken_off)
   above = leave_upstream(officer, edit tx, connection.upstream, taken_off)
   check_water(officer, edit tx, taken_off)
-  for change in [Change.of(id, before, after)] + above {
+  for change in [Resupplied.of(id, before, after)] + above {
     notices.follow_supply(officer, edit tx, change.id, change.before, change.after)
     holders.follow_supply(officer, edit tx, change.id, change.before, change.after)
   }
@@ -120,15 +120,15 @@ fn lots_only_in(these: [Share], others: [Share]) -> List<Lot> {
 }
 
 // The lots that were on a connection, and those that are now.
-data Change { id: Int, before: List<Lot>, after: List<Lot> }
+data Resupplied { id: Int, before: List<Lot>, after: List<Lot> }
 
-fn Change.of(id: Int, before: [Share], after: [Share]) -> Change {
-  Change { id, before: before.map(share => share.lot), after: after.map(share => share.lot) }
+fn Resupplied.of(id: Int, before: [Share], after: [Share]) -> Resupplied {
+  Resupplied { id, before: before.map(share => share.lot), after: after.map(share => share.lot) }
 }
 
 // Takes lots that have left a branch off each connection above it that no longer reaches them.
-fn leave_upstream(officer: Officer, edit tx: Tx, upstream: [Int], lots: [Lot]) -> List<Change> {
-  var changes = List<Change>(), leaving = Set.of(lots)
+fn leave_upstream(officer: Officer, edit tx: Tx, upstream: [Int], lots: [Lot]) -> List<Resupplied> {
+  var changes = List<Resupplied>(), leaving = Set.of(lots)
   for id in upstream.reversed() {
     if leaving.is_empty() { break }
     leaving = leaving.difference(on_branches(officer, edit tx, id, leaving.keys()))
@@ -139,7 +139,7 @@ fn leave_upstream(officer: Officer, edit tx: Tx, upstream: [Int], lots: [Lot]) -
 
     after = shares.redistribute(staying, retired: [], joining: [], ends_at: [])
     save_shares(officer, edit tx, id, after)
-    changes.push(Change.of(id, before, after))
+    changes.push(Resupplied.of(id, before, after))
   }
 
   changes
