@@ -71,6 +71,19 @@ test "an officer can set the shares of an estate that was built in stages" {
   })
 }
 
+test "15,000 shares aren't too large to send back as they're shown" {
+  with_server(() => {
+    officer = new_street(["A"])
+    shown = List.filled_by(15_000, i => {
+      lot = "{i}".pad_start(40, '0')
+      "{lot}={if i == 0 { "100.00" } else { "0.00" }}:false"
+    })
+
+    expect refusal(share_out(officer, connect(officer, "A=100"), shown.join(" ")))
+      == "lot_not_current"
+  })
+}
+
 // ## Pipe ends
 
 test "a plan says where each pipe ends" {
