@@ -1,10 +1,14 @@
 # Notes
 
 ## Open questions about the spec
-- **Has a meter changed hands if it's retired, and a new one is fitted for another customer?** Taken
-  as yes, or the new customer could be cut off for the old one's debt. So that cancels the
-  connection's disconnections, even one that was served between the two meters. Retiring a meter,
-  or fitting a connection's first, cancels nothing.
+- **Does a sale or a plan affect a connection that its lot has since left?** Taken as yes, if the lot
+  was still on it on or after the request's date. Otherwise someone could be charged for days on
+  which they didn't hold the lot.
+- **What if a connection supplied lots on only some of a reading's days?** "Supplied no lot
+  throughout" is taken to mean on none of them. So the reading is accepted, and those lots bear it all.
+- **Should a change of shares wait for the last one below it?** The ticket only says on or above, so
+  it doesn't. A lot that left a branch in March can then be taken off the feeder from February, and
+  bears none of the feeder's water for that month.
 
 ## Rules that must always hold
 1. The shares of a common meter total exactly 100%.
@@ -20,6 +24,9 @@
 8. A disconnection stands only while the same customers hold the lots on its connection, and its
    meter hasn't changed hands.
 9. A refused request changes nothing, on any connection.
+10. A reading's lines total exactly its `charged` and `cents`, and no water is charged twice.
+11. Nobody is charged for a day on which they didn't hold the lot, and no later request alters a
+    charge.
 
 ## Other rules
 
@@ -49,7 +56,6 @@
   closed one nor below it.
 
 ### Shares and meters
-- Shares are only percentages for now, and a billing system works out the amounts.
 - Shares have two decimal places, and may be zero. Spare hundredths go to the lots that lost most
   by rounding, and then to those listed first.
 - The new lots on a connection divide what the old lots bore, by entitlement, and neighbours'
@@ -65,6 +71,41 @@
   refused (`meter_needs_customer`) until the officer has named someone. A customer who held no lot
   there, such as a tenant or an owners corporation, keeps the meter through those requests.
 
+### Dates
+- A sale, a plan or a change of shares alters the register at once, but for charges it counts from
+  the start of its date, which is today in Brisbane unless `on` is given. No date may be in the future.
+- What was registered before dates were kept, and the first holder of a lot that an officer
+  registers, count as always having been so.
+- A date is `out_of_order` if it's before any of these. The same day is allowed.
+  - A reading on or above a connection that the request affects.
+  - The last change of shares on or above such a connection, unless the request is a sale.
+  - The sale or plan that last gave a holder to a lot that it sells, replaces or connects.
+- A request only connects the lots that are new to the connection.
+- Adding a connection is a change of its shares, and so is a change to where it ends. Setting the
+  shares that it already has is checked like one, but isn't one. A new address alone isn't a sale.
+
+### Readings and charges
+- A meter is in service from its first reading, which charges nothing, until it's retired. Each later
+  reading covers the days from the previous one up to, but not including, its own.
+- A reading is refused for the first of these that applies:
+  1. `meter_retired`.
+  2. `out_of_order`, if it isn't later than the meter's previous reading, or is before any reading on
+     or above its connection, or the connection supplied no lot on any day that it covers.
+  3. `reading_too_low`, if the dial has gone back.
+  4. `submeter_unread`, if a meter below is in service that day and has no reading for it. The one
+     with the lowest id is named.
+- A meter that has been read can only be retired, by an officer or a plan, on the day of its latest
+  reading (`meter_needs_reading`). A plan's other refusals come first. Retiring it again does nothing.
+- A reading charges the dial's advance, less what all the meters below charged for those days, and
+  never less than nothing. Its price is rounded to the nearest cent, and halves go up.
+- On each day, a meter's water is borne by the lots where its pipe, or one below, ends with no other
+  meter in service on the way. If there are none, or their shares total zero, all of its lots bear it.
+- A lot's holder is charged, whoever answers for the meter. Each pair of lot and holder weighs its
+  share of the meter's connection, summed over the days that it bore. Each weight above zero gets a
+  line, even if the lot has since been retired.
+- Litres and cents are each divided by weight. Spare units go to the lines that lost most by rounding,
+  and then to those listed first. Lots are listed in ASCII order, so 10SP1 comes before 2SP1.
+
 ### Notices
 - A notice stays with its connection, so it passes to the new lots there. It's cancelled if the
   connection no longer supplies anything.
@@ -79,6 +120,9 @@
   none on it. An unprotected occupant who simply moves in doesn't cancel it.
 - Failing those reasons, it's cancelled as `customer_left` when a customer who held a lot on its
   connection no longer holds any there, or when that connection's meter passes to another customer.
+- A meter also changes hands if it's retired and a new one is fitted for another customer. That cancels
+  even a disconnection that was served between the two. Retiring a meter, or fitting a connection's
+  first, cancels nothing.
 - A works notice stands, whoever comes or goes.
 
 ### Plans
