@@ -88,6 +88,11 @@ pub Properties is row_ids.Table {
 
 pub fn properties(_: Officer) -> AllRows<Properties> { Properties.rows() }
 
+pub type PastHoldings {}
+PastHoldings is tables.Shared { name = "past_holding" }
+
+pub fn past_holdings(_: Officer) -> AllRows<PastHoldings> { PastHoldings.rows() }
+
 pub data Title is Row { lot: Lot, is_retired: Bool }
 
 // Which lots exist is on the public record, so every caller may read it.

@@ -2,6 +2,7 @@
 import error
 import json { Json }
 import sql { Row }
+import time { Date }
 import server/db { Tx }
 import server/http
 import server/row_ids { Id }
@@ -10,12 +11,14 @@ import ./access { Changes, Officer }
 import ./changes
 import ./connections { Supply }
 import ./customers
+import ./dates { Dated }
+import ./history
 import ./meters
 import ./notices
 import ./plan { Plan }
-import ./properties { NewProperty }
 import ./reassign { Choices, Outcome, Refusal, Rerouted }
 import ./site { Site }
+import ./values { Lot }
 
 pub fn add_routes(edit router: http.Router<Text>) {
   router.with(http.Options { max_body: 1 << 20, cpu: 2s, time_limit: 2m }, group => {
@@ -24,18 +27,20 @@ pub fn add_routes(edit router: http.Router<Text>) {
   })
 }
 
-fn preview(officer: Officer, edit tx: Tx, id: Int, choices: Choices) -> Outcome {
+fn preview(officer: Officer, edit tx: Tx, id: Int, dated: Dated, choices: Choices) -> Outcome {
+  on = dated.date()
   proposed = changes.pending_plan(edit tx, access.changes(officer).read_only(), id)
-  assess(officer, edit tx, proposed, choices)
+  assess(officer, edit tx, proposed, choices, on)
 }
 
 data Approved is Json { id: Id<Changes>, outcome: Outcome }
 Approved is row_ids.Searchable { skip outcome }
 
-fn approve(officer: Officer, edit tx: Tx, id: Int, choices: Choices) -> Approved {
+fn approve(officer: Officer, edit tx: Tx, id: Int, dated: Dated, choices: Choices) -> Approved {
+  on = dated.date()
   proposed = changes.pending_plan(edit tx, access.changes(officer).read_only(), id)
-  outcome = assess(officer, edit tx, proposed, choices)
-  replace_lots(officer, edit tx, id, proposed, outcome)
+  outcome = assess(officer, edit tx, proposed, choices, on)
+  replace_lots(officer, edit tx, id, proposed, outcome, on)
   carry_notes(officer, edit tx, proposed)
   move_occupants(officer, edit tx, outcome)
   for pipe in outcome.connections { save_rerouted(officer, edit tx, pipe) }
@@ -49,10 +54,11 @@ fn approve(officer: Officer, edit tx: Tx, id: Int, choices: Choices) -> Approved
 }
 
 // The register may have changed since the plan was submitted, so it's checked again.
-fn assess(officer: Officer, edit tx: Tx, proposed: Plan, choices: Choices) -> Outcome {
+fn assess(officer: Officer, edit tx: Tx, proposed: Plan, choices: Choices, on: Date) -> Outcome {
   changes.check_fits_register(edit tx, proposed)
   named = choices.lots.map(lot => lot.customer_id) + choices.meters.map(meter => meter.customer_id)
   customers.check_known(officer, edit tx, named)
+  history.check_held_by(officer, edit tx, proposed.old_lots(), on)
   before = load_site(officer, edit tx, proposed)
   reassign.work_out(before, proposed, choices) catch refusal { fail explain(refusal) }
 }
@@ -121,11 +127,25 @@ fn load_connections(
 
 // ## Saving the outcome
 
-fn replace_lots(officer: Officer, edit tx: Tx, change_id: Int, proposed: Plan, outcome: Outcome) {
+data NewProperty is Row { lot: Lot, address: Text, customer_id: Int, held_since: Date }
+
+fn replace_lots(
+  officer: Officer,
+  edit tx: Tx,
+  change_id: Int,
+  proposed: Plan,
+  outcome: Outcome,
+  on: Date,
+) {
   rows = access.properties(officer)
   holders = Map.of(outcome.lots, holding => (holding.lot, holding.customer_id))
   _ = tx.insert_all(rows, proposed.lots.map(new => {
-    NewProperty { lot: new.lot, address: new.address, customer_id: holders[new.lot] }
+    NewProperty {
+      lot: new.lot,
+      address: new.address,
+      customer_id: holders[new.lot],
+      held_since: on,
+    }
   }))
 
   tx.execute("""

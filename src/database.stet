@@ -228,5 +228,18 @@ pub Migrations is db.Schema {
             and kind = 'disconnection' and status = 'standing')
         """,
     ),
+    // An older build would forget who held a lot before a sale.
+    db.step(
+      "create_past_holding",
+      """
+        alter table property add held_since date not null default '-infinity';
+        create table past_holding (
+          lot text not null references property,
+          customer_id bigint not null references customer,
+          since date not null,
+          until date not null check (since < until),
+          primary key (lot, until))
+        """,
+    ).block_rollback(),
   ]
 }

@@ -9,6 +9,8 @@ import server/row_ids { Id }
 import server/verbs { Verbs }
 import ./access { Officer }
 import ./customers
+import ./dates { Dated }
+import ./history
 import ./holders
 import ./values { Added, Line, Lot, Paging, Paragraph }
 
@@ -60,7 +62,7 @@ pub fn check_unused(edit tx: Tx, lots: [Lot]) {
   }
 }
 
-pub data NewProperty is Json, Row { lot: Lot, address: Line, customer_id: Int }
+data NewProperty is Json, Row { lot: Lot, address: Line, customer_id: Int }
 data Registered is Json { lot: Id<access.Properties> }
 
 fn add_property(officer: Officer, edit tx: Tx, new: NewProperty) -> Created<Registered> {
@@ -83,15 +85,22 @@ fn list_properties(officer: Officer, search: Search, paging: Paging) -> Page<Pro
 
 data Details is Json { address: Line, customer_id: Int }
 
-fn update_property(officer: Officer, edit tx: Tx, lot: Lot, details: Details) {
+fn update_property(officer: Officer, edit tx: Tx, lot: Lot, dated: Dated, details: Details) {
+  on = dated.date()
   property = find(officer, edit tx, lot)
   check_current(edit tx, [property.lot])
   customers.check_known(officer, edit tx, [details.customer_id])
+  rows = access.properties(officer)
+  if details.customer_id == property.customer_id {
+    return tx.must_change("update {rows} set address = {details.address} where lot = {lot}")
+  }
+
+  history.check_held_by(officer, edit tx, [lot], on)
+  history.end_holding(officer, edit tx, lot, on)
   tx.must_change("""
-    update {access.properties(officer)}
-    set address = {details.address}, customer_id = {details.customer_id} where lot = {lot}
+    update {rows} set address = {details.address}, customer_id = {details.customer_id},
+      held_since = {on} where lot = {lot}
     """)
-  if details.customer_id == property.customer_id { return }
   holders.follow_sale(officer, edit tx, lot, seller_id: property.customer_id)
 }
 

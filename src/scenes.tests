@@ -49,9 +49,14 @@ pub fn new_property(officer: TestClient, lot: Str, customer_id: Int) {
   expect officer.post("/properties", body.put("customer_id", customer_id).finish()).status() == 201
 }
 
-pub fn sell(officer: TestClient, lot: Str, buyer_id: Int) -> Reply {
+// Days are written like "03-31", and are in 2026. A scene begins on 2027-03-01.
+pub fn dated(path: Str, on: Str?) -> Text {
+  if on is some(day) { "{path}?on=2026-{day}" } else { path }
+}
+
+pub fn sell(officer: TestClient, lot: Str, buyer_id: Int, on: Str? = none) -> Reply {
   body = json.object().put("address", "Sold").put("customer_id", buyer_id)
-  officer.put("/properties/{lot}", body.finish())
+  officer.put(dated("/properties/{lot}", on), body.finish())
 }
 
 // Registers the lots to customers 1, 2 and so on, and returns the officer who did it.
@@ -145,9 +150,9 @@ pub fn notice_state(client: TestClient, id: Int) -> Text {
   reply.text_at(if reply.text_at("status") == "cancelled" { "cancellation" } else { "status" })
 }
 
-// Sets up README.md's example, and returns the officer. Ann is customer 1, and Tom is occupant 1.
-// Connection 1 is the common pipe, which ends at `ends_at`, and connection 2 is the driveway's.
-pub fn townhouses(ends_at: [Str] = ["1SP678", "2SP678"]) -> TestClient {
+// Sets up README.md's example as far as its plan, which is change 1, and returns the officer. Ann
+// is customer 1, and Tom is occupant 1. The plan ends connection 1 at `ends_at`.
+pub fn house_with_plan(ends_at: [Str] = ["1SP678", "2SP678"]) -> TestClient {
   officer = new_street(["12RP345"])
   _ = new_meter(officer, connect(officer, "12RP345=100"), 1)
   grant_protection(officer, new_occupant(officer, "12RP345", "Tom"))
@@ -158,6 +163,16 @@ pub fn townhouses(ends_at: [Str] = ["1SP678", "2SP678"]) -> TestClient {
     + `"new_pipes":[{"location":"Driveway","fed_by":1,"ends_at":["3SP678"]}]}`
   ends = json.encode(ends_at.map(lot => "{lot}"))
   _ = added(new_user("dev", "developer").post("/changes", proposed.replace("ENDS", ends)))
-  expect officer.post("/changes/1/approve", `{}`).status() == 200
+  officer
+}
+
+pub fn approve(officer: TestClient, change_id: Int, on: Str? = none) -> Reply {
+  officer.post(dated("/changes/{change_id}/approve", on), `{}`)
+}
+
+// Approves that plan too. Connection 1 is then the common pipe, and connection 2 is the driveway's.
+pub fn townhouses(ends_at: [Str] = ["1SP678", "2SP678"], on: Str? = none) -> TestClient {
+  officer = house_with_plan(ends_at)
+  expect approve(officer, 1, on).status() == 200
   officer
 }

@@ -1,0 +1,63 @@
+import keys
+import server/scenarios { move_clock }
+import ./scenes {
+  approve, house_with_plan, new_customer, new_street, refusal, sell, townhouses, with_server,
+}
+
+with scenarios
+with Keys, keys.KeyChecks = scenes.test_keys()
+
+test "a lot's sales go in order, whatever happens to its neighbours" {
+  with_server(() => {
+    officer = townhouses(on: "01-01")
+    bob = new_customer(officer, "Bob")
+    expect sell(officer, "1SP678", bob, "03-10").status() == 204
+    expect sell(officer, "2SP678", bob, "03-01").status() == 204
+    expect refusal(sell(officer, "1SP678", 1, "03-05")) == "out_of_order"
+
+    // A new address isn't a sale, so it's neither refused nor remembered.
+    for day in ["03-05", "03-20"] { expect sell(officer, "1SP678", bob, day).status() == 204 }
+    expect sell(officer, "1SP678", 1, "03-10").status() == 204
+  })
+}
+
+test "a plan comes after its old lots' sales, and before its new lots'" {
+  with_server(() => {
+    officer = house_with_plan()
+    expect sell(officer, "12RP345", new_customer(officer, "Bob"), "02-01").status() == 204
+    for verb in ["preview", "approve"] {
+      expect refusal(officer.post("/changes/1/{verb}?on=2026-01-31", `{}`)) == "out_of_order"
+    }
+
+    expect approve(officer, 1, "03-01").status() == 200
+    expect refusal(sell(officer, "1SP678", 1, "02-28")) == "out_of_order"
+    expect sell(officer, "1SP678", 1, "03-01").status() == 204
+  })
+}
+
+test "a date may be today in Brisbane, which it is by default, but no later" {
+  with_server(() => {
+    officer = new_street(["A", "B"])
+    (to_1, to_2) = (`{"address":"A","customer_id":1}`, `{"address":"A","customer_id":2}`)
+    for day in ["2027-03-02", "2026-02-30", "soon", ""] {
+      expect officer.put("/properties/A?on={day}", to_2).status() == 400
+    }
+
+    move_clock(4h + 58m)  // It's just before 14:00 UTC.
+    expect officer.put("/properties/A?on=2027-03-02", to_2).status() == 400
+    expect officer.put("/properties/A?on=2027-03-01", to_2).status() == 204
+    move_clock(2m)
+    expect officer.put("/properties/A", to_1).status() == 204
+    expect refusal(officer.put("/properties/A?on=2027-03-01", to_2)) == "out_of_order"
+    expect officer.put("/properties/A?on=2027-03-02", to_2).status() == 204
+  })
+}
+
+test "a first holder has always held the lot" {
+  with_server(() => {
+    officer = new_street(["A", "B"])
+    body = `{"address":"A","customer_id":2}`
+    expect officer.put("/properties/A?on=0000-01-01", body).status() == 400
+    expect officer.put("/properties/A?on=0001-01-01", body).status() == 204
+  })
+}
