@@ -124,6 +124,16 @@ Supplies is tables.Shared { name = "supply" }
 
 pub fn supplies(_: Officer) -> AllRows<Supplies> { Supplies.rows() }
 
+pub type PastSupplies {}
+PastSupplies is tables.Shared { name = "past_supply" }
+
+pub fn past_supplies(_: Officer) -> AllRows<PastSupplies> { PastSupplies.rows() }
+
+pub type ShareChanges {}
+ShareChanges is tables.Shared { name = "share_change" }
+
+pub fn share_changes(_: Officer) -> AllRows<ShareChanges> { ShareChanges.rows() }
+
 pub type Meters {}
 Meters is tables.Shared { name = "meter" }
 

@@ -43,10 +43,10 @@ fn approve(officer: Officer, edit tx: Tx, id: Int, dated: Dated, choices: Choice
   replace_lots(officer, edit tx, id, proposed, outcome, on)
   carry_notes(officer, edit tx, proposed)
   move_occupants(officer, edit tx, outcome)
-  for pipe in outcome.connections { save_rerouted(officer, edit tx, pipe) }
+  for pipe in outcome.connections { save_rerouted(officer, edit tx, pipe, on) }
   for pipe in outcome.new_connections {
-    connection_id = connections.insert(officer, edit tx, pipe.location, pipe.upstream)
-    connections.add_shares(officer, edit tx, connection_id, pipe.shares)
+    connection_id = connections.insert(officer, edit tx, pipe.location, pipe.upstream, on)
+    _ = connections.add_shares(officer, edit tx, connection_id, pipe.shares, on)
   }
 
   changes.record_decision(officer, edit tx, id, :approved)
@@ -58,7 +58,7 @@ fn assess(officer: Officer, edit tx: Tx, proposed: Plan, choices: Choices, on: D
   changes.check_fits_register(edit tx, proposed)
   named = choices.lots.map(lot => lot.customer_id) + choices.meters.map(meter => meter.customer_id)
   customers.check_known(officer, edit tx, named)
-  history.check_held_by(officer, edit tx, proposed.old_lots(), on)
+  history.check_plan(officer, edit tx, proposed.old_lots(), on)
   before = load_site(officer, edit tx, proposed)
   reassign.work_out(before, proposed, choices) catch refusal { fail explain(refusal) }
 }
@@ -181,8 +181,8 @@ fn move_occupants(officer: Officer, edit tx: Tx, outcome: Outcome) {
   }
 }
 
-fn save_rerouted(officer: Officer, edit tx: Tx, pipe: Rerouted) {
-  connections.save_shares(officer, edit tx, pipe.id, pipe.shares)
+fn save_rerouted(officer: Officer, edit tx: Tx, pipe: Rerouted, on: Date) {
+  connections.save_shares(officer, edit tx, pipe.id, pipe.shares, on)
   match pipe.meter {
     some(:active(meter)) => meters.assign(officer, edit tx, meter.meter_id, meter.customer_id)
     some(:retired(meter)) => meters.retire(officer, edit tx, meter.meter_id)

@@ -3,11 +3,14 @@
 import error
 import json { Json }
 import sql { Row }
+import time { Date }
 import server/db { Page, Tx }
 import server/http { Created, SignedIn }
 import server/row
 import server/verbs { Verbs }
 import ./access { Officer }
+import ./dates { Dated }
+import ./history
 import ./holders
 import ./notices
 import ./properties
@@ -34,16 +37,24 @@ pub fn find(edit tx: Tx, id: Int) -> Connection {
 }
 
 // Adds a connection that supplies nothing yet, and returns its id.
-pub fn insert(officer: Officer, edit tx: Tx, location: Str, upstream: [Int]) -> Int {
-  row.required(tx.execute_one<Int>("""
+pub fn insert(officer: Officer, edit tx: Tx, location: Str, upstream: [Int], on: Date) -> Int {
+  id = row.required(tx.execute_one<Int>("""
     insert into {access.connections(officer)} (location, fed_by, upstream)
     values ({location}, {upstream.last()}, {upstream}::bigint[]) returning id
     """))
+  history.record_share_change(officer, edit tx, id, on)
+  id
 }
 
 data NewConnection is Json { location: Line, fed_by: Int?, shares: List<NewShare> }
 
-fn add_connection(officer: Officer, edit tx: Tx, new: NewConnection) -> Created<Added> {
+fn add_connection(
+  officer: Officer,
+  edit tx: Tx,
+  dated: Dated,
+  new: NewConnection,
+) -> Created<Added> {
+  on = dated.date()
   var upstream = List<Int>()
   if new.fed_by is some(feeder_id) {
     feeder = tx.find<Connection>(access.network(), feeder_id)
@@ -51,8 +62,8 @@ fn add_connection(officer: Officer, edit tx: Tx, new: NewConnection) -> Created<
     upstream = feeder.upstream + [feeder.id]
   }
 
-  id = insert(officer, edit tx, new.location, upstream)
-  set_shares(officer, edit tx, id, NewShares { shares: new.shares })
+  id = insert(officer, edit tx, new.location, upstream, on)
+  set_shares(officer, edit tx, id, Dated { on }, NewShares { shares: new.shares })
   Created(Added { id })
 }
 
@@ -78,7 +89,8 @@ fn shares_of(officer: Officer, edit tx: Tx, id: Int) -> List<Share> {
 data NewShare { lot: Lot, percent: Portion, ends_here: Bool? }
 data NewShares is Json { shares: List<NewShare> }
 
-fn set_shares(officer: Officer, edit tx: Tx, id: Int, new: NewShares) {
+fn set_shares(officer: Officer, edit tx: Tx, id: Int, dated: Dated, new: NewShares) {
+  on = dated.date()
   connection = find(edit tx, id)
   before = shares_of(officer, edit tx, id)
   after = with_ends(new.shares, before)
@@ -86,17 +98,16 @@ fn set_shares(officer: Officer, edit tx: Tx, id: Int, new: NewShares) {
   error.check(values.first_repeat(lots) is none, "a lot has two shares", code: "repeated_lot")
   error.check(shares.add_up(after), "the shares must total 100", code: "shares_not_100")
   properties.check_current(edit tx, lots)
-  save_shares(officer, edit tx, id, after)
+  joining = lots_only_in(after, before)
+  history.check_reshare(officer, edit tx, connection.upstream + [id], joining, on)
+  save_shares(officer, edit tx, id, after, on)
   if connection.upstream.last() is some(feeder_id) {
-    tx.execute("""
-      update {access.supplies(officer)} set ends_here = false
-      where connection_id = {feeder_id} and lot = any({lots_only_in(after, before)})
-      """)
+    clear_ends(officer, edit tx, feeder_id, joining, on)
   }
 
   taken_off = lots_only_in(before, after)
   check_off_branches(officer, edit tx, id, taken_off)
-  above = leave_upstream(officer, edit tx, connection.upstream, taken_off)
+  above = leave_upstream(officer, edit tx, connection.upstream, taken_off, on)
   check_water(officer, edit tx, taken_off)
   for change in [Resupplied.of(id, before, after)] + above {
     notices.follow_supply(officer, edit tx, change.id, change.before, change.after)
@@ -127,7 +138,13 @@ fn Resupplied.of(id: Int, before: [Share], after: [Share]) -> Resupplied {
 }
 
 // Takes lots that have left a branch off each connection above it that no longer reaches them.
-fn leave_upstream(officer: Officer, edit tx: Tx, upstream: [Int], lots: [Lot]) -> List<Resupplied> {
+fn leave_upstream(
+  officer: Officer,
+  edit tx: Tx,
+  upstream: [Int],
+  lots: [Lot],
+  on: Date,
+) -> List<Resupplied> {
   var changes = List<Resupplied>(), leaving = Set.of(lots)
   for id in upstream.reversed() {
     if leaving.is_empty() { break }
@@ -138,7 +155,7 @@ fn leave_upstream(officer: Officer, edit tx: Tx, upstream: [Int], lots: [Lot]) -
     if leaving.is_empty() { break }
 
     after = shares.redistribute(staying, retired: [], joining: [], ends_at: [])
-    save_shares(officer, edit tx, id, after)
+    save_shares(officer, edit tx, id, after, on)
     changes.push(Resupplied.of(id, before, after))
   }
 
@@ -177,19 +194,43 @@ pub data Supply is Row { connection_id: Int, share: Share }
 
 // Leaves alone the rows that are already right, since the database checks its rules for each one
 // that's written, and an estate has thousands.
-pub fn save_shares(officer: Officer, edit tx: Tx, connection_id: Int, new: [Share]) {
-  tx.execute("""
-    delete from {access.supplies(officer)} where connection_id = {connection_id}
-      and (lot, percent, ends_here) not in (select * from unnest(
-        {new.map(share => share.lot)}::text[],
-        {new.map(share => share.percent)}::numeric[],
-        {new.map(share => share.ends_here)}::boolean[]))
-    """)
-  add_shares(officer, edit tx, connection_id, new)
+pub fn save_shares(officer: Officer, edit tx: Tx, connection_id: Int, new: [Share], on: Date) {
+  stale: sql.Fragment<access.Supplies> = """
+    connection_id = {connection_id} and (lot, percent, ends_here) not in (select * from unnest(
+      {new.map(share => share.lot)}::text[],
+      {new.map(share => share.percent)}::numeric[],
+      {new.map(share => share.ends_here)}::boolean[]))
+    """
+  history.end_shares(officer, edit tx, stale, on)
+  removed = tx.execute_and_count("delete from {access.supplies(officer)} where {stale}")
+  added = add_shares(officer, edit tx, connection_id, new, on)
+  if removed + added > 0 {
+    history.record_share_change(officer, edit tx, connection_id, on)
+  }
 }
 
-// Adds the shares of the lots that have none on the connection.
-pub fn add_shares(officer: Officer, edit tx: Tx, connection_id: Int, new: [Share]) {
-  rows = new.map(share => Supply { connection_id, share })
-  _ = tx.insert_all(access.supplies(officer), rows, on_conflict: "(connection_id, lot) do nothing")
+data NewSupply is Row { connection_id: Int, share: Share, since: Date }
+
+// Adds the shares of the lots that have none on the connection, and returns how many those are.
+pub fn add_shares(
+  officer: Officer,
+  edit tx: Tx,
+  connection_id: Int,
+  new: [Share],
+  on: Date,
+) -> Int {
+  rows = new.map(share => NewSupply { connection_id, share, since: on })
+  tx.insert_all(access.supplies(officer), rows, on_conflict: "(connection_id, lot) do nothing")
+}
+
+fn clear_ends(officer: Officer, edit tx: Tx, connection_id: Int, lots: [Lot], on: Date) {
+  ending: sql.Fragment<access.Supplies> =
+    "connection_id = {connection_id} and lot = any({lots}) and ends_here"
+  history.end_shares(officer, edit tx, ending, on)
+  cleared = tx.execute_and_count(
+    "update {access.supplies(officer)} set ends_here = false, since = {on} where {ending}"
+  )
+  if cleared > 0 {
+    history.record_share_change(officer, edit tx, connection_id, on)
+  }
 }

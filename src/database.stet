@@ -241,5 +241,25 @@ pub Migrations is db.Schema {
           primary key (lot, until))
         """,
     ).block_rollback(),
+    db.step(
+      "create_past_supply",
+      """
+        alter table supply add since date not null default '-infinity';
+        alter table supply alter since drop default;
+        create table past_supply (
+          connection_id bigint not null references connection,
+          lot text not null references property,
+          percent numeric(5, 2) not null,
+          ends_here boolean not null,
+          since date not null,
+          until date not null check (since < until));
+        create index past_supply_by_connection on past_supply (connection_id, until);
+        create index past_supply_by_lot on past_supply (lot, until);
+        create table share_change (
+          connection_id bigint not null references connection,
+          changed_on date not null,
+          primary key (connection_id, changed_on))
+        """,
+    ).block_rollback(),
   ]
 }

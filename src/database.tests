@@ -32,13 +32,13 @@ test "the database keeps the rules even if a route doesn't" {
 
     expect_refused("shares_total_100", "update supply set percent = 49.99 where lot = 'A'")
     expect_refused("shares_total_100", "delete from supply where lot = 'A'")
-    expect_refused("supply_pkey", "insert into supply values (1, 'A', 0, true)")
+    expect_refused("supply_pkey", "insert into supply values (1, 'A', 0, true, now())")
     expect_refused("active meter", "delete from supply where connection_id = 1")
     expect_refused("occupied property", "delete from supply where lot = 'C'")
     expect_refused("customer_id", "update meter set customer_id = null")
     expect_refused("meter_passes_without_disconnection", "update meter set customer_id = 2")
     expect_refused("protected", "update occupant set lot = 'A'")
-    expect_refused("protected", "insert into supply values (1, 'C', 0, true)")
+    expect_refused("protected", "insert into supply values (1, 'C', 0, true, now())")
   })
 }
 
@@ -49,8 +49,8 @@ test "the database keeps a branch's lots on its feeder, whichever side changes" 
     _ = connect(officer, "A=100", fed_by: connect(officer, "A=100", fed_by: common))
     _ = connect(officer, "C=100")
 
-    expect_refused("feeding", "insert into supply values (2, 'C', 0, true)")
-    expect_refused("feeding", "insert into supply values (3, 'B', 0, true)")
+    expect_refused("feeding", "insert into supply values (2, 'C', 0, true, now())")
+    expect_refused("feeding", "insert into supply values (3, 'B', 0, true, now())")
     expect_refused("feeding", "delete from supply where connection_id = 1 and lot = 'A'")
     expect_refused("feeding", "delete from supply where connection_id = 2")
     expect_refused("feeding", "update supply set lot = 'C' where connection_id = 1 and lot = 'A'")
@@ -69,7 +69,7 @@ test "the database only gives a lot a share if the pipe, or one below it, ends t
     expect_refused("has to end", "delete from supply where connection_id in (2, 3)")
     expect_refused("has to end", "update supply set ends_here = false where connection_id = 3")
     expect_refused("has to end", "update supply set ends_here = false where lot = 'B'")
-    expect_refused("has to end", "insert into supply values (2, 'B', 0, false)")
+    expect_refused("has to end", "insert into supply values (2, 'B', 0, false, now())")
     expect_refused(
       "has to end",
       "update connection set fed_by = 4, upstream = array[4] where id = 2",
@@ -87,7 +87,10 @@ test "the database keeps a decision final, a retired lot dry and a protected occ
     expect officer.post("/changes/1/approve", `{}`).status() == 200
 
     expect_refused("decision_is_final", "update change set status = 'submitted'")
-    expect_refused("retired_lot_has_no_supply", "insert into supply values (1, 'OLD', 0, true)")
+    expect_refused(
+      "retired_lot_has_no_supply",
+      "insert into supply values (1, 'OLD', 0, true, now())",
+    )
     expect_refused("protection_occupant_id_fkey", "delete from occupant")
   })
 }

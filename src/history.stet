@@ -1,6 +1,7 @@
 // What the register used to say, which charges are worked out from. Each row holds from `since`,
 // and one that has been replaced holds up to, but not including, `until`.
 import error
+import sql
 import time { Date }
 import server/db { Tx }
 import ./access { Officer }
@@ -17,7 +18,54 @@ pub fn end_holding(officer: Officer, edit tx: Tx, lot: Lot, on: Date) {
     """)
 }
 
+// Call this before the shares are changed or deleted.
+pub fn end_shares(officer: Officer, edit tx: Tx, which: sql.Fragment<access.Supplies>, on: Date) {
+  tx.execute("""
+    insert into {access.past_supplies(officer)} (connection_id, lot, percent, ends_here, since, until)
+    select connection_id, lot, percent, ends_here, since, {on}::date from {access.supplies(officer)}
+    where ({which}) and since < {on}
+    """)
+}
+
+pub fn record_share_change(officer: Officer, edit tx: Tx, connection_id: Int, on: Date) {
+  tx.execute("""
+    insert into {access.share_changes(officer)} (connection_id, changed_on)
+    values ({connection_id}, {on}) on conflict do nothing
+    """)
+}
+
 // ## Keeping it in order
+
+// Fails unless a plan may replace the lots from that day.
+pub fn check_plan(officer: Officer, edit tx: Tx, old_lots: [Lot], on: Date) {
+  check_reshare(officer, edit tx, pipes_affected(officer, edit tx, old_lots, on), old_lots, on)
+}
+
+// Fails unless shares may change from that day. `pipes` has the connections that are affected, and
+// all those above them. `lots` has those that are replaced or connected.
+pub fn check_reshare(officer: Officer, edit tx: Tx, pipes: [Int], lots: [Lot], on: Date) {
+  changed = tx.all<Int>("""
+    select connection_id from {access.share_changes(officer)}
+    where connection_id = any({pipes}) and changed_on > {on}
+    """)
+  if changed.min() is some(id) {
+    fail out_of_order("connection {id} had its shares changed after that date")
+  }
+
+  check_held_by(officer, edit tx, lots, on)
+}
+
+// Returns the connections that have supplied the lots at any time from that day on, and those above
+// them. One that a lot has since left counts, since its charges depend on who held the lot then.
+fn pipes_affected(officer: Officer, edit tx: Tx, lots: [Lot], on: Date) -> List<Int> {
+  tx.all<Int>("""
+    select distinct unnest((select upstream || id from {access.network()} where id = supplied.pipe))
+    from (
+      select connection_id as pipe from {access.supplies(officer)} where lot = any({lots})
+      union select connection_id from {access.past_supplies(officer)}
+      where lot = any({lots}) and until > {on}) supplied
+    """)
+}
 
 // Fails if any of the lots got its holder after that day.
 pub fn check_held_by(officer: Officer, edit tx: Tx, lots: [Lot], on: Date) {

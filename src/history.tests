@@ -1,7 +1,8 @@
 import keys
 import server/scenarios { move_clock }
 import ./scenes {
-  approve, house_with_plan, new_customer, new_street, refusal, sell, townhouses, with_server,
+  approve, connect, share_out, try_connect, house_with_plan, new_customer, new_street, refusal,
+  sell, townhouses, with_server,
 }
 
 with scenarios
@@ -59,5 +60,62 @@ test "a first holder has always held the lot" {
     body = `{"address":"A","customer_id":2}`
     expect officer.put("/properties/A?on=0000-01-01", body).status() == 400
     expect officer.put("/properties/A?on=0001-01-01", body).status() == 204
+  })
+}
+
+// ## Shares
+
+test "a change of shares comes after the last one on its connection or above" {
+  with_server(() => {
+    officer = new_street(["A", "B"])
+    common = connect(officer, "A=50 B=50", on: "02-01")
+    expect refusal(try_connect(officer, "A=100", common, "01-31")) == "out_of_order"
+    expect refusal(share_out(officer, common, "A=60 B=40", "01-31")) == "out_of_order"
+
+    // The branch takes an end from its feeder, which changes that one's shares too.
+    branch = connect(officer, "A=100", common, "03-01")
+    expect refusal(share_out(officer, common, "A=60 B=40", "02-28")) == "out_of_order"
+    expect share_out(officer, common, "A=60 B=40", "04-01").status() == 204
+    expect refusal(share_out(officer, branch, "A=50 B=50", "03-31")) == "out_of_order"
+
+    // Neither a sale nor another pipe has to wait for those.
+    _ = connect(officer, "A=100", on: "01-01")
+    expect sell(officer, "B", 1, "01-01").status() == 204
+    expect officer.put("/connections/1/shares?on=2027-03-02", `{"shares":[]}`).status() == 400
+  })
+}
+
+test "setting the same shares again has to be in order, but isn't a change" {
+  with_server(() => {
+    officer = new_street(["A", "B"])
+    pipe = connect(officer, "A=100 B=0", on: "02-01")
+    expect refusal(share_out(officer, pipe, "A=100 B=0", "01-01")) == "out_of_order"
+    expect share_out(officer, pipe, "A=100 B=0", "04-01").status() == 204
+    expect share_out(officer, pipe, "A=100", "03-01").status() == 204
+    expect refusal(share_out(officer, pipe, "A=100 B=0", "02-28")) == "out_of_order"
+  })
+}
+
+test "a lot is connected after its last sale, but one that's on the pipe already needn't wait" {
+  with_server(() => {
+    officer = new_street(["A", "B", "C"])
+    pipe = connect(officer, "A=100", on: "01-01")
+    for lot in ["A", "B"] { expect sell(officer, lot, 3, "03-01").status() == 204 }
+    expect refusal(try_connect(officer, "A=100", none, "02-01")) == "out_of_order"
+    expect refusal(share_out(officer, pipe, "A=50 B=50", "02-01")) == "out_of_order"
+    expect share_out(officer, pipe, "A=50 C=50", "02-01").status() == 204
+  })
+}
+
+test "a plan comes after the changes to its pipes, and to any that its land has since left" {
+  with_server(() => {
+    officer = house_with_plan()
+    expect refusal(officer.post("/changes/1/preview?on=2025-12-31", `{}`)) == "out_of_order"
+    rear = connect(officer, "12RP345=100", on: "01-01")
+    expect share_out(officer, rear, "", "03-01").status() == 204
+    expect refusal(approve(officer, 1, "02-28")) == "out_of_order"
+
+    expect approve(officer, 1, "04-01").status() == 200
+    expect refusal(share_out(officer, 1, "3SP678=100", "03-31")) == "out_of_order"
   })
 }

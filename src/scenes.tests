@@ -78,13 +78,18 @@ fn shares_json(shares: Str) -> Text {
   "[{items.join(",")}]"
 }
 
-pub fn connect(officer: TestClient, shares: Str, fed_by: Int? = none) -> Int {
-  fields = `"location":"Front fence","fed_by":` + json.encode(fed_by)
-  added(officer.post("/connections", "\{{fields},\"shares\":{shares_json(shares)}}"))
+pub fn connect(officer: TestClient, shares: Str, fed_by: Int? = none, on: Str? = none) -> Int {
+  added(try_connect(officer, shares, fed_by, on))
 }
 
-pub fn share_out(officer: TestClient, connection_id: Int, shares: Str) -> Reply {
-  officer.put("/connections/{connection_id}/shares", `{"shares":` + shares_json(shares) + "}")
+pub fn try_connect(officer: TestClient, shares: Str, fed_by: Int?, on: Str?) -> Reply {
+  fields = `"location":"Front fence","fed_by":` + json.encode(fed_by)
+  officer.post(dated("/connections", on), "\{{fields},\"shares\":{shares_json(shares)}}")
+}
+
+pub fn share_out(officer: TestClient, connection_id: Int, shares: Str, on: Str? = none) -> Reply {
+  path = dated("/connections/{connection_id}/shares", on)
+  officer.put(path, `{"shares":` + shares_json(shares) + "}")
 }
 
 // Returns one field of each item of a list in the reply.
@@ -151,10 +156,10 @@ pub fn notice_state(client: TestClient, id: Int) -> Text {
 }
 
 // Sets up README.md's example as far as its plan, which is change 1, and returns the officer. Ann
-// is customer 1, and Tom is occupant 1. The plan ends connection 1 at `ends_at`.
+// is customer 1, and Tom is occupant 1. Connection 1 is from 1 January, and will end at `ends_at`.
 pub fn house_with_plan(ends_at: [Str] = ["1SP678", "2SP678"]) -> TestClient {
   officer = new_street(["12RP345"])
-  _ = new_meter(officer, connect(officer, "12RP345=100"), 1)
+  _ = new_meter(officer, connect(officer, "12RP345=100", on: "01-01"), 1)
   grant_protection(officer, new_occupant(officer, "12RP345", "Tom"))
   proposed = `{"replaces":[{"lot":"12RP345","occupants_to":"3SP678"}],`
     + `"lots":[{"lot":"1SP678","address":"1/5 Gum St"},{"lot":"2SP678","address":"2/5 Gum St"},`
