@@ -139,6 +139,21 @@ Meters is tables.Shared { name = "meter" }
 
 pub fn meters(_: Officer) -> AllRows<Meters> { Meters.rows() }
 
+pub type Readings {}
+Readings is tables.Shared { name = "reading" }
+
+pub Readings is row_ids.Table {
+  Key = Int
+  fn column() -> row_ids.Column { Readings.whole().ids_in("id") }
+}
+
+pub fn readings(_: Officer) -> AllRows<Readings> { Readings.rows() }
+
+pub type Charges {}
+Charges is tables.Shared { name = "charge" }
+
+pub fn charges(_: Officer) -> AllRows<Charges> { Charges.rows() }
+
 pub type Occupants {}
 Occupants is tables.Shared { name = "occupant" }
 

@@ -8,7 +8,7 @@ import ./values { Lot }
 pub type Litres = Int where 0 <= it <= 1_000_000_000_000
 
 // Dollars a kilolitre.
-type Rate = Decimal(4)
+pub type Rate = Decimal(4)
 pub type Price = Rate where 0 <= it <= 100
 
 // A litre at the lowest price, $0.0001 a kilolitre, costs one such part of a cent.

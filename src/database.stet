@@ -261,5 +261,30 @@ pub Migrations is db.Schema {
           primary key (connection_id, changed_on))
         """,
     ).block_rollback(),
+    db.step(
+      "create_reading",
+      """
+        create table reading (
+          id bigserial primary key,
+          meter_id bigint not null references meter,
+          previous_on date check (previous_on < read_on),
+          read_on date not null,
+          litres bigint not null,
+          price numeric(7, 4) not null,
+          used bigint not null,
+          charged bigint not null check (charged between 0 and used),
+          cents bigint not null,
+          unique (meter_id, read_on));
+        create table charge (
+          id bigserial primary key,
+          reading_id bigint not null references reading,
+          lot text not null references property,
+          customer_id bigint not null references customer,
+          litres bigint not null check (litres >= 0),
+          cents bigint not null check (cents >= 0));
+        create index charge_by_reading on charge (reading_id);
+        create index charge_by_customer on charge (customer_id, id)
+        """,
+    ),
   ]
 }

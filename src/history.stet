@@ -55,6 +55,15 @@ pub fn check_reshare(officer: Officer, edit tx: Tx, pipes: [Int], lots: [Lot], o
   check_held_by(officer, edit tx, lots, on)
 }
 
+// Fails if a meter on any of the connections has a reading after that day.
+pub fn check_readings(officer: Officer, edit tx: Tx, pipes: [Int], on: Date) {
+  read_later = tx.all<Int>("""
+    select id from {access.meters(officer)} where connection_id = any({pipes})
+      and (select max(read_on) from {access.readings(officer)} where meter_id = meter.id) > {on}
+    """)
+  if read_later.min() is some(id) { fail out_of_order("meter {id} was read after that date") }
+}
+
 // Returns the connections that have supplied the lots at any time from that day on, and those above
 // them. One that a lot has since left counts, since its charges depend on who held the lot then.
 fn pipes_affected(officer: Officer, edit tx: Tx, lots: [Lot], on: Date) -> List<Int> {

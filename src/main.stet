@@ -20,6 +20,7 @@ import ./meters
 import ./notices
 import ./occupants
 import ./properties
+import ./readings
 
 fn add_routes(edit router: http.Router<Text>) {
   accounts.add_routes(edit router)
@@ -27,6 +28,7 @@ fn add_routes(edit router: http.Router<Text>) {
   properties.add_routes(edit router)
   connections.add_routes(edit router)
   meters.add_routes(edit router)
+  readings.add_routes(edit router)
   occupants.add_routes(edit router)
   notices.add_routes(edit router)
   impact.add_routes(edit router)

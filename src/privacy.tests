@@ -27,6 +27,7 @@ const closed_routes: List<Text> = [
   "POST /connections/:id/meters",
   "PUT /meters/:id/customer",
   "POST /meters/:id/retire",
+  "POST /meters/:id/readings",
   "POST /connections/:id/notices",
   "POST /notices/:id/cancel",
   "POST /occupants",

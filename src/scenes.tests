@@ -124,6 +124,20 @@ pub fn meter_of(officer: TestClient, connection_id: Int) -> Text {
   "customer {reply.int_at("items.0.customer_id")}"
 }
 
+pub fn read_meter(officer: TestClient, id: Int, day: Str, litres: Int) -> Reply {
+  body = json.object().put("read_on", "2026-{day}").put("litres", litres).put("price", 4)
+  officer.post("/meters/{id}/readings", body.finish())
+}
+
+// Returns the lot, the customer, the litres and the cents of each charge, like "A 1 5000 2000".
+pub fn lines(reply: Reply, list: Str = "charges") -> List<Text> {
+  List.filled_by(reply.int_at("{list}.size"), i => {
+    ["lot", "customer_id", "litres", "cents"]
+      .map(field => reply.text_at("{list}.{i}.{field}"))
+      .join(" ")
+  })
+}
+
 pub fn occupant_json(lot: Str, name: Str) -> Text {
   json.object().put("lot", lot).put("name", name).put("phone", "0491 570 006").finish()
 }

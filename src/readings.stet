@@ -1,0 +1,100 @@
+// An officer reads a meter. Its charges are worked out then, and are never altered.
+import error
+import format
+import json { Json }
+import sql { Row }
+import time { Date }
+import server/db { Tx }
+import server/http { Created }
+import server/row
+import server/row_ids { Id }
+import server/verbs { Verbs }
+import ./access { Officer, Readings }
+import ./bearers
+import ./charges { Bill, Charge, Litres, Price }
+import ./connections
+import ./dates
+import ./history
+import ./period
+
+pub fn add_routes(edit router: http.Router<Text>) {
+  // A reading has a line for each lot and holder, and an estate has thousands.
+  router.with(http.Options { cpu: 2s, time_limit: 2m }, group => {
+    group.change("POST /meters/:id/readings", add_reading)
+  })
+}
+
+data Dial is Json, Row { read_on: Date, litres: Litres, price: Price }
+
+data Reading is Json { id: Id<Readings>, dial: format.Flat<Dial>, bill: format.Flat<Bill> }
+Reading is row_ids.Searchable { skip dial, bill }
+
+data Meter is Row { id: Int, connection_id: Int, is_active: Bool }
+
+fn add_reading(officer: Officer, edit tx: Tx, id: Int, dial: Dial) -> Created<Reading> {
+  dates.check_not_future("read_on", dial.read_on)
+  meter = error.found(tx.find<Meter>(access.meters(officer), id))
+  if not meter.is_active {
+    fail error.conflict("meter {id} is retired", "meter_retired")
+  }
+
+  previous = tx.one<Dial>(
+    "select * from {access.readings(officer)} where meter_id = {id} order by read_on desc limit 1"
+  )
+  if previous is some(last) and dial.read_on <= last.read_on {
+    fail history.out_of_order("a reading has to be later than the meter's previous one")
+  }
+
+  pipe = connections.find(edit tx, meter.connection_id)
+  history.check_readings(officer, edit tx, pipe.upstream + [pipe.id], dial.read_on)
+  bill = assess(officer, edit tx, pipe.id, previous, dial)
+  Created(save(officer, edit tx, id, previous?.read_on, dial, bill))
+}
+
+fn assess(officer: Officer, edit tx: Tx, connection_id: Int, previous: Dial?, dial: Dial) -> Bill {
+  scope = period.scope(edit tx, connection_id, previous?.read_on else dial.read_on, dial.read_on)
+  submeters = period.submeters(officer, edit tx, scope)
+  last = previous else {
+    check_all_read(submeters, dial.read_on)
+    return Bill {}
+  }
+
+  weights = bearers.weigh(period.load(officer, edit tx, scope, submeters))
+  if weights.is_empty() {
+    fail history.out_of_order("the connection supplied no lot on those days")
+  }
+
+  used = Litres.of(dial.litres - last.litres)
+    else fail error.conflict("the dial was already at {last.litres}", "reading_too_low")
+  check_all_read(submeters, dial.read_on)
+  charges.bill(used, submeters.sum(meter => Int(meter.charged)), dial.price, weights)
+}
+
+fn check_all_read(submeters: [period.Submeter], day: Date) {
+  unread = submeters.first_where(
+    meter => meter.is_in_service(day) and not meter.is_read_on_last_day
+  ) else return
+  fail error.conflict("meter {unread.id} has no reading for that day", "submeter_unread")
+}
+
+data Line is Row { reading_id: Int, charge: Charge }
+
+fn save(
+  officer: Officer,
+  edit tx: Tx,
+  meter_id: Int,
+  previous_on: Date?,
+  dial: Dial,
+  bill: Bill,
+) -> Reading {
+  id = row.required(tx.execute_one<Int>("""
+    insert into {access.readings(officer)}
+      (meter_id, previous_on, read_on, litres, price, used, charged, cents)
+    values ({meter_id}, {previous_on}, {dial.read_on}, {dial.litres}, {dial.price}, {bill.used},
+      {bill.charged}, {bill.cents})
+    returning id
+    """))
+  lines = bill.charges.map(charge => Line { reading_id: id, charge })
+  _ = tx.insert_all(access.charges(officer), lines)
+  Reading { id: Id<Readings>(id), dial: format.Flat(dial), bill: format.Flat(bill) }
+}
