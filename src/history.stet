@@ -36,6 +36,12 @@ pub fn record_share_change(officer: Officer, edit tx: Tx, connection_id: Int, on
 
 // ## Keeping it in order
 
+// Fails unless the lot may be sold from that day.
+pub fn check_sale(officer: Officer, edit tx: Tx, lot: Lot, on: Date) {
+  check_readings(officer, edit tx, pipes_affected(officer, edit tx, [lot], on), on)
+  check_held_by(officer, edit tx, [lot], on)
+}
+
 // Fails unless a plan may replace the lots from that day.
 pub fn check_plan(officer: Officer, edit tx: Tx, old_lots: [Lot], on: Date) {
   check_reshare(officer, edit tx, pipes_affected(officer, edit tx, old_lots, on), old_lots, on)
@@ -44,6 +50,7 @@ pub fn check_plan(officer: Officer, edit tx: Tx, old_lots: [Lot], on: Date) {
 // Fails unless shares may change from that day. `pipes` has the connections that are affected, and
 // all those above them. `lots` has those that are replaced or connected.
 pub fn check_reshare(officer: Officer, edit tx: Tx, pipes: [Int], lots: [Lot], on: Date) {
+  check_readings(officer, edit tx, pipes, on)
   changed = tx.all<Int>("""
     select connection_id from {access.share_changes(officer)}
     where connection_id = any({pipes}) and changed_on > {on}
@@ -77,7 +84,7 @@ fn pipes_affected(officer: Officer, edit tx: Tx, lots: [Lot], on: Date) -> List<
 }
 
 // Fails if any of the lots got its holder after that day.
-pub fn check_held_by(officer: Officer, edit tx: Tx, lots: [Lot], on: Date) {
+fn check_held_by(officer: Officer, edit tx: Tx, lots: [Lot], on: Date) {
   later = tx.all<Lot>(
     "select lot from {access.properties(officer)} where lot = any({lots}) and held_since > {on}"
   )

@@ -1,8 +1,9 @@
 import keys
+import tasks
 import server/scenarios { move_clock }
 import ./scenes {
-  approve, connect, share_out, try_connect, house_with_plan, new_customer, new_street, refusal,
-  sell, townhouses, with_server,
+  added, lines, new_meter, read_meter, approve, connect, share_out, try_connect, house_with_plan,
+  new_customer, new_street, refusal, sell, townhouses, with_server,
 }
 
 with scenarios
@@ -117,5 +118,91 @@ test "a plan comes after the changes to its pipes, and to any that its land has 
 
     expect approve(officer, 1, "04-01").status() == 200
     expect refusal(share_out(officer, 1, "3SP678=100", "03-31")) == "out_of_order"
+  })
+}
+
+// ## Readings
+
+test "each holder pays for their own days, and those can't be changed afterwards" {
+  with_server(() => {
+    officer = house_with_plan()
+    bob = new_customer(officer, "Bob")
+    _ = added(read_meter(officer, 1, "01-01", 0))
+    expect approve(officer, 1, "01-31").status() == 200
+    expect sell(officer, "3SP678", bob, "03-02").status() == 204
+    reading = read_meter(officer, 1, "04-01", 90_000)
+    expect lines(reading) == [
+      "12RP345 1 30000 12000",
+      "1SP678 1 15000 6000",
+      "2SP678 1 15000 6000",
+      "3SP678 1 15000 6000",
+      "3SP678 2 15000 6000",
+    ]
+
+    expect refusal(sell(officer, "1SP678", bob, "03-31")) == "out_of_order"
+    expect sell(officer, "1SP678", bob, "04-01").status() == 204
+  })
+}
+
+test "a plan or a change of shares comes after the readings on its pipes and above, but not below" {
+  with_server(() => {
+    officer = house_with_plan()
+    _ = added(read_meter(officer, 1, "02-01", 0))
+    expect refusal(approve(officer, 1, "01-31")) == "out_of_order"
+    expect approve(officer, 1, "02-01").status() == 200
+
+    _ = added(read_meter(officer, 1, "03-01", 0))
+    expect refusal(share_out(officer, 2, "2SP678=50 3SP678=50", "02-28")) == "out_of_order"
+    expect refusal(try_connect(officer, "3SP678=100", 2, "02-28")) == "out_of_order"
+
+    _ = added(read_meter(officer, new_meter(officer, 2, 1), "05-01", 0))
+    expect refusal(share_out(officer, 2, "2SP678=50 3SP678=50", "04-01")) == "out_of_order"
+    expect share_out(officer, 1, "1SP678=50 3SP678=50", "04-01").status() == 204
+    expect sell(officer, "1SP678", new_customer(officer, "Bob"), "04-01").status() == 204
+  })
+}
+
+test "a lot that has left a meter can't be sold from a day that it was charged for" {
+  with_server(() => {
+    officer = new_street(["A", "B"])
+    _ = new_meter(officer, connect(officer, "A=50 B=50", on: "01-01"), 2)
+    _ = added(read_meter(officer, 1, "01-01", 0))
+    expect share_out(officer, 1, "B=100", "03-01").status() == 204
+    _ = added(read_meter(officer, 1, "04-01", 1000))
+    expect refusal(sell(officer, "A", 2, "02-28")) == "out_of_order"
+    expect sell(officer, "A", 2, "03-01").status() == 204
+  })
+}
+
+test "a sale that's recorded during a reading is either in its charges or refused" {
+  with_server(() => {
+    officer = new_street(["A", "B"])
+    _ = new_meter(officer, connect(officer, "A=100", on: "01-01"), new_customer(officer, "Tenant"))
+    _ = added(read_meter(officer, 1, "01-01", 0))
+    reader = each(0, 1)
+    replies = simulate(only: [], () => tasks.map_index(2, i => {
+      if i == reader {
+        read_meter(officer, 1, "01-11", 1000)
+      } else {
+        sell(officer, "A", 2, "01-04")
+      }
+    }))
+
+    outcome = (replies[1 - reader].status(), lines(replies[reader]).join(", "))
+    expect outcome is (204, "A 1 300 120, A 2 700 280") | (409, "A 1 1000 400")
+  })
+}
+
+test "a submeter that's first read during a common meter's reading either holds that up or is refused" {
+  with_server(() => {
+    officer = townhouses(on: "01-01")
+    _ = new_meter(officer, 2, 1)
+    _ = added(read_meter(officer, 1, "01-01", 0))
+    readings = each([(1, "04-01"), (2, "02-01")], [(2, "02-01"), (1, "04-01")])
+    statuses = simulate(only: [], () => tasks.map_index(2, i => {
+      read_meter(officer, readings[i].0, readings[i].1, 1000).status()
+    }))
+
+    expect statuses.sorted() == [201, 409]
   })
 }

@@ -95,7 +95,7 @@ fn update_property(officer: Officer, edit tx: Tx, lot: Lot, dated: Dated, detail
     return tx.must_change("update {rows} set address = {details.address} where lot = {lot}")
   }
 
-  history.check_held_by(officer, edit tx, [lot], on)
+  history.check_sale(officer, edit tx, lot, on)
   history.end_holding(officer, edit tx, lot, on)
   tx.must_change("""
     update {rows} set address = {details.address}, customer_id = {details.customer_id},
