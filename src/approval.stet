@@ -60,7 +60,13 @@ fn assess(officer: Officer, edit tx: Tx, proposed: Plan, choices: Choices, on: D
   customers.check_known(officer, edit tx, named)
   history.check_plan(officer, edit tx, proposed.old_lots(), on)
   before = load_site(officer, edit tx, proposed)
-  reassign.work_out(before, proposed, choices) catch refusal { fail explain(refusal) }
+  outcome = reassign.work_out(before, proposed, choices) catch refusal { fail explain(refusal) }
+  retiring = outcome.connections.filter_map(pipe => {
+    if pipe.meter is some(:retired(meter)) { meter.meter_id } else { none }
+  })
+
+  meters.check_retirable(officer, edit tx, retiring, on)
+  outcome
 }
 
 fn explain(refusal: Refusal) -> error.Error {

@@ -3,6 +3,7 @@
 import error
 import json { Json }
 import sql { Row }
+import time { Date }
 import unicode
 import server/db { Page, Tx }
 import server/http { Created }
@@ -10,6 +11,7 @@ import server/verbs { Verbs }
 import ./access { Officer }
 import ./connections
 import ./customers
+import ./dates { Dated }
 import ./notices
 import ./values { Added, Line, Paging }
 
@@ -17,7 +19,7 @@ pub fn add_routes(edit router: http.Router<Text>) {
   router.change("POST /connections/:id/meters", fit_meter)
   router.query("GET /connections/:id/meters", list_meters)
   router.change("PUT /meters/:id/customer", set_customer)
-  router.change("POST /meters/:id/retire", retire)
+  router.change("POST /meters/:id/retire", retire_by_hand)
 }
 
 data Meter is Json, Row { id: Int, serial: Text, customer_id: Int, is_active: Bool }
@@ -70,6 +72,22 @@ pub fn assign(officer: Officer, edit tx: Tx, id: Int, customer_id: Int) {
   )
 }
 
+fn retire_by_hand(officer: Officer, edit tx: Tx, id: Int, dated: Dated) {
+  check_retirable(officer, edit tx, [id], dated.date())
+  retire(officer, edit tx, id)
+}
+
+// Fails unless each of the active meters that has been read had its latest reading on that day.
+pub fn check_retirable(officer: Officer, edit tx: Tx, ids: [Int], on: Date) {
+  unread = tx.all<Int>("""
+    select id from {access.meters(officer)} where id = any({ids}) and is_active
+      and (select max(read_on) from {access.readings(officer)} where meter_id = meter.id) <> {on}
+    """)
+  id = unread.min() else return
+  fail error.conflict("meter {id} needs its last reading on that day", "meter_needs_reading")
+}
+
+// Call `check_retirable` first.
 pub fn retire(officer: Officer, edit tx: Tx, id: Int) {
   tx.must_change("update {access.meters(officer)} set is_active = false where id = {id}")
 }

@@ -4,8 +4,8 @@ import tasks
 import server/scenarios
 import ./model
 import ./scenes {
-  connect, give_meter, meter_of, new_customer, new_meter, new_street, refusal, sell, share_out,
-  with_server,
+  added, lines, read_meter, retire_meter, connect, give_meter, meter_of, new_customer, new_meter,
+  new_street, refusal, sell, share_out, with_server,
 }
 
 with scenarios
@@ -161,5 +161,70 @@ test "of a customer's last two lots on a meter that are sold at once, one waits 
     expect sell(officer, "3SP678", buyers[2]).status() == 204
     statuses = tasks.map_index(2, i => sell(officer, "{i + 1}SP678", buyers[i]).status())
     expect statuses.sorted() == [204, 409] and meter_of(officer, 1) == "customer 1"
+  })
+}
+
+// ## Retiring a meter that has been read
+
+test "a plan can only cap a pipe on the day that its meter was last read" {
+  with_server(() => {
+    officer = new_street(["A"])
+    _ = new_meter(officer, connect(officer, "A=100", on: "01-01"), 1)
+    _ = added(read_meter(officer, 1, "01-01", 0))
+    capping = `{"replaces":[{"lot":"A"}],"lots":[{"lot":"B","address":"Gum St"}],`
+      + `"pipes":[{"connection_id":1,"ends_at":[]}]}`
+    _ = added(scenes.new_user("dev", "developer").post("/changes", capping))
+    before = model.stored()
+    for query in ["?on=2026-02-01", ""] {
+      for (path, body) in [
+        ("changes/1/preview", `{}`),
+        ("changes/1/approve", `{}`),
+        ("meters/1/retire", ""),
+      ] {
+        reply = officer.post("/{path}{query}", body)
+        expect refusal(reply) == "meter_needs_reading" and reply.contains("meter 1 ")
+      }
+    }
+
+    model.expect_stored(before)
+    expect lines(read_meter(officer, 1, "02-01", 5000)) == ["A 1 5000 2000"]
+    expect scenes.approve(officer, 1, "02-01").status() == 200
+    for day in ["02-01", "03-01"] {
+      expect refusal(read_meter(officer, 1, day, 6000)) == "meter_retired"
+    }
+  })
+}
+
+test "a meter that was never read retires on any day so far" {
+  with_server(() => {
+    officer = scenes.townhouses(on: "02-01")
+    _ = added(read_meter(officer, 1, "03-01", 0))
+    id = new_meter(officer, 2, 1)
+    expect officer.post("/meters/{id}/retire?on=2027-03-02", "").status() == 400
+    expect retire_meter(officer, id, "01-01").status() == 204 and meter_of(officer, 2) == "retired"
+    expect retire_meter(officer, 9).status() == 404
+  })
+}
+
+test "a replaced submeter counts up to its last reading, and the new one from its first" {
+  with_server(() => {
+    officer = scenes.townhouses(on: "01-01")
+    _ = new_meter(officer, 2, 1)
+    for (id, day, litres) in [(2, "01-01", 0), (1, "01-01", 0), (2, "01-11", 500)] {
+      _ = added(read_meter(officer, id, day, litres))
+    }
+
+    expect refusal(retire_meter(officer, 2, "01-01")) == "meter_needs_reading"
+    for day in ["01-11", "02-01"] { expect retire_meter(officer, 2, day).status() == 204 }
+    expect refusal(read_meter(officer, 1, "01-10", 0)) == "submeter_unread"
+
+    new = new_meter(officer, 2, 1)
+    expect refusal(read_meter(officer, new, "01-10", 0)) == "out_of_order"
+    for (day, litres) in [("01-21", 0), ("01-31", 300)] {
+      _ = added(read_meter(officer, new, day, litres))
+    }
+
+    expect lines(read_meter(officer, 1, "01-31", 2800))
+      == ["1SP678 1 750 300", "2SP678 1 750 300", "3SP678 1 500 200"]
   })
 }

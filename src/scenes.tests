@@ -124,6 +124,10 @@ pub fn meter_of(officer: TestClient, connection_id: Int) -> Text {
   "customer {reply.int_at("items.0.customer_id")}"
 }
 
+pub fn retire_meter(officer: TestClient, id: Int, on: Str? = none) -> Reply {
+  officer.post(dated("/meters/{id}/retire", on), "")
+}
+
 pub fn read_meter(officer: TestClient, id: Int, day: Str, litres: Int) -> Reply {
   body = json.object().put("read_on", "2026-{day}").put("litres", litres).put("price", 4)
   officer.post("/meters/{id}/readings", body.finish())
