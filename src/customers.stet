@@ -12,7 +12,7 @@ import ./values { Added, Line, Paging }
 pub fn add_routes(edit router: http.Router<Text>) {
   router.change("POST /customers", add_customer)
   router.read("GET /customers", list_customers)
-  router.query("GET /customers/:id", show_customer)
+  router.query("GET /customers/:id", find)
   router.change("PUT /customers/:id", update_customer)
 }
 
@@ -30,7 +30,8 @@ fn list_customers(officer: Officer, paging: Paging) -> Page<Customer> {
   db.page<Customer>(access.customers(officer), "id", paging.page())
 }
 
-fn show_customer(officer: Officer, edit tx: Tx, id: Int) -> Customer {
+// Returns the customer that a request's path names.
+pub fn find(officer: Officer, edit tx: Tx, id: Int) -> Customer {
   error.found(tx.find<Customer>(access.customers(officer), id))
 }
 

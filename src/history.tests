@@ -141,6 +141,11 @@ test "each holder pays for their own days, and those can't be changed afterwards
 
     expect refusal(sell(officer, "1SP678", bob, "03-31")) == "out_of_order"
     expect sell(officer, "1SP678", bob, "04-01").status() == 204
+    expect officer.get("/meters/1/readings").json_at("items.1") == reading.body
+    expect lines(officer.get("/customers/1/charges"), "items") == lines(reading)[..4]
+    expect officer.get("/customers/{bob}/charges").json_at("items")
+      == `[{"lot":"3SP678","customer_id":2,"litres":15000,"cents":6000,`
+        + `"reading_id":2,"meter_id":1,"from":"2026-01-01","to":"2026-04-01"}]`
   })
 }
 

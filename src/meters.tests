@@ -189,6 +189,7 @@ test "a plan can only cap a pipe on the day that its meter was last read" {
     model.expect_stored(before)
     expect lines(read_meter(officer, 1, "02-01", 5000)) == ["A 1 5000 2000"]
     expect scenes.approve(officer, 1, "02-01").status() == 200
+    expect lines(officer.get("/customers/1/charges"), "items") == ["A 1 5000 2000"]
     for day in ["02-01", "03-01"] {
       expect refusal(read_meter(officer, 1, day, 6000)) == "meter_retired"
     }

@@ -4,7 +4,7 @@ import format
 import json { Json }
 import sql { Row }
 import time { Date }
-import server/db { Tx }
+import server/db { Page, Tx }
 import server/http { Created }
 import server/row
 import server/row_ids { Id }
@@ -13,15 +13,20 @@ import ./access { Officer, Readings }
 import ./bearers
 import ./charges { Bill, Charge, Litres, Price }
 import ./connections
+import ./customers
 import ./dates
 import ./history
 import ./period
+import ./values { Paging }
 
 pub fn add_routes(edit router: http.Router<Text>) {
   // A reading has a line for each lot and holder, and an estate has thousands.
   router.with(http.Options { cpu: 2s, time_limit: 2m }, group => {
     group.change("POST /meters/:id/readings", add_reading)
+    group.query("GET /meters/:id/readings", list_readings)
   })
+
+  router.query("GET /customers/:id/charges", list_charges)
 }
 
 data Dial is Json, Row { read_on: Date, litres: Litres, price: Price }
@@ -29,11 +34,21 @@ data Dial is Json, Row { read_on: Date, litres: Litres, price: Price }
 data Reading is Json { id: Id<Readings>, dial: format.Flat<Dial>, bill: format.Flat<Bill> }
 Reading is row_ids.Searchable { skip dial, bill }
 
+fn Reading.of(id: Int, dial: Dial, take bill: Bill) -> Reading {
+  Reading { id: Id<Readings>(id), dial: format.Flat(dial), bill: format.Flat(bill) }
+}
+
 data Meter is Row { id: Int, connection_id: Int, is_active: Bool }
+
+fn find_meter(officer: Officer, edit tx: Tx, id: Int) -> Meter {
+  error.found(tx.find<Meter>(access.meters(officer), id))
+}
+
+// ## Taking a reading
 
 fn add_reading(officer: Officer, edit tx: Tx, id: Int, dial: Dial) -> Created<Reading> {
   dates.check_not_future("read_on", dial.read_on)
-  meter = error.found(tx.find<Meter>(access.meters(officer), id))
+  meter = find_meter(officer, edit tx, id)
   if not meter.is_active {
     fail error.conflict("meter {id} is retired", "meter_retired")
   }
@@ -96,5 +111,49 @@ fn save(
     """))
   lines = bill.charges.map(charge => Line { reading_id: id, charge })
   _ = tx.insert_all(access.charges(officer), lines)
-  Reading { id: Id<Readings>(id), dial: format.Flat(dial), bill: format.Flat(bill) }
+  Reading.of(id, dial, bill)
+}
+
+// ## Lists
+
+data Saved is Row { id: Int, dial: Dial, used: Int, charged: Int, cents: Int }
+
+fn list_readings(officer: Officer, edit tx: Tx, id: Int, paging: Paging) -> Page<Reading> {
+  _ = find_meter(officer, edit tx, id)
+  page = tx.page<Saved>(access.readings(officer).where("meter_id = {id}"), "read_on", paging.page())
+  items = page.items.map(saved => {
+    lines = tx.all<Charge>(
+      "select * from {access.charges(officer)} where reading_id = {saved.id} order by id"
+    )
+    bill = Bill { used: saved.used, charged: saved.charged, cents: saved.cents, charges: lines }
+    Reading.of(saved.id, saved.dial, bill)
+  })
+
+  Page { items, next: page.next }
+}
+
+data Entry {
+  id: Int = 0,
+  charge: format.Flat<Charge>,
+  reading_id: Int,
+  meter_id: Int,
+  from: Date,
+  to: Date,
+}
+
+Entry is Json { skip id }
+
+Entry is Row {
+  from as "previous_on"
+  to as "read_on"
+}
+
+fn list_charges(officer: Officer, edit tx: Tx, id: Int, paging: Paging) -> Page<Entry> {
+  _ = customers.find(officer, edit tx, id)
+  entries: sql.Rows<Entry> = """
+    select charge.*, meter_id, previous_on, read_on from {access.charges(officer)}
+    join {access.readings(officer)} on reading.id = charge.reading_id
+    where customer_id = {id} and previous_on is not null
+    """
+  tx.page<Entry>(entries, "id", paging.page())
 }

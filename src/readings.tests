@@ -148,6 +148,7 @@ test "if every lot has its own meter, they all bear what's left, and the meter's
     }
 
     expect lines(read_meter(officer, common, "04-01", 35_000)) == ["A 1 3000 1200", "B 2 2000 800"]
+    expect officer.get("/customers/{corporation}/charges").int_at("items.size") == 0
   })
 }
 
@@ -175,5 +176,52 @@ test "meters are read from the bottom up, and each takes off what all those belo
     expect charged == [20, 30, 0, 42, 50]
     expect refusal(read_meter(officer, 1, "04-01", 99)) == "reading_too_low"
     expect refusal(read_meter(officer, 2, "04-01", 99)) == "submeter_unread"
+  })
+}
+
+// ## Lists
+
+// Returns the items of a list as JSON, fetching two at a time.
+fn every_item(officer: TestClient, path: Str) -> List<Text> {
+  var items = List<Text>(), after = ""
+  loop {
+    page = officer.get("{path}?limit=2&after={after}")
+    for i in 0..page.int_at("items.size") { items.push(page.json_at("items.{i}")) }
+    after = json.parse(page.body).at("next").opt_text() else return items
+  }
+}
+
+test "readings and charges are paged in the order that they were entered" {
+  with_server(() => {
+    officer = new_street(["A", "B"])
+    for shares in ["A=50 B=50", "A=100"] {
+      _ = new_meter(officer, connect(officer, shares, on: "01-01"), 1)
+    }
+
+    replies = [
+      (1, "05-01", 0),
+      (1, "06-01", 20),
+      (2, "01-01", 0),
+      (2, "02-01", 5),
+      (1, "07-01", 60),
+    ].map(((id, day, litres)) => read_meter(officer, id, day, litres).body)
+    expect every_item(officer, "/meters/1/readings") == [0, 1, 4].map(i => replies[i])
+    charges = every_item(officer, "/customers/1/charges")
+    expect charges.map(item => json.parse(item).at("litres").int()) == [10, 5, 20]
+    for path in ["/meters/9/readings", "/customers/9/charges"] {
+      expect officer.get(path).status() == 404
+    }
+  })
+}
+
+test "only an officer can read a meter, or see its charges" {
+  with_server(() => {
+    _ = townhouses()
+    for user in [new_user("cam", "crew"), new_user("dee", "developer")] {
+      expect read_meter(user, 1, "01-01", 0).status() == 403
+      for path in ["/meters/1/readings", "/customers/1/charges"] {
+        expect user.get(path).status() == 403
+      }
+    }
   })
 }
