@@ -286,5 +286,17 @@ pub Migrations is db.Schema {
         create index charge_by_customer on charge (customer_id, id)
         """,
     ),
+    db_rules.always(
+      "charges_total_their_reading",
+      "reading",
+      """
+        charged = (select coalesce(sum(litres), 0) from charge where reading_id = reading.id)
+          and cents = (select coalesce(sum(cents), 0) from charge where reading_id = reading.id)
+        """,
+    ),
+    db_rules.on_update("reading_is_final", "reading", "false"),
+    db_rules.on_delete("reading_is_kept", "reading", "false"),
+    db_rules.on_update("charge_is_final", "charge", "false"),
+    db_rules.on_delete("charge_is_kept", "charge", "false"),
   ]
 }

@@ -95,6 +95,24 @@ test "the database keeps a decision final, a retired lot dry and a protected occ
   })
 }
 
+test "the database keeps a reading and its charges whole, and as they were" {
+  with_server(() => {
+    officer = new_street(["A", "B"])
+    _ = new_meter(officer, connect(officer, "A=100 B=0", on: "01-01"), 1)
+    for (day, litres) in [("01-01", 0), ("02-01", 1000), ("03-01", 1000)] {
+      _ = added(scenes.read_meter(officer, 1, day, litres))
+    }
+
+    expect_refused("charges_total", "insert into charge values (9, 2, 'B', 2, 1, 0)")
+    expect_refused("charges_total", "insert into charge values (9, 2, 'B', 2, 0, 1)")
+    expect_refused("charges_total", "insert into reading values (9, 1, null, now(), 0, 4, 1, 1, 0)")
+    expect_refused("reading_is_final", "update reading set price = 5")
+    expect_refused("reading_is_kept", "delete from reading where id = 1")
+    expect_refused("charge_is_final", "update charge set customer_id = 2")
+    expect_refused("charge_is_kept", "delete from charge where litres = 0")
+  })
+}
+
 // Connection 1 feeds 2 and 4, and 2 feeds 3. Connection 5 comes from the main.
 const rows_without_ends: Sql = """
   insert into customer (name, phone) values ('Ann', '1');
@@ -113,5 +131,26 @@ test "a pipe that was registered without its ends has one at each lot that no br
     officer = scenes.new_user("olive", "officer")
     expect [1, 2, 3, 4, 5].map(id => scenes.ends_of(officer, id))
       == ["true false false", "true false", "true", "true", "true"]
+  })
+}
+
+const undated_rows: Sql = """
+  insert into customer (name, phone) values ('Ann', '1'), ('Bob', '2');
+  insert into property values ('A', 'Gum St', 1), ('B', 'Gum St', 1);
+  insert into connection (location, upstream) values ('Fence', array[]::bigint[]);
+  insert into supply values (1, 'A', 75, true), (1, 'B', 25, true);
+  insert into meter (connection_id, serial, customer_id) values (1, 'M1', 1)
+  """
+
+test "what was registered before dates were kept has always been so" {
+  test_db.run(main.main, Migrations.steps[..22], inserts: [undated_rows], () => {
+    officer = scenes.new_user("olive", "officer")
+    _ = added(officer.post("/meters/1/readings", `{"read_on":"0001-01-01","litres":0,"price":4}`))
+    expect scenes.lines(scenes.read_meter(officer, 1, "01-01", 1000))
+      == ["A 1 750 300", "B 1 250 100"]
+    expect scenes.sell(officer, "B", 2, "01-11").status() == 204
+    expect scenes.share_out(officer, 1, "A=25 B=75", "01-11").status() == 204
+    expect scenes.lines(scenes.read_meter(officer, 1, "01-21", 3000))
+      == ["A 1 1000 400", "B 1 250 100", "B 2 750 300"]
   })
 }

@@ -1,4 +1,5 @@
 import keys
+import tasks
 import server/scenarios { TestClient }
 import ./scenes {
   added, connect, lines, new_meter, new_street, new_user, read_meter, refusal, townhouses,
@@ -176,6 +177,34 @@ test "meters are read from the bottom up, and each takes off what all those belo
     expect charged == [20, 30, 0, 42, 50]
     expect refusal(read_meter(officer, 1, "04-01", 99)) == "reading_too_low"
     expect refusal(read_meter(officer, 2, "04-01", 99)) == "submeter_unread"
+  })
+}
+
+// ## Races and failures
+
+test "two readings of a meter that are taken at once charge its water once" {
+  with_server(() => {
+    officer = townhouses(on: "01-01")
+    start(officer, [1])
+    readings = each([("02-01", 400), ("03-01", 1000)], [("03-01", 1000), ("02-01", 400)])
+    _ = simulate(
+      only: [],
+      () => tasks.map_index(2, i => read_meter(officer, 1, readings[i].0, readings[i].1)),
+    )
+    charged = scenes.column(officer.get("/meters/1/readings"), "items", "charged")
+    expect charged == ["0", "400", "600"] or charged == ["0", "1000"]
+  })
+}
+
+test "a reading is all or nothing whatever fails, and a retry gets the same charges" {
+  set_time_limit(5m)
+  with_server(() => {
+    officer = new_street(["A"])
+    start(officer, [new_meter(officer, connect(officer, "A=100", on: "01-01"), 1)])
+    retrying = officer.with_header("idempotency-key", "k")
+    _ = simulate(() => read_meter(retrying, 1, "02-01", 1000))
+    expect lines(read_meter(retrying, 1, "02-01", 1000)) == ["A 1 1000 400"]
+    expect lines(officer.get("/customers/1/charges"), "items") == ["A 1 1000 400"]
   })
 }
 
