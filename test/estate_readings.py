@@ -1,0 +1,99 @@
+#!/usr/bin/env python3
+"""Sells a fifth of an estate's lots over a quarter, and checks every line of its readings."""
+import statistics
+from concurrent.futures import ThreadPoolExecutor
+from datetime import date, timedelta
+
+from client import call, server, timings, token_for
+
+LOTS = [f"{i}SP1" for i in range(5000)]
+ANN, BOB, CY = 1, 2, 3
+START = date(2026, 1, 1)
+
+# A reading takes under a second and a sale a few milliseconds. The rest is room for a slow machine.
+MAX_READING_SECONDS = 10
+MAX_USUAL_SALE_SECONDS = 0.1
+
+
+def add(path, **fields):
+    return call(officer, "POST", path, fields)
+
+
+def day(number):
+    return (START + timedelta(number)).isoformat()
+
+
+def sell(lot, buyer, on):
+    call(officer, "PUT", f"/properties/{lot}?on={day(on)}", {"address": "Sold", "customer_id": buyer})
+
+
+def read(on, litres):
+    return add("/meters/1/readings", read_on=day(on), litres=litres, price=4)
+
+
+def divide(total, weights):
+    whole = sum(weights)
+    parts = [total * weight // whole for weight in weights]
+    by_loss = sorted(range(len(weights)), key=lambda i: -(total * weights[i] % whole))
+    for i in by_loss[:total - sum(parts)]:
+        parts[i] += 1
+    return parts
+
+
+def check_lines(reading, days_held):
+    payers = sorted(days_held)
+    weights = [days_held[payer] for payer in payers]
+    amounts = zip(divide(reading["charged"], weights), divide(reading["cents"], weights))
+    assert reading["charges"] == [
+        {"lot": lot, "customer_id": customer, "litres": litres, "cents": cents}
+        for (lot, customer), (litres, cents) in zip(payers, amounts)
+    ]
+
+
+def every_item(path):
+    page = call(officer, "GET", path)
+    items = page["items"]
+    while page.get("next"):
+        page = call(officer, "GET", f"{path}?after={page['next']}")
+        items += page["items"]
+    return items
+
+
+def seconds_for(prefix):
+    return [seconds for request, seconds in timings if request.startswith(prefix)]
+
+
+with server():
+    officer = token_for("officer")
+    for name in ["Ann", "Bob", "Cy"]:
+        add("/customers", name=name, phone="1")
+    for lot in LOTS:
+        add("/properties", lot=lot, address="5 Gum St", customer_id=ANN)
+    shares = [{"lot": lot, "percent": 0.02} for lot in LOTS]
+    add(f"/connections?on={day(0)}", location="Gate", shares=shares)
+    add("/connections/1/meters", serial="ESTATE", customer_id=ANN)
+    readings = [read(0, 0)]
+
+    days_held = {(lot, ANN): 90 for lot in LOTS}
+    for i, lot in enumerate(LOTS[::5]):
+        sold_on = 1 + i % 89
+        sell(lot, BOB, sold_on)
+        days_held[lot, ANN], days_held[lot, BOB] = sold_on, 90 - sold_on
+    assert statistics.median(seconds_for("PUT /properties")) < MAX_USUAL_SALE_SECONDS
+
+    readings.append(read(90, 123_456_789))
+    assert (len(days_held), readings[1]["charged"], readings[1]["cents"]) == (6000, 123_456_789, 49_382_716)
+    check_lines(readings[1], days_held)
+    assert max(seconds_for("POST /meters")) < MAX_READING_SECONDS
+    bobs = {"reading_id": readings[1]["id"], "meter_id": 1, "from": day(0), "to": day(90)}
+    assert every_item(f"/customers/{BOB}/charges") == [
+        {**line, **bobs} for line in readings[1]["charges"] if line["customer_id"] == BOB
+    ]
+
+    # The next reading gets through while several officers record sales from its own day.
+    with ThreadPoolExecutor(4) as pool:
+        sales = pool.map(lambda lot: sell(lot, CY, 120), LOTS[1::5])
+        readings.append(read(120, 10**12))
+        list(sales)
+    check_lines(readings[2], {(lot, BOB if i % 5 == 0 else ANN): 30 for i, lot in enumerate(LOTS)})
+    assert every_item("/meters/1/readings") == readings
