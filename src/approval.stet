@@ -44,11 +44,14 @@ fn approve(officer: Officer, edit tx: Tx, id: Int, dated: Dated, choices: Choice
   carry_notes(officer, edit tx, proposed)
   move_occupants(officer, edit tx, outcome)
   for pipe in outcome.connections { save_rerouted(officer, edit tx, pipe, on) }
+  var reshared = outcome.connections.map(pipe => pipe.id)
   for pipe in outcome.new_connections {
-    connection_id = connections.insert(officer, edit tx, pipe.location, pipe.upstream, on)
-    _ = connections.add_shares(officer, edit tx, connection_id, pipe.shares, on)
+    connection_id = connections.insert(officer, edit tx, pipe.location, pipe.upstream)
+    connections.add_shares(officer, edit tx, connection_id, pipe.shares, on)
+    reshared.push(connection_id)
   }
 
+  history.record_share_changes(officer, edit tx, reshared, on)
   changes.record_decision(officer, edit tx, id, :approved)
   Approved { id: Id<Changes>(id), outcome }
 }

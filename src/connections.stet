@@ -37,13 +37,11 @@ pub fn find(edit tx: Tx, id: Int) -> Connection {
 }
 
 // Adds a connection that supplies nothing yet, and returns its id.
-pub fn insert(officer: Officer, edit tx: Tx, location: Str, upstream: [Int], on: Date) -> Int {
-  id = row.required(tx.execute_one<Int>("""
+pub fn insert(officer: Officer, edit tx: Tx, location: Str, upstream: [Int]) -> Int {
+  row.required(tx.execute_one<Int>("""
     insert into {access.connections(officer)} (location, fed_by, upstream)
     values ({location}, {upstream.last()}, {upstream}::bigint[]) returning id
     """))
-  history.record_share_change(officer, edit tx, id, on)
-  id
 }
 
 data NewConnection is Json { location: Line, fed_by: Int?, shares: List<NewShare> }
@@ -62,7 +60,8 @@ fn add_connection(
     upstream = feeder.upstream + [feeder.id]
   }
 
-  id = insert(officer, edit tx, new.location, upstream, on)
+  id = insert(officer, edit tx, new.location, upstream)
+  history.record_share_changes(officer, edit tx, [id], on)
   set_shares(officer, edit tx, id, Dated { on }, NewShares { shares: new.shares })
   Created(Added { id })
 }
@@ -109,6 +108,10 @@ fn set_shares(officer: Officer, edit tx: Tx, id: Int, dated: Dated, new: NewShar
   check_off_branches(officer, edit tx, id, taken_off)
   above = leave_upstream(officer, edit tx, connection.upstream, taken_off, on)
   check_water(officer, edit tx, taken_off)
+  if after.sorted_by(share => share.lot[..]) != before.sorted_by(share => share.lot[..]) {
+    history.record_share_changes(officer, edit tx, [id] + above.map(change => change.id), on)
+  }
+
   for change in [Resupplied.of(id, before, after)] + above {
     notices.follow_supply(officer, edit tx, change.id, change.before, change.after)
     holders.follow_supply(officer, edit tx, change.id, change.before, change.after)
@@ -193,7 +196,7 @@ pub fn left_without_water(lot: Lot) -> error.Error {
 pub data Supply is Row { connection_id: Int, share: Share }
 
 // Leaves alone the rows that are already right, since the database checks its rules for each one
-// that's written, and an estate has thousands.
+// that's written, and an estate has thousands. The caller records the date as a change.
 pub fn save_shares(officer: Officer, edit tx: Tx, connection_id: Int, new: [Share], on: Date) {
   stale: sql.Fragment<access.Supplies> = """
     connection_id = {connection_id} and (lot, percent, ends_here) not in (select * from unnest(
@@ -202,25 +205,16 @@ pub fn save_shares(officer: Officer, edit tx: Tx, connection_id: Int, new: [Shar
       {new.map(share => share.ends_here)}::boolean[]))
     """
   history.end_shares(officer, edit tx, stale, on)
-  removed = tx.execute_and_count("delete from {access.supplies(officer)} where {stale}")
-  added = add_shares(officer, edit tx, connection_id, new, on)
-  if removed + added > 0 {
-    history.record_share_change(officer, edit tx, connection_id, on)
-  }
+  tx.execute("delete from {access.supplies(officer)} where {stale}")
+  add_shares(officer, edit tx, connection_id, new, on)
 }
 
 data NewSupply is Row { connection_id: Int, share: Share, since: Date }
 
-// Adds the shares of the lots that have none on the connection, and returns how many those are.
-pub fn add_shares(
-  officer: Officer,
-  edit tx: Tx,
-  connection_id: Int,
-  new: [Share],
-  on: Date,
-) -> Int {
+// Adds the shares of the lots that have none on the connection.
+pub fn add_shares(officer: Officer, edit tx: Tx, connection_id: Int, new: [Share], on: Date) {
   rows = new.map(share => NewSupply { connection_id, share, since: on })
-  tx.insert_all(access.supplies(officer), rows, on_conflict: "(connection_id, lot) do nothing")
+  _ = tx.insert_all(access.supplies(officer), rows, on_conflict: "(connection_id, lot) do nothing")
 }
 
 fn clear_ends(officer: Officer, edit tx: Tx, connection_id: Int, lots: [Lot], on: Date) {
@@ -231,6 +225,6 @@ fn clear_ends(officer: Officer, edit tx: Tx, connection_id: Int, lots: [Lot], on
     "update {access.supplies(officer)} set ends_here = false, since = {on} where {ending}"
   )
   if cleared > 0 {
-    history.record_share_change(officer, edit tx, connection_id, on)
+    history.record_share_changes(officer, edit tx, [connection_id], on)
   }
 }

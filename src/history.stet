@@ -27,10 +27,10 @@ pub fn end_shares(officer: Officer, edit tx: Tx, which: sql.Fragment<access.Supp
     """)
 }
 
-pub fn record_share_change(officer: Officer, edit tx: Tx, connection_id: Int, on: Date) {
+pub fn record_share_changes(officer: Officer, edit tx: Tx, pipes: [Int], on: Date) {
   tx.execute("""
     insert into {access.share_changes(officer)} (connection_id, changed_on)
-    values ({connection_id}, {on}) on conflict do nothing
+    select unnest({pipes}::bigint[]), {on}::date on conflict do nothing
     """)
 }
 
