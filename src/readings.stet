@@ -21,7 +21,7 @@ import ./values { Paging }
 
 pub fn add_routes(edit router: http.Router<Text>) {
   // A reading has a line for each lot and holder, and an estate has thousands.
-  router.with(http.Options { cpu: 2s, time_limit: 2m }, group => {
+  router.with(http.Options { cpu: 10s, time_limit: 2m }, group => {
     group.change("POST /meters/:id/readings", add_reading)
     group.query("GET /meters/:id/readings", list_readings)
   })
