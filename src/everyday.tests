@@ -17,6 +17,7 @@ pub type Request =
   | fit_meter(connection_id: Int, customer_id: Int)
   | assign_meter(id: Int, customer_id: Int)
   | retire_meter(id: Int)
+  | read_meter(id: Int, litres: Int)
   | move_in(lot: Lot)
   | move(occupant_id: Int, lot: Lot)
   | move_out(occupant_id: Int)
@@ -26,27 +27,29 @@ pub type Request =
   | finish_notice(id: Int)
   | cancel_notice(id: Int)
 
-pub fn send(request: Request, officer: TestClient) -> Reply {
+pub fn send(request: Request, officer: TestClient, on: Str? = none) -> Reply {
   body = json.object()
   match request {
     :sell(lot, buyer_id) => officer.put(
-      "/properties/{lot}",
+      scenes.dated("/properties/{lot}", on),
       body.put("address", "Sold").put("customer_id", buyer_id).finish(),
     )
     :add_note(lot, text) => officer.post("/properties/{lot}/notes", body.put("text", text).finish())
     :connect(fed_by, split) => officer.post(
-      "/connections",
+      scenes.dated("/connections", on),
       body.put("location", "Lane").put("fed_by", fed_by).put("shares", split).finish(),
     )
     :share_out(id, split) =>
-      officer.put("/connections/{id}/shares", body.put("shares", split).finish())
+      officer.put(scenes.dated("/connections/{id}/shares", on), body.put("shares", split).finish())
     :fit_meter(id, customer_id) => officer.post(
       "/connections/{id}/meters",
       body.put("serial", "M{id}").put("customer_id", customer_id).finish(),
     )
     :assign_meter(id, customer_id) =>
       officer.put("/meters/{id}/customer", body.put("customer_id", customer_id).finish())
-    :retire_meter(id) => officer.post("/meters/{id}/retire", "")
+    :retire_meter(id) => scenes.retire_meter(officer, id, on)
+    :read_meter(id, litres) =>
+      scenes.read_meter(officer, id, on else panic("a reading has a date"), litres)
     :move_in(lot) => officer.post("/occupants", scenes.occupant_json(lot, "Tom"))
     :move(id, lot) => scenes.move(officer, id, lot)
     :move_out(id) => officer.delete("/occupants/{id}")
@@ -59,7 +62,7 @@ pub fn send(request: Request, officer: TestClient) -> Reply {
 }
 
 // Returns the register after the request, or none if that should be refused. A row that it adds
-// gets `new_id`.
+// gets `new_id`. Dates and readings are left to ledger.tests.
 pub fn expected_after(request: Request, before: Register, new_id: Int) -> Register? {
   var register = before
   match request {
@@ -83,6 +86,7 @@ pub fn expected_after(request: Request, before: Register, new_id: Int) -> Regist
     :retire_meter(id) => for edit meter in register.meters {
       if meter.id == id { meter.is_active = false }
     }
+    :read_meter(_, _) => {}
     :move_in(lot) => register.occupants.push(model.Occupant { id: new_id, lot, name: "Tom" })
     :move(id, lot) => for edit person in register.occupants {
       if person.id == id { person.lot = lot }

@@ -7,6 +7,7 @@ import sql
 import server/scenarios { Reply, TestClient }
 import server/test_db
 import ./everyday
+import ./ledger { Ledger }
 import ./model { Register }
 import ./plan { NewLot, NewPipe, OldLot, Pipe, Plan }
 import ./reassign { Choices }
@@ -313,5 +314,115 @@ test "the rules hold as land changes hands, with a disconnection on every pipe" 
         try_request(edit rng, officer, land_draws)
       }
     }
+  })
+}
+
+// ## Dates and readings
+
+fn january(day: Int) -> Text { "01-{(day + 1).zero_pad(2)}" }
+
+fn try_dated(edit past: Ledger, officer: TestClient, request: everyday.Request, day: Int) {
+  before = model.stored()
+  reply = everyday.send(request, officer, january(day))
+  new_id = if reply.status() == 201 { reply.int_at("id") } else { 0 }
+  after = everyday.expected_after(request, before, new_id) else {
+    expect reply.status() == 409
+    return model.expect_stored(before)
+  }
+
+  if past.refusal(request, after, day) is some(code) {
+    expect scenes.refusal(reply) == code
+    return model.expect_stored(before)
+  }
+
+  expect reply.status() is 201 | 204
+  model.expect_stored(after)
+  past.record(model.stored(), day)
+  if request is :read_meter(id, litres) {
+    reading = past.add_reading(id, litres, day)
+    expect reply.json_at("charges") == json.encode(past.lines(reading))
+  }
+}
+
+fn try_dated_plan(
+  edit rng: Rng,
+  edit past: Ledger,
+  officer: TestClient,
+  developer: TestClient,
+  step: Int,
+  day: Int,
+) {
+  before = model.stored()
+  proposed = any_plan(edit rng, before, step)
+  choices = any_choices(edit rng, before.site_of(proposed), proposed)
+  next_id = next_connection_id()
+  id = scenes.added(developer.post("/changes", json.encode(proposed)))
+  reply = officer.post(scenes.dated("/changes/{id}/approve", january(day)), json.encode(choices))
+  if past.is_late_plan(proposed.old_lots(), day) {
+    expect scenes.refusal(reply) == "out_of_order"
+    return
+  }
+
+  outcome = reassign.work_out(before.site_of(proposed), proposed, choices) catch refusal {
+    expect scenes.refusal(reply) == code_of(refusal)
+    return
+  }
+
+  var after = before
+  after.carry_out(id, proposed, outcome, next_id)
+  if past.refusal_to_retire(after, day) is some(code) {
+    expect scenes.refusal(reply) == code
+    return model.expect_stored(before)
+  }
+
+  model.expect_stored(after)
+  past.record(model.stored(), day)
+}
+
+// Goes from the bottom up, and misses a meter now and then.
+fn read_most_meters(edit rng: Rng, edit past: Ledger, officer: TestClient, day: Int) {
+  for meter in model.stored().meters.sorted_by(meter => -meter.connection_id) {
+    if rng.below(8) == 0 { continue }
+    try_dated(edit past, officer, :read_meter(meter.id, past.dial(meter.connection_id, day)), day)
+  }
+}
+
+test "each litre is charged once, to whoever bore it, however requests are dated" (seed: sim.Seed) {
+  set_time_limit(5m)
+  with_server(() => {
+    (officer, developer) = (new_street(["A", "B", "C"]), new_user("dev", "developer"))
+    for (split, fed_by) in [
+      ("A=50 B=30 C=20", none),
+      ("A=60 B=40", 1),
+      ("A=100", 2),
+      ("C=100", 1),
+    ] {
+      _ = new_meter(officer, connect(officer, split, fed_by, on: january(0)), 3)
+    }
+
+    var rng = random.new(u64(seed)), past = Ledger(model.stored())
+    read_most_meters(edit rng, edit past, officer, 0)
+    for step in 1..ledger.day_count {
+      for _ in 0..2 {
+        request = any_request(edit rng, model.stored(), land_draws) else continue
+        try_dated(edit past, officer, request, max(step - rng.below(5), 0))
+      }
+
+      day = max(step - rng.below(3), 0)
+      if step % 4 == 0 { read_most_meters(edit rng, edit past, officer, day) }
+      if step % 5 == 0 {
+        try_dated_plan(edit rng, edit past, officer, developer, step, day)
+      }
+    }
+
+    // Nothing that came later has changed the days that a reading was charged for.
+    for meter in model.stored().meters {
+      listed = officer.get("/meters/{meter.id}/readings")
+      for i, reading in past.readings.filter(reading => reading.meter_id == meter.id) {
+        expect listed.json_at("items.{i}.charges") == json.encode(past.lines(reading))
+      }
+    }
+
+    expect texts("select coalesce(sum(litres), 0) from charge") == ["{past.metered_water()}"]
   })
 }
