@@ -21,10 +21,32 @@ pub data Bill { used: Int = 0, charged: Int = 0, cents: Int = 0, charges: List<C
 // `below` is the litres that the meters below have charged for the same days. There has to be a
 // weight.
 pub fn bill(used: Litres, below: Size, price: Price, weights: Map<Payer, Int>) -> Bill {
+  claim result.charges.sum(line => line.litres) == result.charged
+  claim result.charges.sum(line => line.cents) == result.cents
+
+  // No litre that a meter below has charged is charged again, and every other is.
+  claim result.used == used and result.charged + below == max(used, below)
+
+  // The price is to the nearest cent, and a half goes up.
+  claim -50_000 < result.cents * 100_000 - result.charged * price.units <= 50_000
+
+  // Each payer has one line, which is within a litre and a cent of its weight's part.
+  claim result.charges.size == weights.size
+  claim every payer, _ in weights {
+    any line in result.charges { line.payer() == payer }
+  }
+
+  claim every line in result.charges {
+    weights.get(line.payer()) is some(weight)
+      and is_in_proportion(line.litres, result.charged, weight, weights.values().sum())
+      and is_in_proportion(line.cents, result.cents, weight, weights.values().sum())
+  }
+
   charged = max(used - below, 0)
   cents = (charged * price.units + parts_of_a_cent / 2) / parts_of_a_cent
   payers = weights.keys().sorted_by(payer => (payer.lot[..], payer.customer_id))
   in_order = payers.map(payer => weights[payer])
+  prove in_order.sum() == weights.values().sum()
   litres_each = decimal.split_by_weights(charged, in_order) else panic("someone bore the water")
   cents_each = decimal.split_by_weights(cents, in_order) else panic("someone bore the water")
   charges = List.filled_by(payers.size, i => Charge {
@@ -35,4 +57,12 @@ pub fn bill(used: Litres, below: Size, price: Price, weights: Map<Payer, Int>) -
   })
 
   Bill { used, charged, cents, charges }
+}
+
+// ## Terms for claims
+
+spec fn Charge.payer(self) -> Payer { Payer { lot: @lot, customer_id: @customer_id } }
+
+spec fn is_in_proportion(part: Int, amount: Int, weight: Int, whole: Int) -> Bool {
+  -whole < part * whole - amount * weight < whole
 }
