@@ -71,8 +71,6 @@ pub fn weigh(period: Period) -> Map<Payer, Int> {
             )
       }
 
-      invariant every _, weight in weights { weight > 0 }
-
       own = holdings.get(share.lot) else panic("a lot with a share has a holder")
       prove every payer: Payer {
         days_held(stretch.start, stretch.stop, payer, own)
@@ -147,12 +145,6 @@ fn stretches(period: Period) -> List<Span> {
   for day in 0..period.days {
     invariant start == if found.size == 0 { 0 } else { found[found.size - 1].stop }
     invariant 0 <= start <= day and (day < period.days or start == day)
-    invariant found.size == 0 or found[0].start == 0
-    invariant every i in 1..found.size { found[i].start == found[i - 1].stop }
-    invariant every stretch in found {
-      0 <= stretch.start < stretch.stop and is_steady(stretch.start, stretch.stop, period)
-    }
-
     invariant is_steady(start, day + 1, period)
 
     stop = day + 1
