@@ -7,8 +7,8 @@
 - **What if a connection supplied lots on only some of a reading's days?** "Supplied no lot
   throughout" is taken to mean on none of them. So the reading is accepted, and those lots bear it all.
 - **Should a change of shares wait for the last one below it?** The ticket only says on or above, so
-  it doesn't. A lot that left a branch in March can then be taken off the feeder from February, and
-  bears none of the feeder's water for that month.
+  it doesn't. If a lot left a branch in March but stayed on the feeder, it can then be taken off the
+  feeder from February, and bears none of the feeder's water for that month.
 
 ## Rules that must always hold
 1. The shares of a common meter total exactly 100%.

@@ -3,7 +3,8 @@
 A water authority's property register, as an HTTP service on Postgres. A developer submits a plan
 to split or merge lots, and says where the pipes will end. When an officer approves it, the service
 reassigns meters, shares and shutoff notices, and carries over occupants, their protections and
-access notes. Field crews can ask who is affected by closing a connection.
+access notes. Field crews can ask who is affected by closing a connection. Officers read meters,
+and the service divides each reading's charges among those who held the lots.
 
 ## Running it
 
@@ -14,8 +15,12 @@ names another.
     export ADMIN_TOKEN=$(openssl rand -hex 16)
     kit/bin/with-database tmp/main &
 
-**If your register is from before pipe ends were kept,** stop the old build before you start this
-one. Each pipe in it is taken to end at the lots that none of its branches supplies. That's a guess:
+**If your register is from before dates were kept,** stop the old build before you start this one.
+You can't go back to it. Every holder and share in it counts as always having been so. So don't date a
+meter's first reading before a sale or a plan that the old build recorded, or the wrong people pay.
+
+**If it's also from before pipe ends were kept,** each pipe in it is taken to end at the lots that
+none of its branches supplies. That's a guess:
 
 - A feeder that ends at a lot as well as its branch loses that end, until an officer sets it again.
 - A lot whose only branch had already been capped is taken to have the feeder's water, until an
@@ -38,7 +43,7 @@ An officer registers the house, where Tom is on life support:
     as $OFFICER /customers --json '{"name": "Ann Lee", "phone": "07 5550 1234"}'
     as $OFFICER /properties --json '{"lot": "12RP345", "address": "5 Gum St", "customer_id": 1}'
     as $OFFICER /properties/12RP345/notes --json '{"text": "Dog in the yard"}'
-    as $OFFICER /connections --json '{"location": "Front fence", "shares": [{"lot": "12RP345", "percent": 100}]}'
+    as $OFFICER '/connections?on=2026-01-01' --json '{"location": "Front fence", "shares": [{"lot": "12RP345", "percent": 100}]}'
     as $OFFICER /connections/1/meters --json '{"serial": "M1001", "customer_id": 1}'
     as $OFFICER /occupants --json '{"lot": "12RP345", "name": "Tom Lee", "phone": "0491 570 006"}'
     as $OFFICER /occupants/1/protections/life_support -X PUT
@@ -53,7 +58,7 @@ The developer submits a plan, the officer approves it, and a crew asks about the
         {"lot": "3SP678", "address": "3/5 Gum St", "entitlement": 2}],
       "pipes": [{"connection_id": 1, "ends_at": ["1SP678", "2SP678"]}],
       "new_pipes": [{"location": "Driveway", "fed_by": 1, "ends_at": ["3SP678"]}]}'
-    as $OFFICER /changes/1/approve --json '{}'
+    as $OFFICER '/changes/1/approve?on=2026-01-01' --json '{}'
     as $CREW /connections/1/impact
 
 The meter is now a common one, shared 25%, 25% and 50%, and Tom's protection covers both
@@ -75,6 +80,29 @@ An approval's body overrides the usual rules, which are in NOTES.md. Each list i
  "meters": [{"meter_id": 1, "customer_id": 1}]}
 ```
 
+## Reading the meter
+
+A request that's marked *dated* below takes `?on=YYYY-MM-DD`, which is today in Brisbane by default.
+The register changes at once, but charges follow the date. Bob buys a townhouse during the quarter:
+
+    as $OFFICER /meters/1/readings --json '{"read_on": "2026-01-01", "litres": 0, "price": 4}'
+    as $OFFICER /customers --json '{"name": "Bob Ng", "phone": "07 5550 9876"}'
+    as $OFFICER '/properties/3SP678?on=2026-03-02' -X PUT --json '{"address": "3/5 Gum St", "customer_id": 2}'
+    as $OFFICER /meters/1/readings --json '{"read_on": "2026-04-01", "litres": 90000, "price": 4}'
+    as $OFFICER /customers/2/charges
+
+`litres` is the dial, up to 10^12, and `price` is dollars a kilolitre, up to 100 with four decimals. The
+reply has the litres that were `used`, those that are `charged` after the meters below have charged
+theirs, their price in `cents`, and a line of `charges` for each lot and holder. Bob's is for 30 days of
+a half share, which is 15,000 litres and 6,000 cents.
+
+Record sales, plans and shares before the reading that covers them, and read meters from the bottom
+up. **A reading can't be corrected or removed,** and nothing that affects it can be dated before it.
+NOTES.md has the rules.
+
+A reading with 6,000 lines takes about half a second. A page of 100 readings with 10,000 lines each
+is up to 100 MB, so give a large estate's list a small `limit`.
+
 ## Routes
 
 An officer can do all that a crew can, and the administrator all that an officer can. Only a
@@ -93,21 +121,23 @@ request that would break a rule gets 409 with an `error`. A write can be retried
 | Crew | `GET /connections/:id/impact` | |
 | | `GET /notices`, `GET /notices/:id` | `?lot=`, `?status=` |
 | | `POST /notices/:id/finish` | |
-| Officer | `POST /changes/:id/preview`, `POST /changes/:id/approve` | `lots`, `occupants`, `meters` |
+| Officer | `POST /changes/:id/preview`, `POST /changes/:id/approve` (both dated) | `lots`, `occupants`, `meters` |
 | | `POST /changes/:id/reject` | `reason` |
 | | `GET`, `POST /customers`; `GET`, `PUT /customers/:id` | `name`, `phone` |
+| | `GET /customers/:id/charges` | |
 | | `GET`, `POST /properties` | `?address=`; `lot`, `address`, `customer_id` |
-| | `GET`, `PUT /properties/:lot` | `address`, `customer_id` |
+| | `GET`, `PUT /properties/:lot` (a sale is dated) | `address`, `customer_id` |
 | | `GET`, `POST /properties/:lot/notes`; `DELETE /notes/:id` | `text` |
 | | `GET /properties/:lot/occupants` | |
 | | `POST /occupants`; `PUT`, `DELETE /occupants/:id` | `lot`, `name`, `phone` |
 | | `GET /occupants/:id/protections` | |
 | | `PUT`, `DELETE /occupants/:id/protections/:ground` | the ground is `life_support`, `medical`, `hardship` or `family_violence` |
-| | `POST /connections` | `location`, `fed_by`, `shares` |
-| | `GET`, `PUT /connections/:id/shares` | `shares`, each with `lot`, `percent` and optionally `ends_here` |
+| | `POST /connections` (dated) | `location`, `fed_by`, `shares` |
+| | `GET`, `PUT /connections/:id/shares` (`PUT` is dated) | `shares`, each with `lot`, `percent` and optionally `ends_here` |
 | | `GET`, `POST /connections/:id/meters` | `serial`, `customer_id` |
 | | `PUT /meters/:id/customer` | `customer_id` |
-| | `POST /meters/:id/retire` | |
+| | `POST /meters/:id/retire` (dated) | |
+| | `GET`, `POST /meters/:id/readings` | `read_on`, `litres`, `price` |
 | | `POST /connections/:id/notices` | `kind` (`disconnection` or `works`), `reason`, `shutoff_on` |
 | | `POST /notices/:id/cancel` | |
 
@@ -139,9 +169,19 @@ connection's lots before and after:
 - A meter stays with its customer unless their last lot on it has gone. Then it goes to the customer
   who holds every lot on it, and the officer is only asked if there's none.
 
+**Proved** of a reading's charges (src/bearers.stet and src/charges.stet), given the dial's advance,
+what the meters below charged, and the shares, ends, submeters and holders on each day:
+
+- Each pair of lot and holder weighs exactly the lot's share, summed over the days on which they held
+  it and it bore the water, by the rule in NOTES.md. Other days count for nothing.
+- `charged` is the advance less what was charged below, or zero if that's more. `cents` is its price to
+  the nearest cent, with halves going up.
+- Each pair that has a weight gets one line, and nobody else gets any. A line is within a litre and a
+  cent of its exact part, and the lines total exactly `charged` and `cents`.
+
 The proofs stop at the database. They take the rows that were read as given, and say nothing of what's
 saved, of checking that a plan fits the register, or of which connections a sale or a change of shares
-affects. Nor do they rule out a panic.
+affects, or of which dates and readings are refused. Nor do they rule out a panic.
 
 **Checked at run time.** Every approval checks that each occupant's lot has a connection, and is
 refused if one hasn't. Whichever route writes, the database (src/database.stet) refuses a commit
@@ -149,7 +189,9 @@ that would leave shares that don't total 100%, a lot with two shares of one conn
 without a pipe end, a share of a pipe that neither ends at the lot nor has a branch to it, a meter
 without a customer, a lot on a branch but not on its feeder, a retired lot on a connection, or a
 disconnection notice standing against a protected occupant. It also refuses a second decision about
-a plan, and a change to a meter's customer while a disconnection stands on its connection.
+a plan, and a change to a meter's customer while a disconnection stands on its connection. And it
+refuses a reading whose lines don't total its `charged` and `cents`, and any edit or deletion of a
+reading or a line.
 
 **Only tested:**
 
@@ -159,14 +201,20 @@ a plan, and a change to a meter's customer while a disconnection stands on its c
   check the answer to a crew.
 - In those histories too: where an officer's shares leave pipes ending, which connections a lot leaves
   with its branch, and that after every request a disconnection only stands for the same customers.
-- The pipe ends that are given to a register from before they were kept.
+- Keeping and finding the past, and so that no water is charged twice and nobody is charged for
+  another's days. A third random history has backdated requests and readings, and compares each
+  refusal and each line with a model that goes day by day (src/ledger.tests). At its end, the litres
+  charged have to equal the water that passed through the meters, and no reading's days may have changed.
+- The pipe ends and dates that are given to a register from before they were kept.
 - Privacy (src/privacy.tests). Replies to a developer are the same, byte for byte, in two registers
   that differ in their occupants, customers and protections, or in what another developer's plan
   says. So are replies to a crew where only the private grounds differ. A developer's requests also
   work with the tables about people locked away. Timing isn't compared, and NOTES.md says what an
   officer's decision can reveal.
-- Who may call each route, which plans fit the register, and which lots get the spare hundredths.
-- That an approval is whole and happens once under races, crashes and retries.
+- Who may call each route, which plans fit the register, the order of a reading's lines, and who gets
+  the spare hundredths, litres and cents.
+- That an approval or a reading is whole and happens once under races, crashes and retries.
 - That the largest plans go through, and stay quick as a new register grows, and that large ones are
   approved while other people are at work (test/).
-- That officers and crews can manage an estate of 5,000 lots on one connection (test/).
+- That officers and crews can manage an estate of 5,000 lots on one connection, and that it can be
+  read after 1,000 sales (test/).
