@@ -1,14 +1,13 @@
 # Notes
 
 ## Open questions about the spec
-- **Does a sale or a plan affect a connection that its lot has since left?** Taken as yes, if the lot
-  was still on it on or after the request's date. Otherwise someone could be charged for days on
-  which they didn't hold the lot.
-- **What if a connection supplied lots on only some of a reading's days?** "Supplied no lot
-  throughout" is taken to mean on none of them. So the reading is accepted, and those lots bear it all.
-- **Should a change of shares wait for the last one below it?** The ticket only says on or above, so
-  it doesn't. If a lot left a branch in March but stayed on the feeder, it can then be taken off the
-  feeder from February, and bears none of the feeder's water for that month.
+- **May a submeter's reading be withdrawn once a meter above has been charged for the same days?** The
+  ticket lists no such refusal, but rule 10 outranks it. The bill above had that reading's litres taken
+  off and can't be altered, so a higher reading in its place would charge the difference twice. Taken
+  as no, until the reading above is withdrawn. If that meter has been retired, both readings stand for good.
+- **What if the meter above was only read for the first time that day?** It has charged nothing, so the
+  withdrawal is allowed. But the submeter's next reading can't skip that day, since nothing would then
+  say how much of its water had passed through the meter above since that was first read.
 
 ## Rules that must always hold
 1. The shares of a common meter total exactly 100%.
@@ -24,9 +23,13 @@
 8. A disconnection stands only while the same customers hold the lots on its connection, and its
    meter hasn't changed hands.
 9. A refused request changes nothing, on any connection.
-10. A reading's lines total exactly its `charged` and `cents`, and no water is charged twice.
+10. A reading's lines total exactly its `charged` and `cents`, and no water is charged twice. A line
+    that has been credited no longer counts as charged.
 11. Nobody is charged for a day on which they didn't hold the lot, and no later request alters a
     charge.
+12. Each line of a withdrawn reading has exactly one credit, which cancels it exactly, and no other
+    line has any.
+13. No line is ever edited or removed.
 
 ## Other rules
 
@@ -80,6 +83,10 @@
   - A reading on or above a connection that the request affects.
   - The last change of shares on or above such a connection, unless the request is a sale.
   - The sale or plan that last gave a holder to a lot that it sells, replaces or connects.
+- A sale or a plan also affects a connection that its lot has since left, if the lot was still on it on
+  or after the request's date.
+- A change of shares doesn't wait for the last one below it. If a lot left a branch in March but stayed
+  on the feeder, it can be taken off the feeder from February, and bears none of its water for that month.
 - A request only connects the lots that are new to the connection.
 - Adding a connection is a change of its shares, and so is a change to where it ends. Setting the
   shares that it already has is checked like one, but isn't one. A new address alone isn't a sale.
@@ -90,7 +97,8 @@
 - A reading is refused for the first of these that applies:
   1. `meter_retired`.
   2. `out_of_order`, if it isn't later than the meter's previous reading, or is before any reading on
-     or above its connection, or the connection supplied no lot on any day that it covers.
+     or above its connection, or the connection supplied no lot on any day that it covers. Also if
+     it would skip a day on which an active meter above was read, which only a withdrawal makes possible.
   3. `reading_too_low`, if the dial has gone back.
   4. `submeter_unread`, if a meter below is in service that day and has no reading for it. The one
      with the lowest id is named.
@@ -105,6 +113,18 @@
   line, even if the lot has since been retired.
 - Litres and cents are each divided by weight. Spare units go to the lines that lost most by rounding,
   and then to those listed first. Lots are listed in ASCII order, so 10SP1 comes before 2SP1.
+
+### Withdrawals
+- A withdrawn reading counts as never taken, in every rule above. A meter whose readings are all
+  withdrawn counts as never read.
+- Withdrawing a reading again does nothing, even if its meter has since been retired. Otherwise a
+  withdrawal is refused for the first of these that applies:
+  1. `meter_retired`.
+  2. `not_latest_reading`, if the meter has a later reading that isn't withdrawn.
+  3. `out_of_order`, if a reading above that isn't withdrawn covers any of the same days. A first reading
+     covers none. The one with the lowest id is named.
+- A withdrawn reading stays in its meter's list as it was answered, in order of entry. Its credits go
+  at the end of each customer's charges, in the order of its lines, and even a line of nothing gets one.
 
 ### Notices
 - A notice stays with its connection, so it passes to the new lots there. It's cancelled if the
