@@ -298,5 +298,55 @@ pub Migrations is db.Schema {
     db_rules.on_delete("reading_is_kept", "reading", "false"),
     db_rules.on_update("charge_is_final", "charge", "false"),
     db_rules.on_delete("charge_is_kept", "charge", "false"),
+    // An older build would count a withdrawn reading, and show its credits as its own lines.
+    db.step(
+      "add_withdrawals",
+      """
+        alter table reading
+          add is_withdrawn boolean not null default false,
+          drop constraint reading_meter_id_read_on_key;
+        create unique index one_reading_a_day on reading (meter_id, read_on) where not is_withdrawn;
+        create index reading_by_meter on reading (meter_id, id);
+        alter table charge
+          add is_credit boolean not null default false,
+          drop constraint charge_litres_check,
+          drop constraint charge_cents_check,
+          add constraint charge_litres_check check (is_credit or litres >= 0),
+          add constraint charge_cents_check check (is_credit or cents >= 0)
+        """,
+    ).block_rollback(),
+    db_rules.always(
+      "lines_total_their_reading",
+      "reading",
+      """
+        (select coalesce(sum(litres), 0) = reading.charged and coalesce(sum(cents), 0) = reading.cents
+          from charge where reading_id = reading.id and not is_credit)
+        """,
+    ),
+    db_rules.drop("charges_total_their_reading"),
+    // A reading has one line for each lot and holder, so those say which line a credit is for.
+    db_rules.always(
+      "credits_cancel_withdrawn_lines",
+      "reading",
+      """
+        case when is_withdrawn then not exists (
+          select 1 from charge where reading_id = reading.id group by lot, customer_id
+          having count(*) <> 2 or count(*) filter (where is_credit) <> 1
+            or sum(litres) <> 0 or sum(cents) <> 0)
+        else not exists (select 1 from charge where reading_id = reading.id and is_credit) end
+        """,
+    ),
+    db_rules.on_update(
+      "reading_is_final_until_withdrawn",
+      "reading",
+      """
+        new.is_withdrawn and not old.is_withdrawn
+          and (new.id, new.meter_id, new.previous_on, new.read_on)
+            is not distinct from (old.id, old.meter_id, old.previous_on, old.read_on)
+          and (new.litres, new.price, new.used, new.charged, new.cents)
+            = (old.litres, old.price, old.used, old.charged, old.cents)
+        """,
+    ),
+    db_rules.drop("reading_is_final"),
   ]
 }

@@ -10,16 +10,18 @@ import ./scenes {
 with scenarios
 with Keys, keys.KeyChecks = scenes.test_keys()
 
-// Sends a statement that no route would, and expects the named rule to refuse it.
-fn expect_refused(rule: Str, statement: sql.Statement) {
+// Returns why the database refused a statement, or none if it was committed.
+fn objection_to(statement: sql.Statement) -> Text? {
   with db.Pool = db.new_pool(), db.Db = test_db.of_scene() {
-    db.transaction(tx => tx.execute(statement)) catch e {
-      expect e.operator_message().contains(rule)
-      return
-    }
+    db.transaction(tx => tx.execute(statement)) catch e { return "{e.operator_message()}" }
   }
 
-  panic("the statement was accepted")
+  none
+}
+
+// Sends a statement that no route would, and expects the named rule to refuse it.
+fn expect_refused(rule: Str, statement: sql.Statement) {
+  expect objection_to(statement) is some(why) and why.contains(rule)
 }
 
 test "the database keeps the rules even if a route doesn't" {
@@ -103,13 +105,69 @@ test "the database keeps a reading and its charges whole, and as they were" {
       _ = added(scenes.read_meter(officer, 1, day, litres))
     }
 
-    expect_refused("charges_total", "insert into charge values (9, 2, 'B', 2, 1, 0)")
-    expect_refused("charges_total", "insert into charge values (9, 2, 'B', 2, 0, 1)")
-    expect_refused("charges_total", "insert into reading values (9, 1, null, now(), 0, 4, 1, 1, 0)")
+    expect_refused("lines_total", "insert into charge values (9, 2, 'B', 2, 1, 0)")
+    expect_refused("lines_total", "insert into charge values (9, 2, 'B', 2, 0, 1)")
+    expect_refused("lines_total", "insert into reading values (9, 1, null, now(), 0, 4, 1, 1, 0)")
     expect_refused("reading_is_final", "update reading set price = 5")
     expect_refused("reading_is_kept", "delete from reading where id = 1")
     expect_refused("charge_is_final", "update charge set customer_id = 2")
     expect_refused("charge_is_kept", "delete from charge where litres = 0")
+  })
+}
+
+// Withdraws reading 2 by hand, with credits that are written like "A 1 -1000 -400".
+fn withdrawal(credits: [Text]) -> sql.Statement {
+  """
+    with marked as (update reading set is_withdrawn = true where id = 2)
+    insert into charge (reading_id, lot, customer_id, litres, cents, is_credit)
+    select 2, word[1], word[2]::bigint, word[3]::bigint, word[4]::bigint, true
+    from unnest({credits}::text[]) credit, string_to_array(credit, ' ') word
+    """
+}
+
+test "the database gives each line of a withdrawn reading one exact credit, and no other line any" {
+  with_server(() => {
+    officer = new_street(["A", "B"])
+    _ = new_meter(officer, connect(officer, "A=99.99 B=0.01", on: "01-01"), 1)
+    _ = added(scenes.read_meter(officer, 1, "01-01", 0))
+    expect scenes.lines(scenes.read_meter(officer, 1, "02-01", 1000)) == ["A 1 1000 400", "B 2 0 0"]
+
+    expect_refused("credits_cancel", "insert into charge values (9, 2, 'B', 2, 0, 0, true)")
+    expect_refused("charge_litres_check", "insert into charge values (9, 2, 'B', 2, -1, 0)")
+    expect_refused("charge_cents_check", "insert into charge values (9, 2, 'B', 2, 0, -1)")
+    expect_refused(
+      "one_reading_a_day",
+      "insert into reading values (9, 1, null, '2026-02-01', 0, 4, 0, 0, 0)",
+    )
+
+    (a, b) = ("A 1 -1000 -400", "B 2 0 0")
+    wrong: List<List<Text>> = [
+      [],
+      [a],
+      [a, b, b],
+      [a, b, "B 1 0 0"],
+      [a, "B 1 0 0"],
+      ["A 1 -999 -400", "B 2 -1 0"],
+      ["A 1 -1000 -399", "B 2 0 -1"],
+    ]
+    for credits in wrong { expect_refused("credits_cancel", withdrawal(credits)) }
+
+    expect objection_to(withdrawal([a, b])) is none
+    expect_refused("charge_is_final", "update charge set cents = cents where is_credit")
+    expect_refused("charge_is_kept", "delete from charge where is_credit")
+  })
+}
+
+test "the database lets a reading be withdrawn for good, and changed in no other way" {
+  with_server(() => {
+    officer = new_street(["A"])
+    _ = new_meter(officer, connect(officer, "A=100", on: "01-01"), 1)
+    _ = added(scenes.read_meter(officer, 1, "01-01", 0))
+
+    expect_refused("reading_is_final", "update reading set is_withdrawn = true, litres = 5")
+    expect objection_to("update reading set is_withdrawn = true") is none
+    expect_refused("reading_is_final", "update reading set is_withdrawn = false")
+    expect_refused("reading_is_kept", "delete from reading")
   })
 }
 

@@ -145,7 +145,7 @@ test "each holder pays for their own days, and those can't be changed afterwards
     expect lines(officer.get("/customers/1/charges"), "items") == lines(reading)[..4]
     expect officer.get("/customers/{bob}/charges").json_at("items")
       == `[{"lot":"3SP678","customer_id":2,"litres":15000,"cents":6000,`
-        + `"reading_id":2,"meter_id":1,"from":"2026-01-01","to":"2026-04-01"}]`
+        + `"reading_id":2,"meter_id":1,"from":"2026-01-01","to":"2026-04-01","is_credit":false}]`
   })
 }
 

@@ -31,11 +31,17 @@ pub fn add_routes(edit router: http.Router<Text>) {
 
 data Dial is Json, Row { read_on: Date, litres: Litres, price: Price }
 
-data Reading is Json { id: Id<Readings>, dial: format.Flat<Dial>, bill: format.Flat<Bill> }
+data Reading is Json {
+  id: Id<Readings>,
+  dial: format.Flat<Dial>,
+  bill: format.Flat<Bill>,
+  is_withdrawn: Bool,
+}
+
 Reading is row_ids.Searchable { skip dial, bill }
 
-fn Reading.of(id: Int, dial: Dial, take bill: Bill) -> Reading {
-  Reading { id: Id<Readings>(id), dial: format.Flat(dial), bill: format.Flat(bill) }
+fn Reading.of(id: Int, dial: Dial, take bill: Bill, is_withdrawn: Bool = false) -> Reading {
+  Reading { id: Id<Readings>(id), dial: format.Flat(dial), bill: format.Flat(bill), is_withdrawn }
 }
 
 data Meter is Row { id: Int, connection_id: Int, is_active: Bool }
@@ -116,17 +122,18 @@ fn save(
 
 // ## Lists
 
-data Saved is Row { id: Int, dial: Dial, used: Int, charged: Int, cents: Int }
+data Saved is Row { id: Int, dial: Dial, used: Int, charged: Int, cents: Int, is_withdrawn: Bool }
 
 fn list_readings(officer: Officer, edit tx: Tx, id: Int, paging: Paging) -> Page<Reading> {
   _ = find_meter(officer, edit tx, id)
-  page = tx.page<Saved>(access.readings(officer).where("meter_id = {id}"), "read_on", paging.page())
+  page = tx.page<Saved>(access.readings(officer).where("meter_id = {id}"), "id", paging.page())
   items = page.items.map(saved => {
-    lines = tx.all<Charge>(
-      "select * from {access.charges(officer)} where reading_id = {saved.id} order by id"
-    )
+    lines = tx.all<Charge>("""
+      select * from {access.charges(officer)} where reading_id = {saved.id} and not is_credit
+      order by id
+      """)
     bill = Bill { used: saved.used, charged: saved.charged, cents: saved.cents, charges: lines }
-    Reading.of(saved.id, saved.dial, bill)
+    Reading.of(saved.id, saved.dial, bill, saved.is_withdrawn)
   })
 
   Page { items, next: page.next }
@@ -139,6 +146,7 @@ data Entry {
   meter_id: Int,
   from: Date,
   to: Date,
+  is_credit: Bool,
 }
 
 Entry is Json { skip id }

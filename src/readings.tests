@@ -19,7 +19,7 @@ test "a common meter's water is divided by shares" {
     officer = townhouses(on: "01-01")
     expect read_meter(officer, 1, "01-01", 1_000_000).body
       == `{"id":1,"read_on":"2026-01-01","litres":1000000,"price":4.0000,`
-        + `"used":0,"charged":0,"cents":0,"charges":[]}`
+        + `"used":0,"charged":0,"cents":0,"charges":[],"is_withdrawn":false}`
 
     reply =
       officer.post("/meters/1/readings", `{"read_on":"2026-04-01","litres":1090001,"price":4.5}`)

@@ -85,7 +85,7 @@ with server():
     assert (len(days_held), readings[1]["charged"], readings[1]["cents"]) == (6000, 123_456_789, 49_382_716)
     check_lines(readings[1], days_held)
     assert max(seconds_for("POST /meters")) < MAX_READING_SECONDS
-    bobs = {"reading_id": readings[1]["id"], "meter_id": 1, "from": day(0), "to": day(90)}
+    bobs = {"reading_id": readings[1]["id"], "meter_id": 1, "from": day(0), "to": day(90), "is_credit": False}
     assert every_item(f"/customers/{BOB}/charges") == [
         {**line, **bobs} for line in readings[1]["charges"] if line["customer_id"] == BOB
     ]
