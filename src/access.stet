@@ -147,7 +147,10 @@ pub Readings is row_ids.Table {
   fn column() -> row_ids.Column { Readings.whole().ids_in("id") }
 }
 
-pub fn readings(_: Officer) -> AllRows<Readings> { Readings.rows() }
+// A withdrawn reading counts as never taken, so it's left out.
+pub fn readings(_: Officer) -> AllRows<Readings> { Readings.rows().where("not is_withdrawn") }
+
+pub fn readings_ever_entered(_: Officer) -> AllRows<Readings> { Readings.rows() }
 
 pub type Charges {}
 Charges is tables.Shared { name = "charge" }

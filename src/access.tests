@@ -11,6 +11,7 @@ const for_officers: List<Text> = [
   "/notes/*",
   "/occupants/*",
   "/meters/*",
+  "/readings/*",
   "POST /connections",
   "/connections/:id/shares",
   "/connections/:id/meters",

@@ -212,3 +212,26 @@ test "what was registered before dates were kept has always been so" {
       == ["A 1 1000 400", "B 1 250 100", "B 2 750 300"]
   })
 }
+
+const final_readings: Sql = """
+  insert into customer (name, phone) values ('Ann', '1');
+  insert into property values ('A', 'Gum St', 1);
+  insert into connection (location, upstream) values ('Fence', array[]::bigint[]);
+  insert into supply values (1, 'A', 100, true, '2026-01-01');
+  insert into meter (connection_id, serial, customer_id) values (1, 'M1', 1);
+  with taken as (
+    insert into reading (meter_id, previous_on, read_on, litres, price, used, charged, cents) values
+      (1, null, '2026-01-01', 0, 4, 0, 0, 0), (1, '2026-01-01', '2026-02-01', 9000, 4, 9000, 9000, 3600))
+  insert into charge (reading_id, lot, customer_id, litres, cents) values (2, 'A', 1, 9000, 3600)
+  """
+
+test "a reading that was saved before withdrawals were kept can be withdrawn" {
+  test_db.run(main.main, Migrations.steps[..30], inserts: [final_readings], () => {
+    officer = scenes.new_user("olive", "officer")
+    expect scenes.refusal(scenes.read_meter(officer, 1, "03-01", 900)) == "reading_too_low"
+    expect scenes.withdraw(officer, 2).status() == 204
+    _ = added(scenes.read_meter(officer, 1, "02-01", 900))
+    expect scenes.lines(officer.get("/customers/1/charges"), "items")
+      == ["A 1 9000 3600", "A 1 -9000 -3600", "A 1 900 360"]
+  })
+}

@@ -21,6 +21,7 @@ import ./notices
 import ./occupants
 import ./properties
 import ./readings
+import ./withdrawals
 
 fn add_routes(edit router: http.Router<Text>) {
   accounts.add_routes(edit router)
@@ -29,6 +30,7 @@ fn add_routes(edit router: http.Router<Text>) {
   connections.add_routes(edit router)
   meters.add_routes(edit router)
   readings.add_routes(edit router)
+  withdrawals.add_routes(edit router)
   occupants.add_routes(edit router)
   notices.add_routes(edit router)
   impact.add_routes(edit router)

@@ -28,6 +28,7 @@ const closed_routes: List<Text> = [
   "PUT /meters/:id/customer",
   "POST /meters/:id/retire",
   "POST /meters/:id/readings",
+  "POST /readings/:id/withdraw",
   "POST /connections/:id/notices",
   "POST /notices/:id/cancel",
   "POST /occupants",

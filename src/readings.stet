@@ -44,21 +44,26 @@ fn Reading.of(id: Int, dial: Dial, take bill: Bill, is_withdrawn: Bool = false) 
   Reading { id: Id<Readings>(id), dial: format.Flat(dial), bill: format.Flat(bill), is_withdrawn }
 }
 
-data Meter is Row { id: Int, connection_id: Int, is_active: Bool }
+pub data Meter is Row { id: Int, connection_id: Int, is_active: Bool }
 
 fn find_meter(officer: Officer, edit tx: Tx, id: Int) -> Meter {
   error.found(tx.find<Meter>(access.meters(officer), id))
+}
+
+pub fn find_active_meter(officer: Officer, edit tx: Tx, id: Int) -> Meter {
+  meter = find_meter(officer, edit tx, id)
+  if not meter.is_active {
+    fail error.conflict("meter {id} is retired", "meter_retired")
+  }
+
+  meter
 }
 
 // ## Taking a reading
 
 fn add_reading(officer: Officer, edit tx: Tx, id: Int, dial: Dial) -> Created<Reading> {
   dates.check_not_future("read_on", dial.read_on)
-  meter = find_meter(officer, edit tx, id)
-  if not meter.is_active {
-    fail error.conflict("meter {id} is retired", "meter_retired")
-  }
-
+  meter = find_active_meter(officer, edit tx, id)
   previous = tx.one<Dial>(
     "select * from {access.readings(officer)} where meter_id = {id} order by read_on desc limit 1"
   )
@@ -126,7 +131,8 @@ data Saved is Row { id: Int, dial: Dial, used: Int, charged: Int, cents: Int, is
 
 fn list_readings(officer: Officer, edit tx: Tx, id: Int, paging: Paging) -> Page<Reading> {
   _ = find_meter(officer, edit tx, id)
-  page = tx.page<Saved>(access.readings(officer).where("meter_id = {id}"), "id", paging.page())
+  entered = access.readings_ever_entered(officer).where("meter_id = {id}")
+  page = tx.page<Saved>(entered, "id", paging.page())
   items = page.items.map(saved => {
     lines = tx.all<Charge>("""
       select * from {access.charges(officer)} where reading_id = {saved.id} and not is_credit
@@ -160,7 +166,7 @@ fn list_charges(officer: Officer, edit tx: Tx, id: Int, paging: Paging) -> Page<
   _ = customers.find(officer, edit tx, id)
   entries: sql.Rows<Entry> = """
     select charge.*, meter_id, previous_on, read_on from {access.charges(officer)}
-    join {access.readings(officer)} on reading.id = charge.reading_id
+    join {access.readings_ever_entered(officer)} on reading.id = charge.reading_id
     where customer_id = {id} and previous_on is not null
     """
   tx.page<Entry>(entries, "id", paging.page())

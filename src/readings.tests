@@ -2,8 +2,8 @@ import keys
 import tasks
 import server/scenarios { TestClient }
 import ./scenes {
-  added, connect, lines, new_meter, new_street, new_user, read_meter, refusal, townhouses,
-  with_server, new_customer, share_out,
+  added, connect, every_item, lines, new_meter, new_street, new_user, read_meter, refusal,
+  townhouses, with_server, new_customer, share_out,
 }
 
 with scenarios
@@ -209,16 +209,6 @@ test "a reading is all or nothing whatever fails, and a retry gets the same char
 }
 
 // ## Lists
-
-// Returns the items of a list as JSON, fetching two at a time.
-fn every_item(officer: TestClient, path: Str) -> List<Text> {
-  var items = List<Text>(), after = ""
-  loop {
-    page = officer.get("{path}?limit=2&after={after}")
-    for i in 0..page.int_at("items.size") { items.push(page.json_at("items.{i}")) }
-    after = json.parse(page.body).at("next").opt_text() else return items
-  }
-}
 
 test "readings and charges are paged in the order that they were entered" {
   with_server(() => {

@@ -97,6 +97,16 @@ pub fn column(reply: Reply, list: Str, field: Str) -> List<Text> {
   List.filled_by(reply.int_at("{list}.size"), i => reply.text_at("{list}.{i}.{field}"))
 }
 
+// Returns the items of a list as JSON, fetching a few at a time.
+pub fn every_item(officer: TestClient, path: Str, limit: Int = 2) -> List<Text> {
+  var items = List<Text>(), after = ""
+  loop {
+    page = officer.get("{path}?limit={limit}&after={after}")
+    for i in 0..page.int_at("items.size") { items.push(page.json_at("items.{i}")) }
+    after = json.parse(page.body).at("next").opt_text() else return items
+  }
+}
+
 pub fn shares_of(officer: TestClient, connection_id: Int) -> Text {
   reply = officer.get("/connections/{connection_id}/shares")
   (lots, percents) = (column(reply, "shares", "lot"), column(reply, "shares", "percent"))
@@ -131,6 +141,10 @@ pub fn retire_meter(officer: TestClient, id: Int, on: Str? = none) -> Reply {
 pub fn read_meter(officer: TestClient, id: Int, day: Str, litres: Int) -> Reply {
   body = json.object().put("read_on", "2026-{day}").put("litres", litres).put("price", 4)
   officer.post("/meters/{id}/readings", body.finish())
+}
+
+pub fn withdraw(officer: TestClient, reading_id: Int) -> Reply {
+  officer.post("/readings/{reading_id}/withdraw", "")
 }
 
 // Returns the lot, the customer, the litres and the cents of each charge, like "A 1 5000 2000".

@@ -1,0 +1,144 @@
+import json
+import keys
+import tasks
+import server/scenarios { TestClient }
+import ./scenes {
+  added, column, every_item, lines, new_customer, new_user, read_meter, refusal, retire_meter, sell,
+  with_server, withdraw,
+}
+
+with scenarios
+with Keys, keys.KeyChecks = scenes.test_keys()
+
+// In both of these, meter 1 has read 0 on 1 January, which is reading 1.
+fn house() -> TestClient { started(scenes.house_with_plan()) }
+fn townhouses() -> TestClient { started(scenes.townhouses(on: "01-01")) }
+
+fn started(take officer: TestClient) -> TestClient {
+  _ = added(read_meter(officer, 1, "01-01", 0))
+  officer
+}
+
+fn take_back(officer: TestClient, ids: [Int]) {
+  for id in ids { expect withdraw(officer, id).status() == 204 }
+}
+
+// Returns one field of each of a customer's lines.
+fn charged(officer: TestClient, customer_id: Int, field: Str) -> Text {
+  column(officer.get("/customers/{customer_id}/charges"), "items", field).join(" ")
+}
+
+test "a mistyped reading is credited and stays listed, and the true one takes its place" {
+  with_server(() => {
+    officer = house()
+    mistyped = read_meter(officer, 1, "04-01", 900_000)
+    take_back(officer, [2])
+    line = `{"lot":"12RP345","customer_id":1,"litres":900000,"cents":360000,`
+      + `"reading_id":2,"meter_id":1,"from":"2026-01-01","to":"2026-04-01","is_credit":false}`
+    credit = line.replace("900000", "-900000").replace("360000", "-360000").replace("false", "true")
+    expect every_item(officer, "/customers/1/charges") == [line, credit]
+
+    expect lines(read_meter(officer, 1, "04-01", 90_000)) == ["12RP345 1 90000 36000"]
+    take_back(officer, [2])
+    expect charged(officer, 1, "litres") == "900000 -900000 90000"
+    expect charged(officer, 1, "cents") == "360000 -360000 36000"
+    listed = officer.get("/meters/1/readings")
+    expect column(listed, "items", "is_withdrawn") == ["false", "true", "false"]
+    expect lines(listed, "items.1.charges") == ["12RP345 1 900000 360000"]
+    expect listed.json_at("items.1") == mistyped.body.replace("false", "true")
+  })
+}
+
+test "a sale that a reading had made too late can be recorded once that's withdrawn" {
+  with_server(() => {
+    officer = townhouses()
+    bob = new_customer(officer, "Bob")
+    _ = added(read_meter(officer, 1, "04-01", 90_000))
+    expect refusal(sell(officer, "3SP678", bob, "03-02")) == "out_of_order"
+    take_back(officer, [2])
+    expect sell(officer, "3SP678", bob, "03-02").status() == 204
+    _ = added(read_meter(officer, 1, "04-01", 90_000))
+
+    expect charged(officer, 1, "is_credit") == "false false false true true true false false false"
+    expect charged(officer, 1, "litres")
+      == "22500 22500 45000 -22500 -22500 -45000 22500 22500 30000"
+    expect charged(officer, 1, "cents") == "9000 9000 18000 -9000 -9000 -18000 9000 9000 12000"
+    expect lines(officer.get("/customers/{bob}/charges"), "items") == ["3SP678 2 15000 6000"]
+  })
+}
+
+test "the next reading may be earlier than a withdrawn one, and the meter retires on its day" {
+  with_server(() => {
+    officer = house()
+    take_back(officer, [added(read_meter(officer, 1, "10-01", 30_000))])
+    april = added(read_meter(officer, 1, "04-01", 30_000))
+    for limit in [1, 100] {
+      listed = every_item(officer, "/meters/1/readings", limit)
+      expect listed.map(item => json.parse(item).at("read_on").text())
+        == ["2026-01-01", "2026-10-01", "2026-04-01"]
+    }
+
+    expect refusal(retire_meter(officer, 1, "10-01")) == "meter_needs_reading"
+    expect retire_meter(officer, 1, "04-01").status() == 204
+    for id in [april, 1] { expect refusal(withdraw(officer, id)) == "meter_retired" }
+    take_back(officer, [2])
+    expect charged(officer, 1, "litres") == "30000 -30000 30000"
+  })
+}
+
+test "readings are withdrawn latest first, and a meter with none left was never read" {
+  with_server(() => {
+    officer = house()
+    april = added(read_meter(officer, 1, "04-01", 10_000))
+    july = added(read_meter(officer, 1, "07-01", 25_000))
+    expect refusal(withdraw(officer, april)) == "not_latest_reading"
+    take_back(officer, [july, april, 1])
+
+    first = read_meter(officer, 1, "02-01", 500)
+    expect first.int_at("used") == 0 and lines(first) == []
+    expect charged(officer, 1, "litres") == "10000 15000 -15000 -10000"
+    take_back(officer, [added(first)])
+    expect retire_meter(officer, 1, "03-01").status() == 204
+  })
+}
+
+test "only an officer can withdraw a reading, and eight at once credit it once" {
+  with_server(() => {
+    officer = townhouses()
+    id = added(read_meter(officer, 1, "04-01", 90_000))
+    for user in [new_user("cam", "crew"), new_user("dee", "developer")] {
+      expect withdraw(user, id).status() == 403
+    }
+
+    expect withdraw(officer, 9).status() == 404
+    expect charged(officer, 1, "is_credit") == "false false false"
+    expect tasks.map_index(8, _ => withdraw(officer, id).status()) == List.filled(8, 204)
+    expect charged(officer, 1, "is_credit") == "false false false true true true"
+  })
+}
+
+// ## Races and failures
+
+test "a reading isn't withdrawn from under the next one, if both are sent at once" {
+  with_server(() => {
+    officer = house()
+    id = added(read_meter(officer, 1, "04-01", 10_000))
+    first = each(0, 1)
+    _ = simulate(only: [], () => tasks.map_index(2, i => {
+      if i == first { withdraw(officer, id) } else { read_meter(officer, 1, "07-01", 25_000) }
+    }))
+
+    expect charged(officer, 1, "litres") is "10000 15000" | "10000 -10000 25000"
+  })
+}
+
+test "a withdrawal is all or nothing whatever fails, and can be retried" {
+  set_time_limit(5m)
+  with_server(() => {
+    officer = house()
+    id = added(read_meter(officer, 1, "04-01", 1000))
+    _ = simulate(() => withdraw(officer, id))
+    take_back(officer, [id])
+    expect charged(officer, 1, "litres") == "1000 -1000"
+  })
+}
