@@ -73,8 +73,24 @@ fn add_reading(officer: Officer, edit tx: Tx, id: Int, dial: Dial) -> Created<Re
 
   pipe = connections.find(edit tx, meter.connection_id)
   history.check_readings(officer, edit tx, pipe.upstream + [pipe.id], dial.read_on)
+  if previous is some(last) {
+    check_none_skipped(officer, edit tx, pipe.upstream, last.read_on, dial.read_on)
+  }
+
   bill = assess(officer, edit tx, pipe.id, previous, dial)
   Created(save(officer, edit tx, id, previous?.read_on, dial, bill))
+}
+
+// A meter above may have been first read on the day of a reading that has since been withdrawn. A
+// reading that spanned that day couldn't be split, to take the right part off the next one above.
+fn check_none_skipped(officer: Officer, edit tx: Tx, above: [Int], from: Date, to: Date) {
+  skipped = tx.all<Int>("""
+    select id from {access.meters(officer)} where connection_id = any({above}) and is_active
+      and (select min(read_on) from {access.readings(officer)}
+        where meter_id = meter.id and read_on > {from}) < {to}
+    """)
+  id = skipped.min() else return
+  fail history.out_of_order("this meter first needs a reading for the day that meter {id} was read")
 }
 
 fn assess(officer: Officer, edit tx: Tx, connection_id: Int, previous: Dial?, dial: Dial) -> Bill {

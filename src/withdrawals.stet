@@ -7,20 +7,29 @@ import server/db { Tx }
 import server/http
 import server/verbs { Verbs }
 import ./access { Officer }
+import ./connections
+import ./history
 import ./readings
 
 pub fn add_routes(edit router: http.Router<Text>) {
   router.change("POST /readings/:id/withdraw", withdraw_reading)
 }
 
-data Reading is Row { id: Int, meter_id: Int, read_on: Date, is_withdrawn: Bool }
+data Reading is Row {
+  id: Int,
+  meter_id: Int,
+  previous_on: Date?,
+  read_on: Date,
+  is_withdrawn: Bool,
+}
 
 fn withdraw_reading(officer: Officer, edit tx: Tx, id: Int) {
   reading = error.found(tx.find<Reading>(access.readings_ever_entered(officer), id))
   if reading.is_withdrawn { return }
 
-  _ = readings.find_active_meter(officer, edit tx, reading.meter_id)
+  meter = readings.find_active_meter(officer, edit tx, reading.meter_id)
   check_latest(officer, edit tx, reading)
+  check_not_deducted(officer, edit tx, reading, meter.connection_id)
 
   tx.must_change(
     "update {access.readings_ever_entered(officer)} set is_withdrawn = true where id = {id}"
@@ -40,4 +49,18 @@ fn check_latest(officer: Officer, edit tx: Tx, reading: Reading) {
     """)
     else return
   fail error.conflict("its meter's latest is reading {later}", "not_latest_reading")
+}
+
+// A reading above for the same days had this one's litres taken off, and can't be altered. So a
+// higher reading in this one's place would charge the difference twice, and a lower one not at all.
+fn check_not_deducted(officer: Officer, edit tx: Tx, reading: Reading, connection_id: Int) {
+  from = reading.previous_on else return
+  above = connections.find(edit tx, connection_id).upstream
+  covering = tx.all<Int>("""
+    select id from {access.readings(officer)}
+    where meter_id = any(array(select id from {access.meters(officer)} where connection_id = any({above})))
+      and read_on > {from} and previous_on < {reading.read_on}
+    """)
+  id = covering.min() else return
+  fail history.out_of_order("reading {id}, of a meter above, has to be withdrawn first")
 }

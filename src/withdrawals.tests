@@ -117,7 +117,107 @@ test "only an officer can withdraw a reading, and eight at once credit it once" 
   })
 }
 
+// ## Submeters
+
+// Meter 1 feeds 2, which feeds 3, and they all supply customer 1. Those in `in_service` read 0 on 1
+// January, in that order.
+fn chain(in_service: [Int]) -> TestClient {
+  officer = scenes.new_street(["A"])
+  for fed_by in [none, 1, 2] {
+    _ = scenes.new_meter(officer, scenes.connect(officer, "A=100", fed_by, "01-01"), 1)
+  }
+
+  for id in in_service { _ = added(read_meter(officer, id, "01-01", 0)) }
+  officer
+}
+
+test "a submeter's reading stands until the one that it was taken off is withdrawn" {
+  with_server(() => {
+    (above, mistyped) = (each(1, 2), each(0, 3000, 300_000))
+    officer = chain([3, above])
+    below = added(read_meter(officer, 3, "04-01", mistyped))
+    common = added(read_meter(officer, above, "04-01", 90_000))
+    before = every_item(officer, "/customers/1/charges")
+    reply = withdraw(officer, below)
+    expect refusal(reply) == "out_of_order" and reply.contains("reading {common},")
+    expect every_item(officer, "/customers/1/charges") == before
+
+    take_back(officer, [common, below])
+    expect refusal(read_meter(officer, above, "04-01", 90_000)) == "submeter_unread"
+    _ = added(read_meter(officer, 3, "04-01", 30_000))
+    expect read_meter(officer, above, "04-01", 90_000).int_at("charged") == 60_000
+  })
+}
+
+test "it stands for good if the meter above has been retired" {
+  with_server(() => {
+    officer = chain([3, 2])
+    (below, common) = (read_meter(officer, 3, "04-01", 30), read_meter(officer, 2, "04-01", 90))
+    expect retire_meter(officer, 2, "04-01").status() == 204
+    expect refusal(withdraw(officer, added(common))) == "meter_retired"
+    expect refusal(withdraw(officer, added(below))) == "out_of_order"
+  })
+}
+
+test "a submeter's reading can be withdrawn if none above covers its days" {
+  with_server(() => {
+    officer = chain([3, 1])
+    for (id, litres) in [(3, 30), (1, 90)] { _ = added(read_meter(officer, id, "04-01", litres)) }
+    take_back(officer, [added(read_meter(officer, 3, "05-01", 500))])
+
+    // Meter 2 is out of service again, so meter 1 doesn't wait for it.
+    take_back(officer, [added(read_meter(officer, 2, "04-01", 0))])
+    _ = added(read_meter(officer, 3, "07-01", 50))
+    expect read_meter(officer, 1, "07-01", 190).int_at("charged") == 80
+
+    // A first reading covers no days, even if one above ends on its day.
+    take_back(officer, [added(read_meter(officer, 2, "07-01", 0))])
+  })
+}
+
+test "a first reading above doesn't bar a withdrawal, but the next reading can't skip its day" {
+  with_server(() => {
+    (officer, above) = (chain([3]), each(1, 2))
+    below = added(read_meter(officer, 3, "04-01", 300))
+    _ = added(read_meter(officer, above, "04-01", 0))
+    take_back(officer, [below])
+    for day in ["03-01", "07-01"] {
+      expect refusal(read_meter(officer, 3, day, 50)) == "out_of_order"
+    }
+
+    for (day, litres) in [("04-01", 30), ("07-01", 50)] {
+      _ = added(read_meter(officer, 3, day, litres))
+    }
+
+    expect read_meter(officer, above, "07-01", 100).int_at("charged") == 80
+  })
+}
+
+test "it may skip the only reading of a meter that has been retired" {
+  with_server(() => {
+    officer = chain([3])
+    below = added(read_meter(officer, 3, "04-01", 300))
+    _ = added(read_meter(officer, 2, "04-01", 0))
+    expect retire_meter(officer, 2, "04-01").status() == 204
+    take_back(officer, [below])
+    expect read_meter(officer, 3, "07-01", 50).int_at("charged") == 50
+  })
+}
+
 // ## Races and failures
+
+test "a submeter's reading isn't both withdrawn and taken off one above, if both are sent at once" {
+  with_server(() => {
+    officer = chain([2, 1])
+    id = added(read_meter(officer, 2, "04-01", 30))
+    first = each(0, 1)
+    _ = simulate(only: [], () => tasks.map_index(2, i => {
+      if i == first { withdraw(officer, id) } else { read_meter(officer, 1, "04-01", 90) }
+    }))
+
+    expect charged(officer, 1, "litres") is "30 60" | "30 -30"
+  })
+}
 
 test "a reading isn't withdrawn from under the next one, if both are sent at once" {
   with_server(() => {
