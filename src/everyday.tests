@@ -18,6 +18,7 @@ pub type Request =
   | assign_meter(id: Int, customer_id: Int)
   | retire_meter(id: Int)
   | read_meter(id: Int, litres: Int)
+  | withdraw(reading_id: Int)
   | move_in(lot: Lot)
   | move(occupant_id: Int, lot: Lot)
   | move_out(occupant_id: Int)
@@ -50,6 +51,7 @@ pub fn send(request: Request, officer: TestClient, on: Str? = none) -> Reply {
     :retire_meter(id) => scenes.retire_meter(officer, id, on)
     :read_meter(id, litres) =>
       scenes.read_meter(officer, id, on else panic("a reading has a date"), litres)
+    :withdraw(id) => scenes.withdraw(officer, id)
     :move_in(lot) => officer.post("/occupants", scenes.occupant_json(lot, "Tom"))
     :move(id, lot) => scenes.move(officer, id, lot)
     :move_out(id) => officer.delete("/occupants/{id}")
@@ -86,7 +88,7 @@ pub fn expected_after(request: Request, before: Register, new_id: Int) -> Regist
     :retire_meter(id) => for edit meter in register.meters {
       if meter.id == id { meter.is_active = false }
     }
-    :read_meter(_, _) => {}
+    :read_meter(_, _) | :withdraw(_) => {}
     :move_in(lot) => register.occupants.push(model.Occupant { id: new_id, lot, name: "Tom" })
     :move(id, lot) => for edit person in register.occupants {
       if person.id == id { person.lot = lot }

@@ -10,14 +10,18 @@ pub const day_count = 31
 
 pub data Ledger {
   days: List<Register>,
-  readings: List<Reading> = [],
+  readings: List<Reading> = [],  // A withdrawn one is removed, as if it was never taken.
+  entered: List<Reading> = [],
+  billed: List<Entry> = [],
   reshared_on: Map<Int, Int> = Map(),
   held_since: Map<Lot, Int> = Map(),
   retired_on: Map<Int, Int> = Map(),
 }
 
 // A meter's first reading covers no days, so its `from` and `to` are the same.
-pub data Reading { meter_id: Int, pipe: Int, from: Int, to: Int, dial: Int, charged: Int }
+pub data Reading { id: Int, meter_id: Int, pipe: Int, from: Int, to: Int, dial: Int, charged: Int }
+
+pub data Entry { reading_id: Int, line: Charge, is_credit: Bool }
 
 // The register's pipes have to have been added on day 0.
 pub fn Ledger.new(register: Register) -> Ledger {
@@ -77,6 +81,7 @@ pub fn Ledger.refusal(self, request: Request, after: Register, day: Int) -> Text
       @is_late_reshare(@now().path_to(id), joining, day)
     }
     :read_meter(id, dial) => return @refusal_of_reading(id, dial, day)
+    :withdraw(id) => return @refusal_to_withdraw(id)
     else => false
   }
 
@@ -119,6 +124,13 @@ fn Ledger.refusal_of_reading(self, id: Int, dial: Int, day: Int) -> Text? {
       return "out_of_order"
     }
 
+    is_skipping = @readings.any(other => {
+      @is_below(pipe, other.pipe)
+        and not @retired_on.has(other.meter_id)
+        and last.to < other.to < day
+    })
+
+    if is_skipping { return "out_of_order" }
     if dial < last.dial { return "reading_too_low" }
   }
 
@@ -127,6 +139,21 @@ fn Ledger.refusal_of_reading(self, id: Int, dial: Int, day: Int) -> Text? {
   })
 
   if is_waiting { "submeter_unread" } else { none }
+}
+
+fn Ledger.refusal_to_withdraw(self, id: Int) -> Text? {
+  reading = try @readings.first_where(each => each.id == id)
+  if @retired_on.has(reading.meter_id) { return "meter_retired" }
+  if @latest(reading.meter_id) != reading { return "not_latest_reading" }
+  for day in reading.from..reading.to {
+    if @readings.any(
+      other => @is_below(reading.pipe, other.pipe) and other.from <= day < other.to
+    ) {
+      return "out_of_order"
+    }
+  }
+
+  none
 }
 
 // ## Charges
@@ -151,8 +178,17 @@ fn Ledger.submeters(self, pipe: Int, day: Int) -> List<model.Meter> {
   })
 }
 
-pub fn Ledger.add_reading(edit self, meter_id: Int, dial: Int, day: Int) -> Reading {
-  var reading = Reading { meter_id, pipe: @pipe_of(meter_id), from: day, to: day, dial, charged: 0 }
+pub fn Ledger.add_reading(edit self, id: Int, meter_id: Int, dial: Int, day: Int) -> Reading {
+  var reading = Reading {
+    id,
+    meter_id,
+    pipe: @pipe_of(meter_id),
+    from: day,
+    to: day,
+    dial,
+    charged: 0,
+  }
+
   if @latest(meter_id) is some(last) {
     below = @readings.filter(
       other => @is_below(other.pipe, reading.pipe) and other.from < day and other.to > last.to
@@ -162,7 +198,22 @@ pub fn Ledger.add_reading(edit self, meter_id: Int, dial: Int, day: Int) -> Read
   }
 
   @readings.push(reading)
+  @entered.push(reading)
+  @billed += @lines(reading).map(line => Entry { reading_id: id, line, is_credit: false })
   reading
+}
+
+pub fn Ledger.withdraw(edit self, id: Int) {
+  position = @readings.find_where(reading => reading.id == id) else return
+  _ = @readings.remove(position)
+  credits =
+    @lines_billed(id).map(line => Charge { ..line, litres: -line.litres, cents: -line.cents })
+  @billed += credits.map(line => Entry { reading_id: id, line, is_credit: true })
+}
+
+// Returns a reading's lines as it was answered.
+pub fn Ledger.lines_billed(self, id: Int) -> List<Charge> {
+  @billed.filter(entry => entry.reading_id == id and not entry.is_credit).map(entry => entry.line)
 }
 
 // Returns the lines of a reading at $4 a kilolitre.

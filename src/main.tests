@@ -6,6 +6,7 @@ import sim
 import sql
 import server/scenarios { Reply, TestClient }
 import server/test_db
+import ./charges
 import ./everyday
 import ./ledger { Ledger }
 import ./model { Register }
@@ -338,8 +339,9 @@ fn try_dated(edit past: Ledger, officer: TestClient, request: everyday.Request, 
   expect reply.status() is 201 | 204
   model.expect_stored(after)
   past.record(model.stored(), day)
+  if request is :withdraw(id) { past.withdraw(id) }
   if request is :read_meter(id, litres) {
-    reading = past.add_reading(id, litres, day)
+    reading = past.add_reading(new_id, id, litres, day)
     expect reply.json_at("charges") == json.encode(past.lines(reading))
   }
 }
@@ -379,11 +381,53 @@ fn try_dated_plan(
   past.record(model.stored(), day)
 }
 
-// Goes from the bottom up, and misses a meter now and then.
+// Goes from the bottom up, and misses a meter now and then, or mistypes one and takes that back.
 fn read_most_meters(edit rng: Rng, edit past: Ledger, officer: TestClient, day: Int) {
   for meter in model.stored().meters.sorted_by(meter => -meter.connection_id) {
     if rng.below(8) == 0 { continue }
-    try_dated(edit past, officer, :read_meter(meter.id, past.dial(meter.connection_id, day)), day)
+    dial = past.dial(meter.connection_id, day)
+    if rng.below(6) == 0 {
+      count = past.readings.size
+      try_dated(edit past, officer, :read_meter(meter.id, dial * 10), day)
+      if past.readings.get(count) is some(mistyped) {
+        try_dated(edit past, officer, :withdraw(mistyped.id), day)
+      }
+    }
+
+    try_dated(edit past, officer, :read_meter(meter.id, dial), day)
+  }
+}
+
+// Tries some of the last few, in any order.
+fn withdraw_some_readings(edit rng: Rng, edit past: Ledger, officer: TestClient) {
+  for _ in 0..rng.below(4) {
+    id = rng.choice(past.entered.last_items(6).map(reading => reading.id)) else return
+    try_dated(edit past, officer, :withdraw(id), 0)
+  }
+}
+
+fn check_lists(past: Ledger, officer: TestClient) {
+  for meter in model.stored().meters {
+    listed = officer.get("/meters/{meter.id}/readings")
+    entered = past.entered.filter(reading => reading.meter_id == meter.id)
+    expect column(listed, "items", "id") == entered.map(reading => "{reading.id}")
+    for i, reading in entered {
+      expect listed.json_at("items.{i}.charges") == json.encode(past.lines_billed(reading.id))
+      expect listed.json_at("items.{i}.is_withdrawn") == "{not past.readings.has(reading)}"
+    }
+  }
+
+  for customer_id in 1..=3 {
+    listed = scenes.every_item(officer, "/customers/{customer_id}/charges", 100).map(item => {
+      fields = json.parse(item)
+      ledger.Entry {
+        reading_id: fields.at("reading_id").int(),
+        line: json.decode<charges.Charge>(item),
+        is_credit: fields.at("is_credit").bool(),
+      }
+    })
+
+    expect listed == past.billed.filter(entry => entry.line.customer_id == customer_id)
   }
 }
 
@@ -413,16 +457,13 @@ test "each litre is charged once, to whoever bore it, however requests are dated
       if step % 5 == 0 {
         try_dated_plan(edit rng, edit past, officer, developer, step, day)
       }
+
+      if step % 3 == 0 { withdraw_some_readings(edit rng, edit past, officer) }
+      expect texts("select coalesce(sum(litres), 0) from charge") == ["{past.metered_water()}"]
     }
 
     // Nothing that came later has changed the days that a reading was charged for.
-    for meter in model.stored().meters {
-      listed = officer.get("/meters/{meter.id}/readings")
-      for i, reading in past.readings.filter(reading => reading.meter_id == meter.id) {
-        expect listed.json_at("items.{i}.charges") == json.encode(past.lines(reading))
-      }
-    }
-
-    expect texts("select coalesce(sum(litres), 0) from charge") == ["{past.metered_water()}"]
+    for reading in past.readings { expect past.lines(reading) == past.lines_billed(reading.id) }
+    check_lists(past, officer)
   })
 }
