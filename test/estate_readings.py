@@ -1,5 +1,5 @@
 #!/usr/bin/env python3
-"""Sells a fifth of an estate's lots over a quarter, and checks every line of its readings."""
+"""Sells a fifth of an estate's lots over a quarter, checks every line of its readings, and withdraws them."""
 import statistics
 from concurrent.futures import ThreadPoolExecutor
 from datetime import date, timedelta
@@ -10,8 +10,10 @@ LOTS = [f"{i}SP1" for i in range(5000)]
 ANN, BOB, CY = 1, 2, 3
 START = date(2026, 1, 1)
 
-# A reading takes under a second and a sale a few milliseconds. The rest is room for a slow machine.
+# A reading or a withdrawal takes under a second, and a sale a few milliseconds. The rest is room for
+# a slow machine.
 MAX_READING_SECONDS = 10
+MAX_WITHDRAWAL_SECONDS = 5
 MAX_USUAL_SALE_SECONDS = 0.1
 
 
@@ -29,6 +31,10 @@ def sell(lot, buyer, on):
 
 def read(on, litres):
     return add("/meters/1/readings", read_on=day(on), litres=litres, price=4)
+
+
+def withdraw(reading):
+    call(officer, "POST", f"/readings/{reading['id']}/withdraw")
 
 
 def divide(total, weights):
@@ -97,3 +103,23 @@ with server():
         list(sales)
     check_lines(readings[2], {(lot, BOB if i % 5 == 0 else ANN): 30 for i, lot in enumerate(LOTS)})
     assert every_item("/meters/1/readings") == readings
+
+    # The first withdrawal is sent eight times at once, and the second during more sales.
+    with ThreadPoolExecutor(8) as pool:
+        list(pool.map(withdraw, [readings[2]] * 8))
+    with ThreadPoolExecutor(4) as pool:
+        sales = pool.map(lambda lot: sell(lot, CY, 120), LOTS[2::25])
+        withdraw(readings[1])
+        list(sales)
+    assert max(seconds_for("POST /readings")) < MAX_WITHDRAWAL_SECONDS
+    assert every_item("/meters/1/readings") == readings[:1] + [
+        {**reading, "is_withdrawn": True} for reading in readings[1:]
+    ]
+    for customer in [ANN, BOB]:
+        lines = every_item(f"/customers/{customer}/charges")
+        charges = [line for line in lines if not line["is_credit"]]
+        assert lines == charges + [
+            {**line, "litres": -line["litres"], "cents": -line["cents"], "is_credit": True}
+            for line in sorted(charges, key=lambda line: -line["reading_id"])
+        ]
+        assert sum(line["litres"] for line in lines) == sum(line["cents"] for line in lines) == 0
