@@ -315,27 +315,27 @@ pub Migrations is db.Schema {
           add constraint charge_cents_check check (is_credit or cents >= 0)
         """,
     ).block_rollback(),
+    // The lines total their reading, and each has one exact credit if that's withdrawn, or else
+    // none. A reading has one line for each lot and holder, so those say which line a credit is
+    // for. This is one rule because every rule adds to the cost of saving a line.
     db_rules.always(
-      "lines_total_their_reading",
+      "lines_and_credits_add_up",
       "reading",
       """
-        (select coalesce(sum(litres), 0) = reading.charged and coalesce(sum(cents), 0) = reading.cents
-          from charge where reading_id = reading.id and not is_credit)
+        (select coalesce(sum(payers.litres), 0) = reading.charged
+            and coalesce(sum(payers.cents), 0) = reading.cents
+            and coalesce(bool_and(payers.is_rightly_credited), true)
+          from (
+            select sum(litres) filter (where not is_credit) as litres,
+              sum(cents) filter (where not is_credit) as cents,
+              case when reading.is_withdrawn
+                then count(*) = 2 and count(*) filter (where is_credit) = 1
+                  and sum(litres) = 0 and sum(cents) = 0
+                else not bool_or(is_credit) end as is_rightly_credited
+            from charge where reading_id = reading.id group by lot, customer_id) payers)
         """,
     ),
     db_rules.drop("charges_total_their_reading"),
-    // A reading has one line for each lot and holder, so those say which line a credit is for.
-    db_rules.always(
-      "credits_cancel_withdrawn_lines",
-      "reading",
-      """
-        case when is_withdrawn then not exists (
-          select 1 from charge where reading_id = reading.id group by lot, customer_id
-          having count(*) <> 2 or count(*) filter (where is_credit) <> 1
-            or sum(litres) <> 0 or sum(cents) <> 0)
-        else not exists (select 1 from charge where reading_id = reading.id and is_credit) end
-        """,
-    ),
     db_rules.on_update(
       "reading_is_final_until_withdrawn",
       "reading",

@@ -105,9 +105,9 @@ test "the database keeps a reading and its charges whole, and as they were" {
       _ = added(scenes.read_meter(officer, 1, day, litres))
     }
 
-    expect_refused("lines_total", "insert into charge values (9, 2, 'B', 2, 1, 0)")
-    expect_refused("lines_total", "insert into charge values (9, 2, 'B', 2, 0, 1)")
-    expect_refused("lines_total", "insert into reading values (9, 1, null, now(), 0, 4, 1, 1, 0)")
+    expect_refused("add_up", "insert into charge values (9, 2, 'B', 2, 1, 0)")
+    expect_refused("add_up", "insert into charge values (9, 2, 'B', 2, 0, 1)")
+    expect_refused("add_up", "insert into reading values (9, 1, null, now(), 0, 4, 1, 1, 0)")
     expect_refused("reading_is_final", "update reading set price = 5")
     expect_refused("reading_is_kept", "delete from reading where id = 1")
     expect_refused("charge_is_final", "update charge set customer_id = 2")
@@ -132,7 +132,7 @@ test "the database gives each line of a withdrawn reading one exact credit, and 
     _ = added(scenes.read_meter(officer, 1, "01-01", 0))
     expect scenes.lines(scenes.read_meter(officer, 1, "02-01", 1000)) == ["A 1 1000 400", "B 2 0 0"]
 
-    expect_refused("credits_cancel", "insert into charge values (9, 2, 'B', 2, 0, 0, true)")
+    expect_refused("add_up", "insert into charge values (9, 2, 'B', 2, 0, 0, true)")
     expect_refused("charge_litres_check", "insert into charge values (9, 2, 'B', 2, -1, 0)")
     expect_refused("charge_cents_check", "insert into charge values (9, 2, 'B', 2, 0, -1)")
     expect_refused(
@@ -150,7 +150,7 @@ test "the database gives each line of a withdrawn reading one exact credit, and 
       ["A 1 -999 -400", "B 2 -1 0"],
       ["A 1 -1000 -399", "B 2 0 -1"],
     ]
-    for credits in wrong { expect_refused("credits_cancel", withdrawal(credits)) }
+    for credits in wrong { expect_refused("add_up", withdrawal(credits)) }
 
     expect objection_to(withdrawal([a, b])) is none
     expect_refused("charge_is_final", "update charge set cents = cents where is_credit")
