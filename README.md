@@ -15,9 +15,12 @@ names another.
     export ADMIN_TOKEN=$(openssl rand -hex 16)
     kit/bin/with-database tmp/main &
 
-**If your register is from before dates were kept,** stop the old build before you start this one.
-You can't go back to it. Every holder and share in it counts as always having been so. So don't date a
-meter's first reading before a sale or a plan that the old build recorded, or the wrong people pay.
+**If your register is from before readings could be withdrawn,** stop the old build before you start
+this one. You can't go back to it. The readings that it saved can be withdrawn like any other.
+
+**If it's also from before dates were kept,** every holder and share in it counts as always having been
+so. So don't date a meter's first reading before a sale or a plan that the old build recorded, or the
+wrong people pay.
 
 **If it's also from before pipe ends were kept,** each pipe in it is taken to end at the lots that
 none of its branches supplies. That's a guess:
@@ -97,11 +100,21 @@ theirs, their price in `cents`, and a line of `charges` for each lot and holder.
 a half share, which is 15,000 litres and 6,000 cents.
 
 Record sales, plans and shares before the reading that covers them, and read meters from the bottom
-up. **A reading can't be corrected or removed,** and nothing that affects it can be dated before it.
-NOTES.md has the rules.
+up. Nothing that affects a reading can be dated before it, unless it's withdrawn. NOTES.md has the rules.
 
-A reading with 6,000 lines takes about half a second. A page of 100 readings with 10,000 lines each
-is up to 100 MB, so give a large estate's list a small `limit`.
+If the dial was mistyped, withdraw that reading and enter the true one:
+
+    as $OFFICER /readings/2/withdraw -X POST
+    as $OFFICER /meters/1/readings --json '{"read_on": "2026-04-01", "litres": 9000, "price": 4}'
+
+Nothing is erased. The reading stays in its meter's list with `is_withdrawn` true, and each customer's
+charges gain a credit for each of its lines, with `is_credit` true and the litres and cents negated.
+Withdraw readings from the latest back, and from the top down: a submeter's reading gets `out_of_order`
+while one above covers the same days. **A retired meter's readings can't be withdrawn,** so check its
+last one, and those below it, before you retire it.
+
+A reading with 6,000 lines takes about half a second, and so does withdrawing it. A page of 100
+readings with 10,000 lines each is up to 100 MB, so give a large estate's list a small `limit`.
 
 ## Routes
 
@@ -138,6 +151,7 @@ request that would break a rule gets 409 with an `error`. A write can be retried
 | | `PUT /meters/:id/customer` | `customer_id` |
 | | `POST /meters/:id/retire` (dated) | |
 | | `GET`, `POST /meters/:id/readings` | `read_on`, `litres`, `price` |
+| | `POST /readings/:id/withdraw` | |
 | | `POST /connections/:id/notices` | `kind` (`disconnection` or `works`), `reason`, `shutoff_on` |
 | | `POST /notices/:id/cancel` | |
 
@@ -181,7 +195,7 @@ what the meters below charged, and the shares, ends, submeters and holders on ea
 
 The proofs stop at the database. They take the rows that were read as given, and say nothing of what's
 saved, of checking that a plan fits the register, or of which connections a sale or a change of shares
-affects, or of which dates and readings are refused. Nor do they rule out a panic.
+affects, or of which dates and readings are refused, or of withdrawals. Nor do they rule out a panic.
 
 **Checked at run time.** Every approval checks that each occupant's lot has a connection, and is
 refused if one hasn't. Whichever route writes, the database (src/database.stet) refuses a commit
@@ -190,8 +204,9 @@ without a pipe end, a share of a pipe that neither ends at the lot nor has a bra
 without a customer, a lot on a branch but not on its feeder, a retired lot on a connection, or a
 disconnection notice standing against a protected occupant. It also refuses a second decision about
 a plan, and a change to a meter's customer while a disconnection stands on its connection. And it
-refuses a reading whose lines don't total its `charged` and `cents`, and any edit or deletion of a
-reading or a line.
+refuses a reading whose lines don't total its `charged` and `cents`, a withdrawn line without exactly
+one credit that cancels it, a credit for any other line, any edit or deletion of a line or a credit,
+and any change to a reading but its withdrawal.
 
 **Only tested:**
 
@@ -202,9 +217,11 @@ reading or a line.
 - In those histories too: where an officer's shares leave pipes ending, which connections a lot leaves
   with its branch, and that after every request a disconnection only stands for the same customers.
 - Keeping and finding the past, and so that no water is charged twice and nobody is charged for
-  another's days. A third random history has backdated requests and readings, and compares each
-  refusal and each line with a model that goes day by day (src/ledger.tests). At its end, the litres
-  charged have to equal the water that passed through the meters, and no reading's days may have changed.
+  another's days. A third random history has backdated requests, readings and withdrawals, and compares
+  each refusal, line and credit with a model that goes day by day (src/ledger.tests). After each day, the
+  litres charged, less credits, have to equal the water that passed through the meters. At its end, no
+  reading's days may have changed unless it was withdrawn.
+- Which withdrawals are refused, and that a withdrawn reading counts as never taken.
 - The pipe ends and dates that are given to a register from before they were kept.
 - Privacy (src/privacy.tests). Replies to a developer are the same, byte for byte, in two registers
   that differ in their occupants, customers and protections, or in what another developer's plan
@@ -213,8 +230,8 @@ reading or a line.
   officer's decision can reveal.
 - Who may call each route, which plans fit the register, the order of a reading's lines, and who gets
   the spare hundredths, litres and cents.
-- That an approval or a reading is whole and happens once under races, crashes and retries.
+- That an approval, a reading or a withdrawal is whole and happens once under races, crashes and retries.
 - That the largest plans go through, and stay quick as a new register grows, and that large ones are
   approved while other people are at work (test/).
 - That officers and crews can manage an estate of 5,000 lots on one connection, and that it can be
-  read after 1,000 sales (test/).
+  read after 1,000 sales, and those readings withdrawn (test/).
