@@ -173,29 +173,37 @@ request that would break a rule gets 409 with an `error`. A write can be retried
   disconnection that would reach a protected occupant, or an occupant or a lot's customer whom it
   didn't reach before. A disconnection is also cancelled if a customer no longer holds a lot on its
   connection, or the meter goes to another. Every other notice stands.
-- No outcome is refused unless one of the officer's choices is repeated or outside the plan, no rule
-  or choice places a lot, an occupant or a meter, or an occupant would have no water.
+- This step refuses a plan for only three reasons. One of the officer's choices is repeated or outside
+  the plan. Or nothing says who gets a lot or a meter, or where an occupant goes. Or an occupant would
+  have no water.
 
 **Proved** of two decisions that follow a sale or an officer's change of shares, given who held a
 connection's lots before and after:
 
-- The change of holders cancels a disconnection exactly if they aren't the same customers.
+- A disconnection is cancelled if a customer has joined or left those holders. Otherwise the change of
+  holders doesn't cancel it.
 - A meter stays with its customer unless their last lot on it has gone. Then it goes to the customer
   who holds every lot on it, and the officer is only asked if there's none.
 
 **Proved** of a reading's charges (src/bearers.stet and src/charges.stet), given the dial's advance,
 what the meters below charged, and the shares, ends, submeters and holders on each day:
 
-- Each pair of lot and holder weighs exactly the lot's share, summed over the days on which they held
-  it and it bore the water, by the rule in NOTES.md. Other days count for nothing.
+- A holder's weight for a lot is its share, summed over the days on which they held it and it bore the
+  water, by the rule in NOTES.md.
 - `charged` is the advance less what was charged below, or zero if that's more. `cents` is its price to
   the nearest cent, with halves going up.
-- Each pair that has a weight gets one line, and nobody else gets any. A line is within a litre and a
-  cent of its exact part, and the lines total exactly `charged` and `cents`.
+- Each weight above zero gets one line, and there are no other lines. The lines divide `charged` and
+  `cents` by weight, each to within a litre and a cent, and total them exactly.
 
-The proofs stop at the database. They take the rows that were read as given, and say nothing of what's
-saved, of checking that a plan fits the register, or of which connections a sale or a change of shares
-affects, or of which dates and readings are refused, or of withdrawals. Nor do they rule out a panic.
+That divides the whole reading, even if the connection had no lots on some of its days. Those days'
+water is then paid for by whoever held the lots on the other days.
+
+**Not proved.** The proofs take the rows that were read from the database as given. They don't cover:
+
+- What's saved, or anything about withdrawals.
+- Whether a plan fits the register, or which dates and readings are refused.
+- Which connections a sale or a change of shares affects, or the shares that an officer's change leaves.
+- That a request finishes. A panic or a time limit can still stop one that breaks no rule.
 
 **Checked at run time.** Every approval checks that each occupant's lot has a connection, and is
 refused if one hasn't. Whichever route writes, the database (src/database.stet) refuses a commit
