@@ -63,6 +63,38 @@ test "a feeder that ends at a lot is another supply, and keeps the lot when its 
   })
 }
 
+// Returns `has_other_supply` in each connection's impact, where each supplies one lot.
+fn other_supplies(client: scenarios.TestClient, pipes: [Int]) -> Text {
+  pipes
+    .map(id => client.get("/connections/{id}/impact").json_at("properties.0.has_other_supply"))
+    .join(" ")
+}
+
+test "a pipe isn't another supply while a notice stands on it, whatever its date" {
+  with_server(() => {
+    (officer, crew) = (new_street(["A"]), new_user("cam", "crew"))
+    pipes = [connect(officer, "A=100"), connect(officer, "A=100")]
+    grant_protection(officer, new_occupant(officer, "A", "Tom"))
+    for (day, ending) in [("2027-02-28", "finish"), ("2027-04-01", "cancel")] {
+      body = `{"kind":"works","reason":"Leak","shutoff_on":"DAY"}`.replace("DAY", day)
+      id = added(officer.post("/connections/2/notices", body))
+      expect other_supplies(crew, pipes) == "false true"
+      expect officer.post("/notices/{id}/{ending}", "").status() == 204
+      expect other_supplies(crew, pipes) == "true true"
+    }
+  })
+}
+
+test "nor is a branch while a notice stands on its feeder" {
+  with_server(() => {
+    officer = new_street(["A"])
+    (own, feeder) = (connect(officer, "A=100"), connect(officer, "A=100"))
+    branch = connect(officer, "A=100", feeder)
+    _ = added(serve_notice(officer, feeder, "disconnection"))
+    expect other_supplies(officer, [own, feeder, branch]) == "false true true"
+  })
+}
+
 test "a crew isn't told the private grounds for a protection" {
   with_server(() => {
     (officer, crew) = (new_street(["A"]), new_user("cam", "crew"))
