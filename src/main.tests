@@ -202,10 +202,7 @@ fn check_impact(crew: TestClient, register: Register, closed: Int) {
       "{register.protections.has(model.Protection { occupant_id: person.id, ground: "life_support" })}"
     })
 
-    has_other_supply = register.supplies.any(row => {
-      row.lot == lot and row.ends_here and not below.has(row.connection_id)
-    })
-
+    has_other_supply = register.lots_with_water(closed).has(lot)
     expect reply.json_at("properties.{i}.has_other_supply") == "{has_other_supply}"
   }
 
@@ -215,6 +212,35 @@ fn check_impact(crew: TestClient, register: Register, closed: Int) {
   expect Set.of(column(reply, "access_notes", "text")) == Set.of(notes.map(note => note.text))
   standing = register.notices.filter(row => row.connection_id == closed and row.status == :standing)
   expect column(reply, "notices", "id") == standing.map(notice => "{notice.id}")
+}
+
+// This has deeper networks than the history below, and asks about every pipe in them.
+test "a crew is told of another supply exactly if water would still come" (seed: sim.Seed) {
+  set_time_limit(5m)
+  with_server(() => {
+    (officer, crew) = (new_street(["A", "B"]), new_user("cam", "crew"))
+    var rng = random.new(u64(seed)), pipes = List<Int>()
+    for _ in 0..6 {
+      fed_by = pipes.get(rng.below(pipes.size + 1))
+      pipes.push(connect(officer, "A=50 B=50", fed_by))
+    }
+
+    // A branch has taken both ends from its feeder, so some are put back.
+    for id in some_of(edit rng, pipes) {
+      expect scenes.share_out(officer, id, "A=50 B=50:true").status() == 204
+    }
+
+    for _ in 0..4 {
+      kind = pick(edit rng, ["works", "disconnection"])
+      id = scenes.added(scenes.serve_notice(officer, pick(edit rng, pipes), kind))
+      if ["finish", "cancel"].get(rng.below(5)) is some(ending) {
+        expect officer.post("/notices/{id}/{ending}", "").status() == 204
+      }
+
+      register = model.stored()
+      for closed in pipes { check_impact(crew, register, closed) }
+    }
+  })
 }
 
 // ## The history

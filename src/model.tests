@@ -133,6 +133,19 @@ pub fn Register.reaches(self, connection_id: Int, lot: Lot) -> Bool {
   })
 }
 
+// Returns the lots that water from the main would still get to, if this connection were closed and
+// every standing notice were carried out.
+pub fn Register.lots_with_water(self, closed: Int) -> List<Lot> {
+  shut = [closed] + @notices.filter(row => row.status == :standing).map(row => row.connection_id)
+  var running = List<Int>()
+  for pipe in @connections {
+    is_fed = pipe.fed_by is none or running.any(id => id == pipe.fed_by)
+    if is_fed and not shut.has(pipe.id) { running.push(pipe.id) }
+  }
+
+  @supplies.filter(row => row.ends_here and running.has(row.connection_id)).map(row => row.lot)
+}
+
 // Whether the rows may be saved.
 pub fn Register.is_sound(self) -> Bool {
   all_have_water = @occupants.all(person => {
