@@ -30,6 +30,7 @@
 12. Each line of a withdrawn reading has exactly one credit, which cancels it exactly, and no other
     line has any.
 13. No line is ever edited or removed.
+14. No supply that's under a standing notice counts as another supply.
 
 ## Other rules
 
@@ -56,7 +57,7 @@
   the remaining lots take over its share, as neighbours do in a plan. That's refused if it would
   leave an occupant without a pipe end (`left_without_water`), or an active meter with no lot.
 - A crew is told that a lot `has_other_supply` exactly when some pipe ends there that's neither the
-  closed one nor below it.
+  closed one nor below it, and no notice stands on that pipe or above it, whatever its kind or date.
 
 ### Shares and meters
 - Shares have two decimal places, and may be zero. Spare hundredths go to the lots that lost most

@@ -69,6 +69,10 @@ connections. His lot's share of connection 1 has `ends_here` false, since only t
 there. A merger is a plan that replaces several lots. `pipes` has to list every connection
 to the old lots, and a new pipe with no `fed_by` comes from the main.
 
+A crew's answer says whether each property `has_other_supply`. A pipe doesn't count while a notice
+stands on it or above it. **Notices aren't valves,** so a pipe that was shut without one still counts,
+and one that's still running under a notice doesn't.
+
 An old lot may have `notes_to`, one of the new lots, which alone gets its access notes. Without it,
 they're copied to every new lot. That becomes slow at about 100,000 copies (notes times new lots),
 where an approval takes 3 to 5 s. With 250,000, as for 500 units with a note each, it takes 7 s, or
@@ -221,7 +225,7 @@ and any change to a reading but its withdrawal.
 - Reading and saving. Random histories of plans, sales, meter work, moves, protections and notices
   compare the register's rows with a plain model after each step, including each new lot's access
   notes (src/main.tests). For an approval, the model applies the proved outcome. The same histories
-  check the answer to a crew.
+  check the answer to a crew, and so do random networks of pipes under notices.
 - In those histories too: where an officer's shares leave pipes ending, which connections a lot leaves
   with its branch, and that after every request a disconnection only stands for the same customers.
 - Keeping and finding the past, and so that no water is charged twice and nobody is charged for

@@ -61,12 +61,17 @@ data Supplied is Row { lot: Lot, address: Text, has_other_supply: Bool, customer
 fn affected_properties(crew: Crew, edit tx: Tx, closed: Connection) -> List<Affected> {
   site = access.supplied_by(crew, closed.id)
 
-  // A pipe above the closed one still runs, so it counts if it ends at the lot itself.
+  // A pipe above the closed one still runs, so it counts if it ends at the lot itself. Valves
+  // aren't tracked, so any pipe that's under a notice may be shut already.
   supplied = tx.all<Supplied>("""
     select lot, address, name, phone, exists (
       select 1 from {site.supplies} join {access.network()} on connection.id = supply.connection_id
       where supply.lot = holder.lot and supply.ends_here
         and connection.id <> {closed.id} and {closed.id} <> all(connection.upstream)
+        and not exists (
+          select 1 from {access.notices_for_crew(crew)}
+          where notice.connection_id = any(connection.upstream || connection.id)
+            and status = 'standing')
       ) as has_other_supply
     from {site.holders} holder order by lot
     """)
