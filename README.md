@@ -103,6 +103,8 @@ reply has the litres that were `used`, those that are `charged` after the meters
 theirs, their price in `cents`, and a line of `charges` for each lot and holder. Bob's is for 30 days of
 a half share, which is 15,000 litres and 6,000 cents.
 
+A property shows `held_since`, the date of the sale or plan that gave it to its customer, or null.
+
 Record sales, plans and shares before the reading that covers them, and read meters from the bottom
 up. Nothing that affects a reading can be dated before it, unless it's withdrawn. NOTES.md has the rules.
 

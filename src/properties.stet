@@ -1,7 +1,9 @@
 // Properties, each known by its lot, and the notes that tell crews how to get in.
 import error
+import format
 import json { Json }
 import sql { Row }
+import time { Date }
 import server/db { Page, Tx }
 import server/http { Created }
 import server/row
@@ -29,15 +31,29 @@ pub data Property is Json {
   lot: Lot,
   address: Text,
   customer_id: Int,
+  tenure: format.Flat<Tenure>,
   is_retired: Bool,
   retired_by_change: Int?,
 }
 
 pub Property is Row { keyed_by = ["lot"] }
 
+// The date of the sale or the plan that gave a lot to its customer. It's a record of its own so
+// that a null is written, while `retired_by_change` is left out.
+pub data Tenure is Row { held_since: Date? }
+pub Tenure is Json { writes_null = true }
+
+fn listed(officer: Officer) -> sql.Rows<Property> {
+  """
+    select lot, address, customer_id, nullif(held_since, '-infinity') as held_since, is_retired,
+      retired_by_change
+    from {access.properties(officer)}
+    """
+}
+
 // Returns the property that a request's path names.
 pub fn find(officer: Officer, edit tx: Tx, lot: Lot) -> Property {
-  error.found(tx.find<Property>(access.properties(officer), lot))
+  error.found(tx.find<Property>(listed(officer), lot))
 }
 
 // Fails unless each of the lots is in the register, and hasn't been retired.
@@ -75,7 +91,7 @@ fn add_property(officer: Officer, edit tx: Tx, new: NewProperty) -> Created<Regi
 data Search is http.Query { address: Line? = none }
 
 fn list_properties(officer: Officer, search: Search, paging: Paging) -> Page<Property> {
-  var rows = access.properties(officer)
+  var rows = listed(officer)
   if search.address is some(part) {
     rows = rows.where("address ilike '%' || {db.escape_like(part)} || '%'")
   }

@@ -16,9 +16,25 @@ test "an officer registers a property, finds it by its address and records its s
     expect officer.put("/properties/12RP1", `{"address":"1 Gum St","customer_id":2}`).status()
       == 204
     expect officer.get("/properties/12RP1").body
-      == `{"lot":"12RP1","address":"1 Gum St","customer_id":2,"is_retired":false}`
+      == `{"lot":"12RP1","address":"1 Gum St","customer_id":2,"held_since":"2027-03-01",`
+        + `"is_retired":false}`
     expect officer.put("/customers/2", `{"name":"Bo Li","phone":"07 5550 1234"}`).status() == 204
     expect officer.get("/customers/2").body == `{"id":2,"name":"Bo Li","phone":"07 5550 1234"}`
+  })
+}
+
+test "a property shows the date of the sale or the plan that gave it to its customer, or null" {
+  with_server(() => {
+    officer = scenes.townhouses(on: "02-01")
+    expect scenes.sell(officer, "2SP678", new_customer(officer, "Bob"), "03-02").status() == 204
+    listed = officer.get("/properties")
+    expect listed.json_at("items.0")
+      == `{"lot":"12RP345","address":"12RP345 Wattle St","customer_id":1,"held_since":null,`
+        + `"is_retired":true,"retired_by_change":1}`
+    expect [1, 2].map(i => listed.text_at("items.{i}.held_since")) == ["2026-02-01", "2026-03-02"]
+    for i, lot in scenes.column(listed, "items", "lot") {
+      expect officer.get("/properties/{lot}").body == listed.json_at("items.{i}")
+    }
   })
 }
 
