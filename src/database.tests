@@ -213,6 +213,29 @@ test "what was registered before dates were kept has always been so" {
   })
 }
 
+const past_sales: Sql = """
+  insert into customer (name, phone) values ('Ann', '1'), ('Bob', '2'), ('Cy', '3');
+  insert into property (lot, address, customer_id, held_since) values ('A', 'Gum St', 3, '2026-02-10');
+  insert into past_holding values ('A', 2, '2026-02-01', '2026-02-10'), ('A', 1, '-infinity', '2026-02-01');
+  insert into connection (location, upstream) values ('Fence', array[]::bigint[]);
+  insert into supply values (1, 'A', 100, true, '2026-01-01');
+  insert into meter (connection_id, serial, customer_id) values (1, 'M1', 3)
+  """
+
+test "a sale that was saved before sales could move can be moved" {
+  test_db.run(main.main, Migrations.steps[..35], inserts: [past_sales], () => {
+    officer = scenes.new_user("olive", "officer")
+    _ = added(scenes.read_meter(officer, 1, "01-01", 0))
+    for day in ["02-01", "03-02"] {
+      expect scenes.sell(officer, "A", 3, day).status() == 204
+      expect scenes.refusal(scenes.sell(officer, "A", 3, "01-31")) == "out_of_order"
+    }
+
+    expect scenes.lines(scenes.read_meter(officer, 1, "04-01", 90_000))
+      == ["A 1 31000 12400", "A 2 29000 11600", "A 3 30000 12000"]
+  })
+}
+
 const final_readings: Sql = """
   insert into customer (name, phone) values ('Ann', '1');
   insert into property values ('A', 'Gum St', 1);

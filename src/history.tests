@@ -1,9 +1,10 @@
+import json
 import keys
 import tasks
-import server/scenarios { move_clock }
+import server/scenarios { TestClient, move_clock }
 import ./scenes {
   added, lines, new_meter, read_meter, approve, connect, share_out, try_connect, house_with_plan,
-  new_customer, new_street, refusal, sell, townhouses, with_server,
+  new_customer, new_street, refusal, sell, townhouses, with_server, empty_house,
 }
 
 with scenarios
@@ -61,6 +62,115 @@ test "a first holder has always held the lot" {
     body = `{"address":"A","customer_id":2}`
     expect officer.put("/properties/A?on=0000-01-01", body).status() == 400
     expect officer.put("/properties/A?on=0001-01-01", body).status() == 204
+  })
+}
+
+// ## Moving a sale
+
+fn record_sales(officer: TestClient, sales: [(Int, Str)]) {
+  for (buyer_id, day) in sales { expect sell(officer, "A", buyer_id, day).status() == 204 }
+}
+
+fn held_since(officer: TestClient, lot: Str = "A") -> Text? {
+  json.parse(officer.get("/properties/{lot}").body).at("held_since").opt_text()
+}
+
+test "a sale's date can be put right until it has been charged for" {
+  with_server(() => {
+    officer = empty_house()
+    expect held_since(officer) is none
+    record_sales(officer, [(2, "02-03"), (2, "03-02")])
+    expect held_since(officer) == "2026-03-02"
+    expect officer.put("/properties/A", `{"address":"5A Gum St","customer_id":2}`).status() == 204
+    expect held_since(officer) == "2026-03-02"
+    expect lines(read_meter(officer, 1, "04-01", 90_000)) == ["A 1 60000 24000", "A 2 30000 12000"]
+
+    record_sales(officer, [(2, "03-02")])
+    for day in ["03-01", "03-10", "04-10"] {
+      expect refusal(sell(officer, "A", 2, day)) == "out_of_order"
+    }
+
+    expect scenes.withdraw(officer, 2).status() == 204
+    record_sales(officer, [(2, "03-10")])
+    expect lines(read_meter(officer, 1, "04-01", 90_000)) == ["A 1 68000 27200", "A 2 22000 8800"]
+  })
+}
+
+test "a sale that had no date can be given one, and no meter or notice changes" {
+  with_server(() => {
+    officer = empty_house()
+    expect sell(officer, "A", 2).status() == 204
+    scenes.give_meter(officer, 1, 1)
+    notice = added(scenes.serve_notice(officer, 1, "disconnection"))
+    record_sales(officer, [(2, "03-02")])
+    expect scenes.notice_state(officer, notice) == "standing"
+    expect scenes.meter_of(officer, 1) == "customer 1"
+    expect lines(read_meter(officer, 1, "04-01", 90_000)) == ["A 1 60000 24000", "A 2 30000 12000"]
+  })
+}
+
+test "a sale can move back as far as the one before it" {
+  with_server(() => {
+    officer = empty_house()
+    record_sales(officer, [(2, "02-01"), (3, "03-02")])
+    expect refusal(sell(officer, "A", 3, "01-31")) == "out_of_order"
+    record_sales(officer, [(3, "02-01")])
+    expect lines(read_meter(officer, 1, "04-01", 90_000)) == ["A 1 31000 12400", "A 3 59000 23600"]
+  })
+}
+
+test "a seller who had the lot for no days gets those that their sale moves on by" {
+  with_server(() => {
+    officer = empty_house()
+    record_sales(officer, [(2, "02-01"), (3, each("02-01", "02-10")), (3, "02-01")])
+    expect refusal(sell(officer, "A", 3, "01-31")) == "out_of_order"
+    record_sales(officer, [(3, "03-02")])
+    expect lines(read_meter(officer, 1, "04-01", 90_000))
+      == ["A 1 31000 12400", "A 2 29000 11600", "A 3 30000 12000"]
+  })
+}
+
+test "a first holder has no sale to move" {
+  with_server(() => {
+    officer = empty_house()
+    expect refusal(sell(officer, "A", 1, "02-01")) == "not_sold"
+    expect officer.get("/properties/A").text_at("address") == "A Wattle St"
+    expect sell(officer, "A", 1).status() == 204 and held_since(officer) is none
+  })
+}
+
+test "a plan's date doesn't move, but a sale on that day can" {
+  with_server(() => {
+    officer = townhouses(on: "02-01")
+    for day in ["01-31", "02-02"] {
+      expect refusal(sell(officer, "1SP678", 1, day)) == "not_sold"
+    }
+
+    expect sell(officer, "1SP678", 1, "02-01").status() == 204
+
+    bob = new_customer(officer, "Bob")
+    expect sell(officer, "1SP678", bob, "02-01").status() == 204
+    expect refusal(sell(officer, "1SP678", bob, "01-31")) == "out_of_order"
+    expect sell(officer, "1SP678", bob, "03-02").status() == 204
+    expect held_since(officer, "1SP678") == "2026-03-02"
+  })
+}
+
+test "a sale that's moved during a reading is either in its charges or refused" {
+  with_server(() => {
+    officer = empty_house()
+    record_sales(officer, [(2, "01-02")])
+    reader = each(0, 1)
+    replies = simulate(only: [], () => tasks.map_index(2, i => {
+      if i == reader {
+        read_meter(officer, 1, "01-11", 1000)
+      } else {
+        sell(officer, "A", 2, "01-04")
+      }
+    }))
+
+    outcome = (replies[1 - reader].status(), lines(replies[reader]).join(", "))
+    expect outcome is (204, "A 1 300 120, A 2 700 280") | (409, "A 1 100 40, A 2 900 360")
   })
 }
 

@@ -187,6 +187,16 @@ pub fn notice_state(client: TestClient, id: Int) -> Text {
   reply.text_at(if reply.text_at("status") == "cancelled" { "cancellation" } else { "status" })
 }
 
+// Ann's house is lot A, and nobody lives there. Its meter has read 0 on 1 January, the day that it
+// was connected. Ann, Bob and Cy are customers 1, 2 and 3.
+pub fn empty_house() -> TestClient {
+  officer = new_street(["A"])
+  for name in ["Bob", "Cy"] { _ = new_customer(officer, name) }
+  _ = new_meter(officer, connect(officer, "A=100", on: "01-01"), 1)
+  _ = added(read_meter(officer, 1, "01-01", 0))
+  officer
+}
+
 // Sets up README.md's example as far as its plan, which is change 1, and returns the officer. Ann
 // is customer 1, and Tom is occupant 1. Connection 1 is from 1 January, and will end at `ends_at`.
 pub fn house_with_plan(ends_at: [Str] = ["1SP678", "2SP678"]) -> TestClient {
