@@ -14,12 +14,15 @@ pub data Ledger {
   entered: List<Reading> = [],
   billed: List<Entry> = [],
   reshared_on: Map<Int, Int> = Map(),
-  held_since: Map<Lot, Int> = Map(),
+  transfers: List<Transfer> = [],
   retired_on: Map<Int, Int> = Map(),
 }
 
 // A meter's first reading covers no days, so its `from` and `to` are the same.
 pub data Reading { id: Int, meter_id: Int, pipe: Int, from: Int, to: Int, dial: Int, charged: Int }
+
+// A lot got a holder on that day, by a sale, or by a plan if there's no seller.
+pub data Transfer { lot: Lot, day: Int, seller_id: Int? }
 
 pub data Entry { reading_id: Int, line: Charge, is_credit: Bool }
 
@@ -44,7 +47,7 @@ pub fn Ledger.record(edit self, after: Register, day: Int) {
 
   for row in after.properties {
     if holder_of(before, row.lot) == holder_of(after, row.lot) { continue }
-    @held_since[row.lot] = day
+    @transfers.push(Transfer { lot: row.lot, day, seller_id: holder_of(before, row.lot) })
     for edit then in @days[day..] {
       then.properties = then.properties.filter(other => other.lot != row.lot) + [row]
     }
@@ -55,7 +58,21 @@ pub fn Ledger.record(edit self, after: Register, day: Int) {
   @days[day_count - 1] = after
 }
 
-fn holder_of(register: Register, lot: Lot) -> Int? {
+// Makes the lot's latest sale count from that day, as if it had been dated so at first.
+pub fn Ledger.move_sale(edit self, lot: Lot, day: Int) {
+  edit sale = @transfers.last_where(each => each.lot == lot) else panic("it has been sold")
+  earlier = min(sale.day, day)
+  sale.day = day
+  seller_id = sale.seller_id else return
+  buyer_id = holder_of(@now(), lot) else panic("it's current")
+  for then in earlier..day_count {
+    for edit row in @days[then].properties {
+      if row.lot == lot { row.customer_id = if then < day { seller_id } else { buyer_id } }
+    }
+  }
+}
+
+pub fn holder_of(register: Register, lot: Lot) -> Int? {
   register.properties.first_where(
     row => row.lot == lot and row.retired_by_change is none
   )?.customer_id
@@ -72,8 +89,8 @@ fn retired_between(before: Register, after: Register) -> List<Int> {
 // Returns the code that a request should get for its date. `after` is what it would leave.
 pub fn Ledger.refusal(self, request: Request, after: Register, day: Int) -> Text? {
   is_late = match request {
-    :sell(lot, buyer_id) => holder_of(@now(), lot) != buyer_id
-      and (@is_read_after(@pipes_since([lot], day), day) or @is_held_after([lot], day))
+    :sell(lot, buyer_id) if holder_of(@now(), lot) == buyer_id => return @refusal_to_move(lot, day)
+    :sell(lot, _) => @is_late_sale(lot, day)
     :connect(fed_by, split) =>
       @is_late_reshare(@now().path_to(fed_by), split.map(share => share.lot), day)
     :share_out(id, _) => {
@@ -86,6 +103,19 @@ pub fn Ledger.refusal(self, request: Request, after: Register, day: Int) -> Text
   }
 
   if is_late { "out_of_order" } else { @refusal_to_retire(after, day) }
+}
+
+fn Ledger.is_late_sale(self, lot: Lot, day: Int) -> Bool {
+  @is_read_after(@pipes_since([lot], day), day) or @is_held_after([lot], day)
+}
+
+fn Ledger.refusal_to_move(self, lot: Lot, day: Int) -> Text? {
+  position = @transfers.find_last_where(each => each.lot == lot) else return "not_sold"
+  var unsold = self
+  sale = unsold.transfers.remove(position)
+  if sale.day == day { return none }
+  if sale.seller_id is none { return "not_sold" }
+  if unsold.is_late_sale(lot, min(sale.day, day)) { "out_of_order" } else { none }
 }
 
 pub fn Ledger.is_late_plan(self, old_lots: [Lot], day: Int) -> Bool {
@@ -112,7 +142,7 @@ fn Ledger.is_read_after(self, pipes: [Int], day: Int) -> Bool {
 }
 
 fn Ledger.is_held_after(self, lots: [Lot], day: Int) -> Bool {
-  @held_since.any((lot, since) => lots.has(lot) and since > day)
+  @transfers.any(each => lots.has(each.lot) and each.day > day)
 }
 
 fn Ledger.refusal_of_reading(self, id: Int, dial: Int, day: Int) -> Text? {

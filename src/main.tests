@@ -365,6 +365,12 @@ fn try_dated(edit past: Ledger, officer: TestClient, request: everyday.Request, 
   expect reply.status() is 201 | 204
   model.expect_stored(after)
   past.record(model.stored(), day)
+  if request is :sell(lot, buyer_id) {
+    // A date that's accepted is never dropped.
+    expect officer.get("/properties/{lot}").text_at("held_since") == "2026-{january(day)}"
+    if ledger.holder_of(before, lot) == buyer_id { past.move_sale(lot, day) }
+  }
+
   if request is :withdraw(id) { past.withdraw(id) }
   if request is :read_meter(id, litres) {
     reading = past.add_reading(new_id, id, litres, day)
@@ -489,6 +495,31 @@ test "each litre is charged once, to whoever bore it, however requests are dated
     }
 
     // Nothing that came later has changed the days that a reading was charged for.
+    for reading in past.readings { expect past.lines(reading) == past.lines_billed(reading.id) }
+    check_lists(past, officer)
+  })
+}
+
+// The history above seldom sends one lot's sale twice, or dates two of its sales alike.
+test "each holder pays for their own days, however often sales are sent again" (seed: sim.Seed) {
+  set_time_limit(5m)
+  with_server(() => {
+    officer = new_street(["A", "B", "C"])
+    corporation = scenes.new_customer(officer, "Owners corporation")
+    _ = new_meter(officer, connect(officer, "A=70 B=30", on: january(0)), corporation)
+    var rng = random.new(u64(seed)), past = Ledger(model.stored())
+    try_dated(edit past, officer, :read_meter(1, 0), 0)
+    for step in 1..ledger.day_count {
+      lot: Lot = pick(edit rng, ["A", "A", "B"])
+      holder_id = ledger.holder_of(model.stored(), lot) else panic("it's current")
+      buyer_id = pick(edit rng, [holder_id, holder_id, 1, 2, 3])
+      try_dated(edit past, officer, :sell(lot, buyer_id), max(step - rng.below(7), 0) / 2 * 2)
+      if step % 10 == 0 {
+        try_dated(edit past, officer, :read_meter(1, past.dial(1, step)), step)
+        if rng.below(2) == 0 { withdraw_some_readings(edit rng, edit past, officer) }
+      }
+    }
+
     for reading in past.readings { expect past.lines(reading) == past.lines_billed(reading.id) }
     check_lists(past, officer)
   })
