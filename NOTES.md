@@ -91,6 +91,11 @@
 - A request only connects the lots that are new to the connection.
 - Adding a connection is a change of its shares, and so is a change to where it ends. Setting the
   shares that it already has is checked like one, but isn't one. A new address alone isn't a sale.
+- Sending a lot's present customer with `on` moves the sale that gave it to them, and changes no meter or
+  notice. Nothing moves without `on`, or with the date in `held_since`. Any other date is:
+  - `not_sold`, if no dated sale gave them the lot.
+  - `out_of_order`, if a sale on the earlier of the two dates would be, had this one not been recorded.
+- A seller who got the lot on the day that they sold it gains the days by which that sale moves on.
 
 ### Readings and charges
 - A meter is in service from its first reading, which charges nothing, until it's retired. Each later

@@ -15,8 +15,10 @@ names another.
     export ADMIN_TOKEN=$(openssl rand -hex 16)
     kit/bin/with-database tmp/main &
 
-**If your register is from before readings could be withdrawn,** stop the old build before you start
-this one. You can't go back to it. The readings that it saved can be withdrawn like any other.
+**If your register is from before sales could be moved,** stop the old build before you start this
+one. You can't go back to it. The sales and readings that it saved can be moved and withdrawn like any
+other, except that it forgot a holder who sold a lot on the day that they got it. Moving such a sale
+gives the days to the holder before them, or gets `not_sold` if a plan had made the lot that day.
 
 **If it's also from before dates were kept,** every holder and share in it counts as always having been
 so. So don't date a meter's first reading before a sale or a plan that the old build recorded, or the
@@ -103,7 +105,9 @@ reply has the litres that were `used`, those that are `charged` after the meters
 theirs, their price in `cents`, and a line of `charges` for each lot and holder. Bob's is for 30 days of
 a half share, which is 15,000 litres and 6,000 cents.
 
-A property shows `held_since`, the date of the sale or plan that gave it to its customer, or null.
+A property shows `held_since`, the date of the sale or plan that gave it to its customer, or null. If a
+sale's date is wrong, send the sale again with the true one. **Only a lot's latest sale can move,** so
+check `held_since` before you sell or replace the lot. A plan's date can't move.
 
 Record sales, plans and shares before the reading that covers them, and read meters from the bottom
 up. Nothing that affects a reading can be dated before it, unless it's withdrawn. NOTES.md has the rules.
@@ -234,7 +238,8 @@ and any change to a reading but its withdrawal.
   another's days. A third random history has backdated requests, readings and withdrawals, and compares
   each refusal, line and credit with a model that goes day by day (src/ledger.tests). After each day, the
   litres charged, less credits, have to equal the water that passed through the meters. At its end, no
-  reading's days may have changed unless it was withdrawn.
+  reading's days may have changed unless it was withdrawn. A fourth does little but sell lots and move
+  those sales.
 - Which withdrawals are refused, and that a withdrawn reading counts as never taken.
 - The pipe ends and dates that are given to a register from before they were kept.
 - Privacy (src/privacy.tests). Replies to a developer are the same, byte for byte, in two registers

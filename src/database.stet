@@ -348,5 +348,18 @@ pub Migrations is db.Schema {
         """,
     ),
     db_rules.drop("reading_is_final"),
+    // Someone who sold a lot on the day that they got it gains days if that sale moves. An older
+    // build would forget them.
+    db.step(
+      "keep_holdings_of_no_days",
+      """
+        alter table past_holding
+          drop constraint past_holding_pkey,
+          add id bigserial primary key,
+          drop constraint past_holding_check,
+          add constraint past_holding_check check (since <= until);
+        create index past_holding_by_lot on past_holding (lot, until)
+        """,
+    ).block_rollback(),
   ]
 }

@@ -1,7 +1,7 @@
 // What the register used to say, which charges are worked out from. Each row holds from `since`,
 // and one that has been replaced holds up to, but not including, `until`.
 import error
-import sql
+import sql { Row }
 import time { Date }
 import server/db { Tx }
 import ./access { Officer }
@@ -9,13 +9,34 @@ import ./values { Lot }
 
 // ## Keeping the past
 
-// Call this before a sale is saved.
+// Call this before a sale is saved. A holding of no days is kept too, since its sale may move.
 pub fn end_holding(officer: Officer, edit tx: Tx, lot: Lot, on: Date) {
   tx.execute("""
     insert into {access.past_holdings(officer)} (lot, customer_id, since, until)
     select lot, customer_id, held_since, {on}::date from {access.properties(officer)}
-    where lot = {lot} and held_since < {on}
+    where lot = {lot}
     """)
+}
+
+data PastHolding is Row { id: Int, is_after_new_date: Bool, until: Date }
+
+// Gives another date to the sale that gave a lot to its holder. It's checked as a sale on the
+// earlier of the two dates would be, while the seller still held the lot.
+pub fn move_sale(officer: Officer, edit tx: Tx, lot: Lot, on: Date) {
+  past = access.past_holdings(officer)
+  seller = tx.one<PastHolding>("""
+    select id, since > {on} as is_after_new_date, until from {past} where lot = {lot}
+    order by since desc, id desc limit 1
+    """)
+    else fail error.with_field(error.conflict("has no dated sale to move", "not_sold"), lot)
+  earlier = min(seller.until, on)
+  check_readings(officer, edit tx, pipes_affected(officer, edit tx, [lot], earlier), earlier)
+  if seller.is_after_new_date {
+    fail error.with_field(out_of_order("went to its seller after that date"), lot)
+  }
+
+  tx.must_change("update {past} set until = {on} where id = {seller.id}")
+  tx.must_change("update {access.properties(officer)} set held_since = {on} where lot = {lot}")
 }
 
 // Call this before the shares are changed or deleted.

@@ -18,8 +18,8 @@ test "a lot's sales go in order, whatever happens to its neighbours" {
     expect sell(officer, "2SP678", bob, "03-01").status() == 204
     expect refusal(sell(officer, "1SP678", 1, "03-05")) == "out_of_order"
 
-    // A new address isn't a sale, so it's neither refused nor remembered.
-    for day in ["03-05", "03-20"] { expect sell(officer, "1SP678", bob, day).status() == 204 }
+    // A new address isn't a sale, so it isn't remembered.
+    expect sell(officer, "1SP678", bob).status() == 204
     expect sell(officer, "1SP678", 1, "03-10").status() == 204
   })
 }

@@ -67,7 +67,9 @@ pub fn Ledger.move_sale(edit self, lot: Lot, day: Int) {
   buyer_id = holder_of(@now(), lot) else panic("it's current")
   for then in earlier..day_count {
     for edit row in @days[then].properties {
-      if row.lot == lot { row.customer_id = if then < day { seller_id } else { buyer_id } }
+      if row.lot == lot {
+        row.customer_id = if then < day { seller_id } else { buyer_id }
+      }
     }
   }
 }

@@ -108,6 +108,10 @@ fn update_property(officer: Officer, edit tx: Tx, lot: Lot, dated: Dated, detail
   customers.check_known(officer, edit tx, [details.customer_id])
   rows = access.properties(officer)
   if details.customer_id == property.customer_id {
+    if dated.on is not none and property.tenure.value.held_since != on {
+      history.move_sale(officer, edit tx, lot, on)
+    }
+
     return tx.must_change("update {rows} set address = {details.address} where lot = {lot}")
   }
 
