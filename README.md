@@ -92,7 +92,8 @@ An approval's body overrides the usual rules, which are in NOTES.md. Each list i
 ## Reading the meter
 
 A request that's marked *dated* below takes `?on=YYYY-MM-DD`, which is today in Brisbane by default.
-The register changes at once, but charges follow the date. Bob buys a townhouse during the quarter:
+Any other query key gets 400. The register changes at once, but charges follow the date. Bob buys a
+townhouse during the quarter:
 
     as $OFFICER /meters/1/readings --json '{"read_on": "2026-01-01", "litres": 0, "price": 4}'
     as $OFFICER /customers --json '{"name": "Bob Ng", "phone": "07 5550 9876"}'
