@@ -236,6 +236,35 @@ test "a sale that was saved before sales could move can be moved" {
   })
 }
 
+// In July the common meter charged 21,000 litres that its submeter had charged in April.
+const twice_charged: Sql = """
+  insert into customer (name, phone) values ('Ann', '1');
+  insert into property values ('A', 'Gum St', 1), ('B', 'Gum St', 1);
+  insert into connection (location, fed_by, upstream) values
+    ('Fence', null, array[]::bigint[]), ('Lane', 1, array[1]);
+  insert into supply values
+    (1, 'A', 50, true, '2026-01-01'), (1, 'B', 50, false, '2026-01-01'), (2, 'B', 100, true, '2026-01-01');
+  insert into meter (connection_id, serial, customer_id) values (1, 'M1', 1), (2, 'M2', 1);
+  with taken as (
+    insert into reading (meter_id, previous_on, read_on, litres, price, used, charged, cents) values
+      (2, null, '2026-01-01', 0, 0, 0, 0, 0),
+      (1, null, '2026-01-01', 0, 0, 0, 0, 0),
+      (2, '2026-01-01', '2026-04-01', 30000, 0, 30000, 30000, 0),
+      (1, '2026-01-01', '2026-04-01', 9000, 0, 9000, 0, 0),
+      (2, '2026-04-01', '2026-07-01', 60000, 0, 30000, 30000, 0),
+      (1, '2026-04-01', '2026-07-01', 180000, 0, 171000, 141000, 0))
+  insert into charge (reading_id, lot, customer_id, litres, cents) values
+    (3, 'B', 1, 30000, 0), (4, 'A', 1, 0, 0), (5, 'B', 1, 30000, 0), (6, 'A', 1, 141000, 0)
+  """
+
+test "water that an older build charged twice comes off the meter's next reading" {
+  test_db.run(main.main, Migrations.steps[..35], inserts: [twice_charged], () => {
+    officer = scenes.new_user("olive", "officer")
+    _ = added(scenes.read_meter(officer, 2, "10-01", 90_000))
+    expect scenes.read_meter(officer, 1, "10-01", 270_000).int_at("charged") == 39_000
+  })
+}
+
 const final_readings: Sql = """
   insert into customer (name, phone) values ('Ann', '1');
   insert into property values ('A', 'Gum St', 1);

@@ -180,6 +180,60 @@ test "meters are read from the bottom up, and each takes off what all those belo
   })
 }
 
+// ## Shortfalls
+
+// A and B have half of meter 1 each, and B's only pipe has meter 2. Both read 0 on 1 January.
+fn pair() -> TestClient {
+  officer = new_street(["A", "B"])
+  common = new_meter(officer, connect(officer, "A=50 B=50", on: "01-01"), 1)
+  start(officer, [new_meter(officer, connect(officer, "B=100", 1, "01-01"), 2), common])
+  officer
+}
+
+// Returns the reply to the common meter's reading.
+fn read_pair(officer: TestClient, day: Str, below: Int, common: Int) -> scenarios.Reply {
+  _ = added(read_meter(officer, 2, day, below))
+  read_meter(officer, 1, day, common)
+}
+
+test "water that a submeter charged isn't charged again when a low reading above catches up" {
+  with_server(() => {
+    officer = pair()
+    expect totals(read_pair(officer, "04-01", 30_000, 9000)) == [9000, 0, 0]
+    july = read_pair(officer, "07-01", 60_000, 180_000)
+    expect scenes.withdraw(officer, added(july)).status() == 204
+    for reply in [july, read_meter(officer, 1, "07-01", 180_000)] {
+      expect totals(reply) == [171_000, 120_000, 48_000] and lines(reply) == ["A 1 120000 48000"]
+    }
+
+    expect read_pair(officer, "10-01", 90_000, 270_000).int_at("charged") == 60_000
+  })
+}
+
+test "a shortfall is carried for as many readings as it takes" {
+  with_server(() => {
+    officer = pair()
+    charged = [("04-01", 30_000, 9000), ("07-01", 60_000, 50_000), ("10-01", 90_000, 150_000)].map(
+      ((day, below, common)) => read_pair(officer, day, below, common).int_at("charged")
+    )
+    expect charged == [0, 0, 60_000]
+  })
+}
+
+test "a shortfall outlasts the submeter, but ends when its own meter is retired" {
+  with_server(() => {
+    (officer, replaced) = (pair(), each(1, 2))
+    _ = added(read_pair(officer, "04-01", 30_000, 9000))
+    expect scenes.retire_meter(officer, replaced, "04-01").status() == 204
+    new = new_meter(officer, replaced, 1)
+    (common, below) = if replaced == 1 { (new, 2) } else { (1, new) }
+    _ = added(read_meter(officer, new, "04-01", if replaced == 1 { 9000 } else { 30_000 }))
+    _ = added(read_meter(officer, below, "07-01", 60_000))
+    expect read_meter(officer, common, "07-01", 180_000).int_at("charged")
+      == if replaced == 1 { 141_000 } else { 120_000 }
+  })
+}
+
 // ## Races and failures
 
 test "two readings of a meter that are taken at once charge its water once" {
