@@ -221,12 +221,13 @@ pub fn Ledger.add_reading(edit self, id: Int, meter_id: Int, dial: Int, day: Int
     charged: 0,
   }
 
-  if @latest(meter_id) is some(last) {
+  own = @readings.filter(other => other.meter_id == meter_id)
+  if own.first() is some(first) {
     below = @readings.filter(
-      other => @is_below(other.pipe, reading.pipe) and other.from < day and other.to > last.to
+      other => @is_below(other.pipe, reading.pipe) and other.from < day and other.to > first.to
     )
-    reading.from = last.to
-    reading.charged = max(dial - last.dial - below.sum(other => other.charged), 0)
+    reading.from = own[own.size - 1].to
+    reading.charged = max(dial - first.dial - (own + below).sum(other => other.charged), 0)
   }
 
   @readings.push(reading)

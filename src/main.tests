@@ -348,6 +348,24 @@ test "the rules hold as land changes hands, with a disconnection on every pipe" 
 
 fn january(day: Int) -> Text { "01-{(day + 1).zero_pad(2)}" }
 
+// Finds each reading that leaves water uncharged, or that charges any while more has been charged
+// at and below its meter than the dial has counted. It goes by the stored lines, and not by the
+// model.
+const unbalanced_readings: Sql = """
+  with standing as (
+    select reading.*, connection_id, upstream from reading
+    join meter on meter.id = meter_id join connection on connection.id = connection_id
+    where not is_withdrawn)
+  select later.id from standing later
+  join standing first on first.meter_id = later.meter_id and first.previous_on is null,
+  lateral (
+    select coalesce(sum(charge.litres), 0) - (later.litres - first.litres) as excess
+    from standing other join charge on reading_id = other.id
+    where (other.meter_id = later.meter_id or later.connection_id = any(other.upstream))
+      and other.read_on > first.read_on and other.previous_on < later.read_on) balance
+  where (excess < 0 or (excess > 0 and later.charged > 0))
+  """
+
 fn try_dated(edit past: Ledger, officer: TestClient, request: everyday.Request, day: Int) {
   before = model.stored()
   reply = everyday.send(request, officer, january(day))
@@ -363,6 +381,7 @@ fn try_dated(edit past: Ledger, officer: TestClient, request: everyday.Request, 
   }
 
   expect reply.status() is 201 | 204
+  expect texts(unbalanced_readings) == []
   model.expect_stored(after)
   past.record(model.stored(), day)
   if request is :sell(lot, buyer_id) {
@@ -522,5 +541,41 @@ test "each holder pays for their own days, however often sales are sent again" (
 
     for reading in past.readings { expect past.lines(reading) == past.lines_billed(reading.id) }
     check_lists(past, officer)
+  })
+}
+
+// In the histories above, every reading that stands is true.
+test "no water is charged twice, however far the dials disagree" (seed: sim.Seed) {
+  set_time_limit(5m)
+  with_server(() => {
+    officer = new_street(["A", "B", "C"])
+    for (split, fed_by) in [
+      ("A=50 B=30 C=20", none),
+      ("A=60 B=40", 1),
+      ("A=100", 2),
+      ("C=100", 1),
+    ] {
+      _ = new_meter(officer, connect(officer, split, fed_by, on: january(0)), 3)
+    }
+
+    var rng = random.new(u64(seed)), past = Ledger(model.stored())
+    for day in 0..12 {
+      active = model.stored().meters.filter(meter => meter.is_active)
+      for meter in active.sorted_by(meter => -meter.connection_id) {
+        if rng.below(6) == 0 { continue }
+
+        // A common meter is about as likely to count less than those below it as more.
+        last = past.readings.last_where(reading => reading.meter_id == meter.id)?.dial else 500
+        dial = last + rng.below([4000, 1500, 1000, 1000][meter.connection_id - 1])
+        try_dated(edit past, officer, :read_meter(meter.id, dial), day)
+      }
+
+      if day % 4 == 1 { withdraw_some_readings(edit rng, edit past, officer) }
+      if day % 4 == 3 {
+        replaced = pick(edit rng, active)
+        try_dated(edit past, officer, :retire_meter(replaced.id), day)
+        try_dated(edit past, officer, :fit_meter(replaced.connection_id, 3), day)
+      }
+    }
   })
 }
