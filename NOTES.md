@@ -31,6 +31,8 @@
     line has any.
 13. No line is ever edited or removed.
 14. No supply that's under a standing notice counts as another supply.
+15. Whenever a reading charges anything, the litres charged at and below its meter, since its first
+    reading, equal the dial's advance since then.
 
 ## Other rules
 
@@ -110,8 +112,10 @@
      with the lowest id is named.
 - A meter that has been read can only be retired, by an officer or a plan, on the day of its latest
   reading (`meter_needs_reading`). A plan's other refusals come first. Retiring it again does nothing.
-- A reading charges the dial's advance, less what all the meters below charged for those days, and
-  never less than nothing. Its price is rounded to the nearest cent, and halves go up.
+- A reading charges the dial's advance since the meter's first reading, less all that it and the meters
+  below have charged for the days since then, and never less than nothing. So a reading that's below its
+  submeters' total is accepted, and the shortfall comes off the next ones, until the meter is retired.
+- A reading's price is rounded to the nearest cent, and halves go up.
 - On each day, a meter's water is borne by the lots where its pipe, or one below, ends with no other
   meter in service on the way. If there are none, or their shares total zero, all of its lots bear it.
 - A lot's holder is charged, whoever answers for the meter. Each pair of lot and holder weighs its

@@ -106,6 +106,9 @@ reply has the litres that were `used`, those that are `charged` after the meters
 theirs, their price in `cents`, and a line of `charges` for each lot and holder. Bob's is for 30 days of
 a half share, which is 15,000 litres and 6,000 cents.
 
+If a meter counts less than those below it, it charges nothing, and the shortfall comes off its next
+readings. **A meter's shortfall ends when it's retired,** and doesn't pass to the one that replaces it.
+
 A property shows `held_since`, the date of the sale or plan that gave it to its customer, or null. If a
 sale's date is wrong, send the sale again with the true one. **Only a lot's latest sale can move,** so
 check `held_since` before you sell or replace the lot. A plan's date can't move.
@@ -196,13 +199,14 @@ connection's lots before and after:
 - A meter stays with its customer unless their last lot on it has gone. Then it goes to the customer
   who holds every lot on it, and the officer is only asked if there's none.
 
-**Proved** of a reading's charges (src/bearers.stet and src/charges.stet), given the dial's advance,
-what the meters below charged, and the shares, ends, submeters and holders on each day:
+**Proved** of a reading's charges (src/bearers.stet and src/charges.stet), given the dial's advance
+since its first reading, what has been charged at and below it since then, and the shares, ends,
+submeters and holders on each day:
 
 - A holder's weight for a lot is its share, summed over the days on which they held it and it bore the
   water, by the rule in NOTES.md.
-- `charged` is the advance less what was charged below, or zero if that's more. `cents` is its price to
-  the nearest cent, with halves going up.
+- `charged` brings what has been charged up to that advance, or is zero if it's there already. `cents` is
+  its price to the nearest cent, with halves going up.
 - Each weight above zero gets one line, and there are no other lines. The lines divide `charged` and
   `cents` by weight, each to within a litre and a cent, and total them exactly.
 
@@ -240,7 +244,8 @@ and any change to a reading but its withdrawal.
   each refusal, line and credit with a model that goes day by day (src/ledger.tests). After each day, the
   litres charged, less credits, have to equal the water that passed through the meters. At its end, no
   reading's days may have changed unless it was withdrawn. A fourth does little but sell lots and move
-  those sales.
+  those sales, and a fifth has dials that disagree. After each request of those three, the lines at and
+  below a meter have to equal its dial's advance wherever it charged anything.
 - Which withdrawals are refused, and that a withdrawn reading counts as never taken.
 - The pipe ends and dates that are given to a register from before they were kept.
 - Privacy (src/privacy.tests). Replies to a developer are the same, byte for byte, in two registers

@@ -18,14 +18,18 @@ pub data Charge is Json, Row { lot: Lot, customer_id: Int, litres: Int, cents: I
 
 pub data Bill { used: Int = 0, charged: Int = 0, cents: Int = 0, charges: List<Charge> = [] }
 
-// `below` is the litres that the meters below have charged for the same days. There has to be a
-// weight.
-pub fn bill(used: Litres, below: Size, price: Price, weights: Map<Payer, Int>) -> Bill {
+// Since a meter's first reading: how far its dial has advanced, and the litres that it and the
+// meters below have charged so far.
+pub data Balance { advance: Litres, charged: Size }
+
+// `used` is the dial's advance since the previous reading. There has to be a weight.
+pub fn bill(used: Litres, balance: Balance, price: Price, weights: Map<Payer, Int>) -> Bill {
   claim result.charges.sum(line => line.litres) == result.charged
   claim result.charges.sum(line => line.cents) == result.cents
 
-  // No litre that a meter below has charged is charged again, and every other is.
-  claim result.used == used and result.charged + below == max(used, below)
+  // No litre that has been charged is charged again, and every other is.
+  claim result.used == used
+  claim balance.charged + result.charged == max(balance.advance, balance.charged)
 
   // The price is to the nearest cent, and a half goes up.
   claim -50_000 < result.cents * 100_000 - result.charged * price.units <= 50_000
@@ -42,7 +46,7 @@ pub fn bill(used: Litres, below: Size, price: Price, weights: Map<Payer, Int>) -
       and is_in_proportion(line.cents, result.cents, weight, weights.values().sum())
   }
 
-  charged = max(used - below, 0)
+  charged = max(balance.advance - balance.charged, 0)
   cents = (charged * price.units + parts_of_a_cent / 2) / parts_of_a_cent
   payers = weights.keys().sorted_by(payer => (payer.lot[..], payer.customer_id))
   in_order = payers.map(payer => weights[payer])

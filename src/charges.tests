@@ -1,7 +1,8 @@
+// Bills a meter's second reading.
 fn bill_among(used: Litres, price: Price, weights: [(Lot, Int, Int)], below: Size = 0) -> Bill {
   bill(
     used,
-    below,
+    Balance { advance: used, charged: below },
     price,
     Map.of(weights, ((lot, customer_id, weight)) => (Payer { lot, customer_id }, weight)),
   )

@@ -22,7 +22,7 @@ pub fn scope(edit tx: Tx, id: Int, from: Date, to: Date) -> Scope {
   Scope { id, below, from, to }
 }
 
-// A meter below that has been read. `charged` is its litres for the scope's days.
+// A meter below that has been read. `charged` is its litres from `since` to the scope's end.
 pub data Submeter is Row {
   id: Int,
   connection_id: Int,
@@ -37,15 +37,15 @@ pub fn Submeter.is_in_service(self, day: Date) -> Bool {
 }
 
 // A meter is retired on the day of its latest reading. It's read whenever one above it is, so each
-// of its readings is wholly inside the scope's days or wholly outside them.
-pub fn submeters(officer: Officer, edit tx: Tx, scope: Scope) -> List<Submeter> {
+// of its readings is wholly inside the days between two of that one's, or wholly outside them.
+pub fn submeters(officer: Officer, edit tx: Tx, scope: Scope, since: Date) -> List<Submeter> {
   readings = access.readings(officer)
   tx.all<Submeter>("""
     select id, connection_id, first_read, case when not is_active then last_read end as retired_on,
       exists (select 1 from {readings} where meter_id = below.id and read_on = {scope.to})
         as is_read_on_last_day,
       (select coalesce(sum(charged), 0)::bigint from {readings}
-        where meter_id = below.id and read_on > {scope.from} and read_on <= {scope.to}) as charged
+        where meter_id = below.id and read_on > {since} and read_on <= {scope.to}) as charged
     from (
       select id, connection_id, is_active,
         (select min(read_on) from {readings} where meter_id = meter.id) as first_read,

@@ -77,7 +77,7 @@ fn add_reading(officer: Officer, edit tx: Tx, id: Int, dial: Dial) -> Created<Re
     check_none_skipped(officer, edit tx, pipe.upstream, last.read_on, dial.read_on)
   }
 
-  bill = assess(officer, edit tx, pipe.id, previous, dial)
+  bill = assess(officer, edit tx, meter, previous, dial)
   Created(save(officer, edit tx, id, previous?.read_on, dial, bill))
 }
 
@@ -93,14 +93,27 @@ fn check_none_skipped(officer: Officer, edit tx: Tx, above: [Int], from: Date, t
   fail history.out_of_order("this meter first needs a reading for the day that meter {id} was read")
 }
 
-fn assess(officer: Officer, edit tx: Tx, connection_id: Int, previous: Dial?, dial: Dial) -> Bill {
-  scope = period.scope(edit tx, connection_id, previous?.read_on else dial.read_on, dial.read_on)
-  submeters = period.submeters(officer, edit tx, scope)
+// A meter's first reading, and the litres that it has charged since.
+data Service is Row { first: Dial, charged: Size }
+
+fn service_of(officer: Officer, edit tx: Tx, meter_id: Int) -> Service {
+  own = access.readings(officer).where("meter_id = {meter_id}")
+  row.required(tx.one<Service>("""
+    select read_on, litres, price, (select coalesce(sum(charged), 0)::bigint from {own}) as charged
+    from {own} order by read_on limit 1
+    """))
+}
+
+fn assess(officer: Officer, edit tx: Tx, meter: Meter, previous: Dial?, dial: Dial) -> Bill {
+  from = previous?.read_on else dial.read_on
+  scope = period.scope(edit tx, meter.connection_id, from, dial.read_on)
   last = previous else {
-    check_all_read(submeters, dial.read_on)
+    check_all_read(period.submeters(officer, edit tx, scope, dial.read_on), dial.read_on)
     return Bill {}
   }
 
+  service = service_of(officer, edit tx, meter.id)
+  submeters = period.submeters(officer, edit tx, scope, service.first.read_on)
   weights = bearers.weigh(period.load(officer, edit tx, scope, submeters))
   if weights.is_empty() {
     fail history.out_of_order("the connection supplied no lot on those days")
@@ -109,7 +122,12 @@ fn assess(officer: Officer, edit tx: Tx, connection_id: Int, previous: Dial?, di
   used = Litres.of(dial.litres - last.litres)
     else fail error.conflict("the dial was already at {last.litres}", "reading_too_low")
   check_all_read(submeters, dial.read_on)
-  charges.bill(used, submeters.sum(meter => Int(meter.charged)), dial.price, weights)
+  balance = charges.Balance {
+    advance: dial.litres - service.first.litres,
+    charged: service.charged + submeters.sum(below => Int(below.charged)),
+  }
+
+  charges.bill(used, balance, dial.price, weights)
 }
 
 fn check_all_read(submeters: [period.Submeter], day: Date) {
