@@ -265,6 +265,27 @@ test "water that an older build charged twice comes off the meter's next reading
   })
 }
 
+const early_reading: Sql = """
+  insert into customer (name, phone) values ('Ann', '1'), ('Bob', '2');
+  insert into property values ('A', 'Gum St', 1);
+  insert into connection (location, upstream) values ('Fence', array[]::bigint[]);
+  insert into supply values (1, 'A', 100, true, '2026-03-31');
+  insert into meter (connection_id, serial, customer_id) values (1, 'M1', 1);
+  insert into reading (meter_id, read_on, litres, price, used, charged, cents)
+    values (1, '2026-01-01', 0, 4, 0, 0, 0)
+  """
+
+test "a first reading that was saved from before its connection has to be withdrawn" {
+  test_db.run(main.main, Migrations.steps[..35], inserts: [early_reading], () => {
+    officer = scenes.new_user("olive", "officer")
+    expect scenes.sell(officer, "A", 2, "03-02").status() == 204
+    expect scenes.refusal(scenes.read_meter(officer, 1, "04-01", 90_000)) == "out_of_order"
+    expect scenes.withdraw(officer, 1).status() == 204
+    _ = added(scenes.read_meter(officer, 1, "03-31", 89_000))
+    expect scenes.lines(scenes.read_meter(officer, 1, "04-01", 90_000)) == ["A 2 1000 400"]
+  })
+}
+
 const final_readings: Sql = """
   insert into customer (name, phone) values ('Ann', '1');
   insert into property values ('A', 'Gum St', 1);

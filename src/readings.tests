@@ -73,6 +73,18 @@ test "a reading is refused if its connection supplied no lot on any of its days"
   })
 }
 
+test "a meter can't be first read before its connection supplied a lot" {
+  with_server(() => {
+    officer = new_street(["A"])
+    _ = new_meter(officer, connect(officer, "A=100", on: "03-31"), 1)
+    for day in ["01-01", "03-30"] {
+      expect refusal(read_meter(officer, 1, day, 0)) == "out_of_order"
+    }
+
+    _ = added(read_meter(officer, 1, "03-31", 0))
+  })
+}
+
 test "shares count for the days on which they stood" {
   with_server(() => {
     officer = new_street(["A", "B", "C"])
