@@ -20,6 +20,10 @@ spec fn bears(day: Int, share: Share, period: Period) -> Bool {
     })
 }
 
+spec fn is_borne(day: Int, period: Period) -> Bool {
+  any share in period.shares { bears(day, share, period) }
+}
+
 // Returns the hundredths that the lot bears on that day.
 spec fn borne(day: Int, lot: Lot, period: Period) -> Int {
   share_of(lot, period.shares.filter(share => bears(day, share, period)))

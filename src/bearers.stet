@@ -50,6 +50,9 @@ pub fn weigh(period: Period) -> Map<Payer, Int> {
     }
   }
 
+  // Some lot bears each day, so no day's water falls to those who only bore the others.
+  claim if succeeds { every day in 0..period.days { is_borne(day, period) } }
+
   holdings = period.holdings.group_by(holding => holding.lot)
   var weights = Map<Payer, Int>()
   all = stretches(period)

@@ -151,8 +151,9 @@ fn Ledger.refusal_of_reading(self, id: Int, dial: Int, day: Int) -> Text? {
   pipe = @pipe_of(id)
   if @retired_on.has(id) { return "meter_retired" }
   if @is_read_after(@now().path_to(pipe), day) { return "out_of_order" }
+  if @latest(id) is none and @days[day].lots_on(pipe).is_empty() { return "out_of_order" }
   if @latest(id) is some(last) {
-    if last.to == day or @days[last.to..day].all(then => then.lots_on(pipe).is_empty()) {
+    if last.to == day or @days[last.to..day].any(then => then.lots_on(pipe).is_empty()) {
       return "out_of_order"
     }
 

@@ -579,3 +579,46 @@ test "no water is charged twice, however far the dials disagree" (seed: sim.Seed
     }
   })
 }
+
+// A pipe can't be capped while it has a meter, so this fits one afterwards, and reads it for the
+// past.
+test "nobody pays for another's days, though the pipe was capped on some" (seed: sim.Seed) {
+  set_time_limit(5m)
+  with_server(() => {
+    officer = new_street(["A", "B", "C"])
+    _ = connect(officer, "", on: january(0))
+    var rng = random.new(u64(seed)), past = Ledger(model.stored())
+    for day in 0..=20 {
+      is_capped = day < 20 and rng.below(5) == 0
+      whole = everyday.GivenShare { lot: "A", percent: 100, ends_here: true }
+      try_dated(edit past, officer, :share_out(1, if is_capped { [] } else { [whole] }), day)
+      if day % 3 == 2 {
+        try_dated(edit past, officer, :sell("A", 1 + day / 3 % 3), day)
+      }
+    }
+
+    // The house uses 1,000 litres a day. A reading that's refused is followed by a fresh start.
+    try_dated(edit past, officer, :fit_meter(1, 3), 20)
+    for day in 0..=20 {
+      if rng.below(2) == 0 { continue }
+      reply = scenes.read_meter(officer, 1, january(day), day * 1000)
+      if past.refusal(:read_meter(1, day * 1000), model.stored(), day) is some(code) {
+        expect scenes.refusal(reply) == code
+        for reading in past.readings.reversed() {
+          try_dated(edit past, officer, :withdraw(reading.id), day)
+        }
+
+        continue
+      }
+
+      reading = past.add_reading(scenes.added(reply), 1, day * 1000, day)
+      var owed = Map<Int, Int>()
+      for then in past.days[reading.from..day] {
+        owed.get_or_insert(ledger.holder_of(then, "A") else panic("it's current"), 0) += 1000
+      }
+
+      expect scenes.lines(reply)
+        == owed.keys().sorted().map(id => "A {id} {owed[id]} {owed[id] * 4 / 10}")
+    }
+  })
+}
