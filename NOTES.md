@@ -105,8 +105,9 @@
 - A reading is refused for the first of these that applies:
   1. `meter_retired`.
   2. `out_of_order`, if it isn't later than the meter's previous reading, or is before any reading on
-     or above its connection, or the connection supplied no lot on any day that it covers. Also if
-     it would skip a day on which an active meter above was read, which only a withdrawal makes possible.
+     or above its connection, or the connection supplied no lot on any one of the days that it covers,
+     or on the day of a first reading. Also if it would skip a day on which an active meter above was
+     read, which only a withdrawal makes possible.
   3. `reading_too_low`, if the dial has gone back.
   4. `submeter_unread`, if a meter below is in service that day and has no reading for it. The one
      with the lowest id is named.

@@ -19,6 +19,8 @@ names another.
 one. You can't go back to it. The sales and readings that it saved can be moved and withdrawn like any
 other, except that it forgot a holder who sold a lot on the day that they got it. Moving such a sale
 gives the days to the holder before them, or gets `not_sold` if a plan had made the lot that day.
+Water that it charged twice comes off the meter's next reading. If it took a first reading from before
+the connection had a lot, withdraw that and enter a later one.
 
 **If it's also from before dates were kept,** every holder and share in it counts as always having been
 so. So don't date a meter's first reading before a sale or a plan that the old build recorded, or the
@@ -114,7 +116,9 @@ sale's date is wrong, send the sale again with the true one. **Only a lot's late
 check `held_since` before you sell or replace the lot. A plan's date can't move.
 
 Record sales, plans and shares before the reading that covers them, and read meters from the bottom
-up. Nothing that affects a reading can be dated before it, unless it's withdrawn. NOTES.md has the rules.
+up. Nothing that affects a reading can be dated before it, unless it's withdrawn. A reading can't cover
+a day on which its connection supplied no lot, so give a connection its true date when you add it.
+NOTES.md has the rules.
 
 If the dial was mistyped, withdraw that reading and enter the true one:
 
@@ -209,14 +213,13 @@ submeters and holders on each day:
   its price to the nearest cent, with halves going up.
 - Each weight above zero gets one line, and there are no other lines. The lines divide `charged` and
   `cents` by weight, each to within a litre and a cent, and total them exactly.
-
-That divides the whole reading, even if the connection had no lots on some of its days. Those days'
-water is then paid for by whoever held the lots on the other days.
+- Some lot bears each of the days. This step only refuses a reading if, on one of them, no lot had a share
+  above zero.
 
 **Not proved.** The proofs take the rows that were read from the database as given. They don't cover:
 
 - What's saved, or anything about withdrawals.
-- Whether a plan fits the register, or which dates and readings are refused.
+- Whether a plan fits the register, or which dates are refused, or any other refusal of a reading.
 - Which connections a sale or a change of shares affects, or the shares that an officer's change leaves.
 - That a request finishes. A panic or a time limit can still stop one that breaks no rule.
 
@@ -243,9 +246,9 @@ and any change to a reading but its withdrawal.
   another's days. A third random history has backdated requests, readings and withdrawals, and compares
   each refusal, line and credit with a model that goes day by day (src/ledger.tests). After each day, the
   litres charged, less credits, have to equal the water that passed through the meters. At its end, no
-  reading's days may have changed unless it was withdrawn. A fourth does little but sell lots and move
-  those sales, and a fifth has dials that disagree. After each request of those three, the lines at and
-  below a meter have to equal its dial's advance wherever it charged anything.
+  reading's days may have changed unless it was withdrawn. Others like it move sales, have dials that
+  disagree, or read a pipe that was capped on some days. The lines at and below a meter have to equal its
+  dial's advance wherever it charged anything.
 - Which withdrawals are refused, and that a withdrawn reading counts as never taken.
 - The pipe ends and dates that are given to a register from before they were kept.
 - Privacy (src/privacy.tests). Replies to a developer are the same, byte for byte, in two registers

@@ -20,6 +20,10 @@ spec fn bears(day: Int, share: Share, period: Period) -> Bool {
     })
 }
 
+spec fn is_shared_out(day: Int, period: Period) -> Bool {
+  any share in period.shares { covers(share.span, day) and share.percent > 0 }
+}
+
 spec fn is_borne(day: Int, period: Period) -> Bool {
   any share in period.shares { bears(day, share, period) }
 }

@@ -35,23 +35,38 @@ pub data Submeter is Row { connection_id: Int, span: Span }
 pub data Holding is Row { lot: Lot, customer_id: Int, span: Span }
 pub data Payer { lot: Lot, customer_id: Int }
 
+// On one of a period's days, no lot had a share.
+pub data DayWithoutLots {}
+
 // Returns each payer's share, in hundredths, summed over the days that it bore. None is zero.
 pub fn weigh(period: Period) -> Map<Payer, Int> {
-  claim every payer: Payer {
-    (result.get(payer) else 0) == weight_before(period.days, payer, period)
+  claim if succeeds {
+    every payer: Payer {
+      (result.get(payer) else 0) == weight_before(period.days, payer, period)
+    }
   }
 
-  claim every _, weight in result { weight > 0 }
+  claim if succeeds {
+    every _, weight in result { weight > 0 }
+  }
 
   // Nobody has a weight unless they held the lot on one of the days, and it had a share that day.
-  claim every payer, _ in result {
-    any day in 0..period.days {
-      times_held(day, payer, period.holdings) > 0 and borne(day, payer.lot, period) > 0
+  claim if succeeds {
+    every payer, _ in result {
+      any day in 0..period.days {
+        times_held(day, payer, period.holdings) > 0 and borne(day, payer.lot, period) > 0
+      }
     }
   }
 
   // Some lot bears each day, so no day's water falls to those who only bore the others.
-  claim if succeeds { every day in 0..period.days { is_borne(day, period) } }
+  claim if succeeds {
+    every day in 0..period.days { is_borne(day, period) }
+  }
+
+  claim if fails {
+    any day in 0..period.days { not is_shared_out(day, period) }
+  }
 
   holdings = period.holdings.group_by(holding => holding.lot)
   var weights = Map<Payer, Int>()
@@ -63,8 +78,10 @@ pub fn weigh(period: Period) -> Map<Payer, Int> {
     }
 
     invariant every _, weight in weights { weight > 0 }
+    invariant every day in 0..(if at == 0 { 0 } else { all[at - 1].stop }) { is_borne(day, period) }
 
     bearing = bearing_on(period, stretch.start)
+    if bearing.is_empty() { fail DayWithoutLots {} }
     for done, share in bearing {
       invariant every payer: Payer {
         (weights.get(payer) else 0)

@@ -33,7 +33,8 @@ fn weights_of(period: Period) -> Text {
 }
 
 expect weights_of(pair()) == "A1=600 B2=400"
-expect weights_of(Period { ..pair(), shares: [] }) == ""
+expect weights_of(Period { ..pair(), shares: [] }) fails DayWithoutLots {}
+expect weights_of(Period { ..pair(), days: 11 }) fails DayWithoutLots {}
 expect weights_of(Period { ..pair(), submeters: [meter_on(2, 0)] }) == "B2=400"
 expect weights_of(Period { ..pair(), submeters: [meter_on(2, 3)] }) == "A1=180 B2=400"
 

@@ -108,15 +108,16 @@ fn assess(officer: Officer, edit tx: Tx, meter: Meter, previous: Dial?, dial: Di
   from = previous?.read_on else dial.read_on
   scope = period.scope(edit tx, meter.connection_id, from, dial.read_on)
   last = previous else {
+    history.check_supplied(officer, edit tx, meter.connection_id, dial.read_on)
     check_all_read(period.submeters(officer, edit tx, scope, dial.read_on), dial.read_on)
     return Bill {}
   }
 
   service = service_of(officer, edit tx, meter.id)
   submeters = period.submeters(officer, edit tx, scope, service.first.read_on)
-  weights = bearers.weigh(period.load(officer, edit tx, scope, submeters))
-  if weights.is_empty() {
-    fail history.out_of_order("the connection supplied no lot on those days")
+  covered = period.load(officer, edit tx, scope, submeters)
+  weights = bearers.weigh(covered) catch bearers.DayWithoutLots(_) {
+    fail history.out_of_order("the connection supplied no lot on some of those days")
   }
 
   used = Litres.of(dial.litres - last.litres)

@@ -60,16 +60,22 @@ test "a reading has to be well formed, later than the last and no lower" {
   })
 }
 
-test "a reading is refused if its connection supplied no lot on any of its days" {
+test "a reading is refused if its connection supplied no lot on any one of its days" {
   with_server(() => {
     officer = new_street(["A"])
-    _ = new_meter(officer, connect(officer, "A=100", on: "02-01"), 1)
-    _ = added(read_meter(officer, 1, "01-01", 500))
-    for litres in [1500, 0] {
-      expect refusal(read_meter(officer, 1, "02-01", litres)) == "out_of_order"
+    pipe = connect(officer, "A=100", on: "01-01")
+    for (day, shares) in [("02-01", ""), ("02-02", "A=100")] {
+      expect share_out(officer, pipe, shares, day).status() == 204
     }
 
-    expect lines(read_meter(officer, 1, "02-02", 1500)) == ["A 1 1000 400"]
+    _ = new_meter(officer, pipe, 1)
+    expect refusal(read_meter(officer, 1, "02-01", 500)) == "out_of_order"
+    _ = added(read_meter(officer, 1, "01-01", 500))
+    for (day, litres) in [("02-02", 1500), ("03-01", 1500), ("03-01", 0)] {
+      expect refusal(read_meter(officer, 1, day, litres)) == "out_of_order"
+    }
+
+    expect lines(read_meter(officer, 1, "02-01", 1500)) == ["A 1 1000 400"]
   })
 }
 
