@@ -263,3 +263,4 @@ and any change to a reading but its withdrawal.
   approved while other people are at work (test/).
 - That officers and crews can manage an estate of 5,000 lots on one connection, and that it can be
   read after 1,000 sales, and those readings withdrawn (test/).
+- That plans of any size go through on an estate of 15,000 lots with four occupants each (test/).

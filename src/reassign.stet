@@ -7,7 +7,7 @@ import ./meter_rules
 import ./notice_rules { Reach }
 import ./notices { Cancellation, Kind }
 import ./plan { NewLot, NewPipe, Plan }
-import ./shares { Share, includes }
+import ./shares { Share }
 import ./site {
   Connection, Holding, Meter, Occupant, Site, has_stranger, holds_all, holds_some, sole_customer,
 }
@@ -265,10 +265,9 @@ pub fn work_out(before: Site, proposed: Plan, choices: Choices) -> Outcome {
   new_connections = proposed.new_pipes.map(pipe => lay(pipe, before, proposed.lots))
   proof feeders_supply_new_pipes(connections, new_connections, before, proposed)
 
+  watered = lots_with_water(connections, new_connections)
   for person in occupants {
-    if not has_water(person.to, connections, new_connections) {
-      fail Refusal.left_without_water(person.to)
-    }
+    if not watered.has(person.to) { fail Refusal.left_without_water(person.to) }
   }
 
   Outcome { lots, occupants, connections, new_connections }
@@ -473,19 +472,95 @@ fn reroute_all(before: Site, proposed: Plan, after: Resettled, choices: Choices)
   }
 
   splits = reshare_all(before, proposed)
+  old_splits = before.connections.map(pipe => pipe.shares)
+  old_holders = on_each(old_splits, before.holdings, holding => holding.lot)
+  holders = on_each(splits, after.holdings, holding => holding.lot)
+  people = on_each(splits, after.occupants, person => person.to)
+  whole_before: ProofOnly<Site> = proof_only(before)
+  whole_after: ProofOnly<Resettled> = proof_only(after)
   List.filled_by(splits.size, i => {
     proof same_holders(splits[i], before.connections[i], before, proposed, after.holdings)
-    reroute(before.connections[i], splits[i], before, after, choices)
+    served = Served { old_holders: old_holders[i], holders: holders[i], people: people[i] }
+    reroute(before.connections[i], splits[i], served, choices, whole_before, whole_after)
   })
 }
+
+// Returns the items at the lots of each connection. It goes through them once, since an estate has
+// tens of thousands of occupants, and a plan may have thousands of pipes.
+fn on_each<T: Copy + Equal>(
+  splits: [List<Share>],
+  items: [T],
+  lot_of: pure fn(T) -> Lot,
+) -> List<List<T>> {
+  claim result.size == splits.size
+  claim every i, split in splits {
+    result[i] == items.filter(item => reaches(split, lot_of(item)))
+  }
+
+  pipes_to = positions_by_lot(splits)
+  var found = List.filled(splits.size, List<T>())
+  for at, item in items {
+    invariant found.size == splits.size
+    invariant every i, split in splits {
+      found[i] == items[..at].filter(each => reaches(split, lot_of(each)))
+    }
+
+    pipes = pipes_to.get(lot_of(item)) else continue
+    for i in pipes {
+      invariant found.size == splits.size
+      invariant every other, split in splits {
+        found[other] == items[..if _rest.has(other) { at } else { at + 1 }].filter(
+          each => reaches(split, lot_of(each))
+        )
+      }
+
+      found[i].push(item)
+    }
+  }
+
+  found
+}
+
+fn positions_by_lot(splits: [List<Share>]) -> Map<Lot, Set<Int>> {
+  claim every lot: Lot, i: Int {
+    is_listed(result, lot, i) == (0 <= i < splits.size and reaches(splits[i], lot))
+  }
+
+  var found = Map<Lot, Set<Int>>()
+  for at, split in splits {
+    invariant every lot: Lot, i: Int {
+      is_listed(found, lot, i) == (0 <= i < at and reaches(splits[i], lot))
+    }
+
+    for done, share in split {
+      invariant every lot: Lot, i: Int {
+        is_listed(found, lot, i)
+          == ((0 <= i < at and reaches(splits[i], lot))
+            or (i == at and reaches(split[..done], lot)))
+      }
+
+      found.get_or_insert(share.lot, Set()).add(at)
+    }
+  }
+
+  found
+}
+
+// Who held a connection's lots before the plan, who holds them after, and who lives in them then.
+data Served { old_holders: [Holding], holders: [Holding], people: [Relocation] }
 
 fn reroute(
   pipe: Connection,
   split: [Share],
-  before: Site,
-  after: Resettled,
+  served: Served,
   choices: Choices,
+  before: ProofOnly<Site>,
+  after: ProofOnly<Resettled>,
 ) -> Rerouted {
+  proved require served.old_holders == holdings_on(pipe.shares, before.holdings)
+  proved require served.holders == holdings_on(split, after.holdings)
+  proved require served.people == after.occupants.filter(person => reaches(split, person.to))
+
   claim if succeeds { result.id == pipe.id and result.shares == split }
   claim if succeeds { keeps_meter(pipe, result) and keeps_notices(pipe, result) }
   claim if succeeds {
@@ -509,9 +584,8 @@ fn reroute(
       and lacks_customer(id, pipe, before.holdings, holdings_on(split, after.holdings), choices)
   }
 
-  old_holders = before.holdings.filter(holding => includes(pipe.shares, holding.lot))
-  holders = after.holdings.filter(holding => includes(split, holding.lot))
-  people = after.occupants.filter(person => includes(split, person.to))
+  old_lots = Set.of(pipe.shares.map(share => share.lot))
+  Served { old_holders, holders, people } = served
   var meter: MeterFate? = none
   if pipe.meter is some(current) {
     meter = if split.is_empty() {
@@ -524,7 +598,7 @@ fn reroute(
   reach = Reach {
     is_capped: split.is_empty(),
     has_protected: people.any(person => person.is_protected),
-    has_newcomer: people.any(person => not includes(pipe.shares, person.from))
+    has_newcomer: people.any(person => not old_lots.has(person.from))
       or has_stranger(holders, old_holders),
     has_leaver: has_stranger(old_holders, holders)
       or (meter is some(:active(next)) and pipe.meter != next),
@@ -561,7 +635,13 @@ fn lay(pipe: NewPipe, before: Site, lots: [NewLot]) -> Laid {
   }
 }
 
-fn has_water(lot: Lot, connections: [Rerouted], new_connections: [Laid]) -> Bool {
-  connections.any(pipe => includes(pipe.shares, lot))
-    or new_connections.any(pipe => includes(pipe.shares, lot))
+fn lots_with_water(connections: [Rerouted], new_connections: [Laid]) -> Set<Lot> {
+  claim every lot: Lot {
+    result.has(lot)
+      == ((any pipe in connections { reaches(pipe.shares, lot) })
+        or (any pipe in new_connections { reaches(pipe.shares, lot) }))
+  }
+
+  all = connections.flat_map(pipe => pipe.shares) + new_connections.flat_map(pipe => pipe.shares)
+  Set.of(all.map(share => share.lot))
 }

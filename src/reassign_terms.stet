@@ -8,6 +8,10 @@ spec fn reaches(shares: [Share], lot: Lot) -> Bool {
   any share in shares { share.lot == lot }
 }
 
+spec fn is_listed(positions: Map<Lot, Set<Int>>, lot: Lot, position: Int) -> Bool {
+  positions.get(lot) is some(listed) and listed.has(position)
+}
+
 spec fn reaches_all(shares: [Share], ends_at: [Lot], lots: [NewLot]) -> Bool {
   every new in lots { not ends_at.has(new.lot) or reaches(shares, new.lot) }
 }

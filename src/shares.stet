@@ -15,8 +15,6 @@ pub fn add_up(shares: [Share]) -> Bool {
   shares.is_empty() or shares.sum(share => share.percent) == 100
 }
 
-pub fn includes(shares: [Share], lot: Lot) -> Bool { shares.any(share => share.lot == lot) }
-
 // Returns a connection's shares once the `retired` lots have left it, and the `joining` ones are on
 // it. Those take over what the retired lots bore. If there are none, the neighbours do. `ends_at`
 // has the joining lots where the pipe itself ends.
@@ -91,6 +89,10 @@ fn divide(amount: Portion, among: [Weight]) -> List<Share> {
 }
 
 // ## Terms for claims
+
+spec fn includes(shares: [Share], lot: Lot) -> Bool {
+  any share in shares { share.lot == lot }
+}
 
 pub spec fn keeps_end(share: Share, before: [Share]) -> Bool {
   any earlier in before {

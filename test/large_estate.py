@@ -12,8 +12,8 @@ LOTS = [f"{i}SP1" for i in range(15_000)]
 OCCUPANTS_A_LOT = 4
 COMMON = 1
 
-# A small plan takes about a second, and the largest about ten. The rest is room for a slow or busy
-# machine.
+# A small plan takes under a second, and the slowest request about five. The rest is room for a slow or
+# busy machine.
 MAX_SMALL_PLAN_SECONDS = 10
 MAX_SECONDS = 60
 
