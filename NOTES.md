@@ -1,13 +1,7 @@
 # Notes
 
 ## Open questions about the spec
-- **May a submeter's reading be withdrawn once a meter above has been charged for the same days?** The
-  ticket lists no such refusal, but rule 10 outranks it. The bill above had that reading's litres taken
-  off and can't be altered, so a higher reading in its place would charge the difference twice. Taken
-  as no, until the reading above is withdrawn. If that meter has been retired, both readings stand for good.
-- **What if the meter above was only read for the first time that day?** It has charged nothing, so the
-  withdrawal is allowed. But the submeter's next reading can't skip that day, since nothing would then
-  say how much of its water had passed through the meter above since that was first read.
+None.
 
 ## Rules that must always hold
 1. The shares of a common meter total exactly 100%.
@@ -133,7 +127,8 @@
   1. `meter_retired`.
   2. `not_latest_reading`, if the meter has a later reading that isn't withdrawn.
   3. `out_of_order`, if a reading above that isn't withdrawn covers any of the same days. A first reading
-     covers none. The one with the lowest id is named.
+     covers none. The one with the lowest id is named. If its meter has been retired, both readings stand
+     for good.
 - A withdrawn reading stays in its meter's list as it was answered, in order of entry. Its credits go
   at the end of each customer's charges, in the order of its lines, and even a line of nothing gets one.
 
