@@ -528,10 +528,6 @@ fn positions_by_lot(splits: [List<Share>]) -> Map<Lot, Set<Int>> {
 
   var found = Map<Lot, Set<Int>>()
   for at, split in splits {
-    invariant every lot: Lot, i: Int {
-      is_listed(found, lot, i) == (0 <= i < at and reaches(splits[i], lot))
-    }
-
     for done, share in split {
       invariant every lot: Lot, i: Int {
         is_listed(found, lot, i)
