@@ -1,7 +1,10 @@
 # Notes
 
 ## Open questions about the spec
-None.
+- **Who should pay for the water that a low reading left out?** The next reading charges it, and divides it
+  by that reading's days, as the ticket says. So someone who buys a lot after the low reading pays for water
+  that the seller drew. Taken as meant, since nothing says on which days it passed. If the reading was a
+  slip, withdrawing it puts that right.
 
 ## Rules that must always hold
 1. The shares of a common meter total exactly 100%.

@@ -110,6 +110,8 @@ a half share, which is 15,000 litres and 6,000 cents.
 
 If a meter counts less than those below it, it charges nothing, and the shortfall comes off its next
 readings. **A meter's shortfall ends when it's retired,** and doesn't pass to the one that replaces it.
+Water that a low reading left out is charged to those who hold the lots during the next, so withdraw one
+that was a slip.
 
 A property shows `held_since`, the date of the sale or plan that gave it to its customer, or null. If a
 sale's date is wrong, send the sale again with the true one. **Only a lot's latest sale can move,** so
@@ -157,7 +159,7 @@ request that would break a rule gets 409 with an `error`. A write can be retried
 | | `GET`, `POST /customers`; `GET`, `PUT /customers/:id` | `name`, `phone` |
 | | `GET /customers/:id/charges` | |
 | | `GET`, `POST /properties` | `?address=`; `lot`, `address`, `customer_id` |
-| | `GET`, `PUT /properties/:lot` (a sale is dated) | `address`, `customer_id` |
+| | `GET`, `PUT /properties/:lot` (`PUT` is dated) | `address`, `customer_id` |
 | | `GET`, `POST /properties/:lot/notes`; `DELETE /notes/:id` | `text` |
 | | `GET /properties/:lot/occupants` | |
 | | `POST /occupants`; `PUT`, `DELETE /occupants/:id` | `lot`, `name`, `phone` |
@@ -218,7 +220,8 @@ submeters and holders on each day:
 
 **Not proved.** The proofs take the rows that were read from the database as given. They don't cover:
 
-- What's saved, or anything about withdrawals.
+- What's saved, or anything about withdrawals or moving a sale.
+- Adding up what has been charged at and below a meter.
 - Whether a plan fits the register, or which dates are refused, or any other refusal of a reading.
 - Which connections a sale or a change of shares affects, or the shares that an officer's change leaves.
 - That a request finishes. A panic or a time limit can still stop one that breaks no rule.
@@ -249,6 +252,7 @@ and any change to a reading but its withdrawal.
   reading's days may have changed unless it was withdrawn. Others like it move sales, have dials that
   disagree, or read a pipe that was capped on some days. The lines at and below a meter have to equal its
   dial's advance wherever it charged anything.
+- That a first reading needs a lot on its day, and that each dated route refuses any other query key.
 - Which withdrawals are refused, and that a withdrawn reading counts as never taken.
 - The pipe ends and dates that are given to a register from before they were kept.
 - Privacy (src/privacy.tests). Replies to a developer are the same, byte for byte, in two registers
@@ -263,4 +267,4 @@ and any change to a reading but its withdrawal.
   approved while other people are at work (test/).
 - That officers and crews can manage an estate of 5,000 lots on one connection, and that it can be
   read after 1,000 sales, and those readings withdrawn (test/).
-- That plans of any size go through on an estate of 15,000 lots with four occupants each (test/).
+- That a small split and the largest plan go through on 15,000 lots with four occupants each (test/).
