@@ -1,11 +1,5 @@
 # Notes
 
-## Open questions about the spec
-- **Who should pay for the water that a low reading left out?** The next reading charges it, and divides it
-  by that reading's days, as the ticket says. So someone who buys a lot after the low reading pays for water
-  that the seller drew. Taken as meant, since nothing says on which days it passed. If the reading was a
-  slip, withdrawing it puts that right.
-
 ## Rules that must always hold
 1. The shares of a common meter total exactly 100%.
 2. A pipe ends at every occupied lot, and a lot has a share of a connection exactly when that pipe,
@@ -20,16 +14,14 @@
 8. A disconnection stands only while the same customers hold the lots on its connection, and its
    meter hasn't changed hands.
 9. A refused request changes nothing, on any connection.
-10. A reading's lines total exactly its `charged` and `cents`, and no water is charged twice. A line
-    that has been credited no longer counts as charged.
-11. Nobody is charged for a day on which they didn't hold the lot, and no later request alters a
-    charge.
-12. Each line of a withdrawn reading has exactly one credit, which cancels it exactly, and no other
-    line has any.
-13. No line is ever edited or removed.
-14. No supply that's under a standing notice counts as another supply.
-15. Whenever a reading charges anything, the litres charged at and below its meter, since its first
-    reading, equal the dial's advance since then.
+10. No water is charged twice. A reading's lines total exactly its `charged` and `cents`. Whenever it
+    charges anything, the litres charged at and below its meter, since its first reading, equal the
+    dial's advance since then. A line that has been credited no longer counts as charged.
+11. Nobody is charged for a day on which they didn't hold the lot.
+12. No line is ever edited or removed. Each line of a withdrawn reading has exactly one credit, which
+    cancels it exactly, and no other line has any.
+13. A crew is told that a lot `has_other_supply` exactly when some pipe ends there that's neither the
+    closed one nor below it, and no notice stands on that pipe or above it, whatever its kind or date.
 
 ## Other rules
 
@@ -55,8 +47,6 @@
 - A lot that's taken off a branch also leaves each connection above that no longer reaches it, and
   the remaining lots take over its share, as neighbours do in a plan. That's refused if it would
   leave an occupant without a pipe end (`left_without_water`), or an active meter with no lot.
-- A crew is told that a lot `has_other_supply` exactly when some pipe ends there that's neither the
-  closed one nor below it, and no notice stands on that pipe or above it, whatever its kind or date.
 
 ### Shares and meters
 - Shares have two decimal places, and may be zero. Spare hundredths go to the lots that lost most
@@ -69,10 +59,9 @@
 - After a plan, a meter stays with its customer if they hold a lot on it. A common meter whose
   customer held none, such as an owners corporation, stays with them while it's still common.
   Otherwise it goes to the customer who holds every lot on it, or the officer has to name one.
-- When a sale or an officer's change of shares takes away the last lot that a meter's customer held
-  on it, the meter goes to the customer who holds every lot on it. If there's none, the request is
-  refused (`meter_needs_customer`) until the officer has named someone. A customer who held no lot
-  there, such as a tenant or an owners corporation, keeps the meter through those requests.
+- A sale or an officer's change of shares moves a meter only if it takes away the last lot that the
+  meter's customer held on it. The meter goes to the customer who holds every lot on it. If there's none,
+  the request is refused (`meter_needs_customer`) until the officer has named someone.
 
 ### Dates
 - A sale, a plan or a change of shares alters the register at once, but for charges it counts from
@@ -82,12 +71,11 @@
 - A date is `out_of_order` if it's before any of these. The same day is allowed.
   - A reading on or above a connection that the request affects.
   - The last change of shares on or above such a connection, unless the request is a sale.
-  - The sale or plan that last gave a holder to a lot that it sells, replaces or connects.
+  - The sale or plan that last gave a holder to a lot that it sells, replaces or adds to a connection.
 - A sale or a plan also affects a connection that its lot has since left, if the lot was still on it on
   or after the request's date.
 - A change of shares doesn't wait for the last one below it. If a lot left a branch in March but stayed
   on the feeder, it can be taken off the feeder from February, and bears none of its water for that month.
-- A request only connects the lots that are new to the connection.
 - Adding a connection is a change of its shares, and so is a change to where it ends. Setting the
   shares that it already has is checked like one, but isn't one. A new address alone isn't a sale.
 - Sending a lot's present customer with `on` moves the sale that gave it to them, and changes no meter or
@@ -140,19 +128,18 @@
   connection no longer supplies anything.
 - Valves aren't tracked. A notice stands until a crew reports that the water is back on. If a
   disconnection is cancelled after it was carried out, restoring the water is left to the authority.
-- A protection bars a disconnection, but not works. Crews are told who is protected before either.
+- Works notices are about pipes and not people, so no protection bars one, and no change of people
+  cancels one.
 - A notice may have a date in the past, or be served on a connection that supplies nothing.
 - A disconnection is cancelled as soon as it would reach a protected occupant. It isn't revived
   when the protection ends.
 - It's cancelled as `reaches_new_people` if a plan would bring a new occupant or a lot's new customer
   under it, an officer adds a property to its connection, or a lot there is sold to a buyer who held
-  none on it. An unprotected occupant who simply moves in doesn't cancel it.
+  none on it.
 - Failing those reasons, it's cancelled as `customer_left` when a customer who held a lot on its
   connection no longer holds any there, or when that connection's meter passes to another customer.
-- A meter also changes hands if it's retired and a new one is fitted for another customer. That cancels
-  even a disconnection that was served between the two. Retiring a meter, or fitting a connection's
-  first, cancels nothing.
-- A works notice stands, whoever comes or goes.
+  That includes fitting a meter for another customer than the retired one's, even if the disconnection
+  was served between the two.
 
 ### Plans
 - Any developer may submit a plan for any lot, and the officer judges whether they're entitled to.
