@@ -2,8 +2,8 @@ import keys
 import tasks
 import server/scenarios { TestClient }
 import ./scenes {
-  added, column, connect, covered, grant_protection, meter_of, new_customer, new_meter,
-  new_occupant, new_street, new_user, notice_state, refusal, serve_notice, shares_of, with_server,
+  added, bob, column, connect, covered, grant_protection, house, meter_of, new_meter, new_street,
+  new_user, notice_state, refusal, serve_notice, shares_of, with_server,
 }
 
 with scenarios
@@ -14,16 +14,6 @@ const townhouses: Str = `{"replaces":[{"lot":"OLD","occupants_to":"C"}],`
   + `"lots":[{"lot":"A","address":"1/5 Gum St"},{"lot":"B","address":"2/5 Gum St"},`
   + `{"lot":"C","address":"3/5 Gum St"}],"pipes":[{"connection_id":1,"ends_at":["A","B"]}],`
   + `"new_pipes":[{"location":"Driveway","fed_by":1,"ends_at":["C"]}]}`
-
-// Registers a house whose connection, meter, customer and protected occupant each have the id 1.
-// Returns the officer and a developer.
-fn house() -> (TestClient, TestClient) {
-  officer = new_street(["OLD"])
-  _ = new_meter(officer, connect(officer, "OLD=100"), 1)
-  grant_protection(officer, new_occupant(officer, "OLD", "Tom"))
-  _ = added(officer.post("/properties/OLD/notes", `{"text":"Dog"}`))
-  (officer, new_user("dev", "developer"))
-}
 
 fn notes_of(officer: TestClient, lot: Str) -> List<Text> {
   column(officer.get("/properties/{lot}/notes"), "items", "text")
@@ -45,9 +35,8 @@ fn expect_subdivided(officer: TestClient) {
 
 test "a house becomes three townhouses on a common meter" {
   with_server(() => {
-    (officer, developer) = house()
+    (officer, developer) = (house("OLD", is_occupied: true), new_user("dev", "developer"))
     works = added(serve_notice(officer, 1, "works"))
-    _ = new_customer(officer, "Owners corporation")
     _ = added(developer.post("/changes", townhouses))
     choices = `{"meters":[{"meter_id":1,"customer_id":2}]}`
     previewed = officer.post("/changes/1/preview", choices)
@@ -70,9 +59,9 @@ test "a house becomes three townhouses on a common meter" {
 
 test "a merger caps the spare pipe, and lifts a disconnection for the protected newcomer" {
   with_server(() => {
-    (officer, developer) = house()
-    scenes.new_property(officer, "NEXT", new_customer(officer, "Bo"))
-    _ = new_meter(officer, connect(officer, "NEXT=100"), 2)
+    (officer, developer) = (house("OLD", is_occupied: true), new_user("dev", "developer"))
+    scenes.new_property(officer, "NEXT", bob)
+    _ = new_meter(officer, connect(officer, "NEXT=100"), bob)
     _ = added(officer.post("/properties/NEXT/notes", `{"text":"Gate"}`))
     ids = [
       added(serve_notice(officer, 1, "works")),
@@ -95,7 +84,7 @@ test "a merger caps the spare pipe, and lifts a disconnection for the protected 
 
 test "a plan that would leave someone without water, or was withdrawn, changes nothing" {
   with_server(() => {
-    (officer, developer) = house()
+    (officer, developer) = (house("OLD", is_occupied: true), new_user("dev", "developer"))
     _ = added(developer.post("/changes", townhouses.replace(`["C"]`, `["B"]`)))
     reply = officer.post("/changes/1/approve", `{}`)
     expect refusal(reply) == "left_without_water" and reply.text_at("field") == "C"
@@ -110,7 +99,7 @@ test "a plan that would leave someone without water, or was withdrawn, changes n
 
 test "a plan can't be approved once its land has gained a pipe that it doesn't mention" {
   with_server(() => {
-    (officer, developer) = house()
+    (officer, developer) = (house("OLD", is_occupied: true), new_user("dev", "developer"))
     _ = added(developer.post("/changes", townhouses))
     _ = connect(officer, "OLD=100")
     expect refusal(officer.post("/changes/1/approve", `{}`)) == "pipe_missing"
@@ -140,7 +129,7 @@ test "an old lot's notes go only where the plan says, or else to every new lot" 
 
 test "a note that several old lots have reaches each of their new lots once" {
   with_server(() => {
-    (officer, developer) = house()
+    (officer, developer) = (house("OLD", is_occupied: true), new_user("dev", "developer"))
     _ = added(developer.post("/changes", townhouses))
     expect officer.post("/changes/1/approve", `{}`).status() == 200
     of_c = each(`"X"`, `"Y"`, "null")
@@ -159,7 +148,7 @@ test "a note that several old lots have reaches each of their new lots once" {
 
 test "of two plans for one lot that are approved at once, one takes effect" {
   with_server(() => {
-    (officer, developer) = house()
+    (officer, developer) = (house("OLD", is_occupied: true), new_user("dev", "developer"))
     _ = added(developer.post("/changes", townhouses))
     _ = added(developer.post("/changes", halving("OLD")))
     ids = each([1, 2], [2, 1])
@@ -190,7 +179,7 @@ test "neighbours on a common meter can be split at once" {
 
 test "an occupant or a note that's added during an approval is carried over or refused" {
   with_server(() => {
-    (officer, developer) = house()
+    (officer, developer) = (house("OLD", is_occupied: true), new_user("dev", "developer"))
     _ = added(developer.post("/changes", townhouses))
     requests = [
       ("/changes/1/approve", `{}`),
@@ -207,7 +196,7 @@ test "an occupant or a note that's added during an approval is carried over or r
 
 test "a plan that's withdrawn or rejected during its approval is decided once" {
   with_server(() => {
-    (officer, developer) = house()
+    (officer, developer) = (house("OLD", is_occupied: true), new_user("dev", "developer"))
     _ = added(developer.post("/changes", townhouses))
     (approver, rival_status) = (each(0, 1), each("withdrawn", "rejected"))
     statuses = tasks.map_index(2, i => {
@@ -226,7 +215,7 @@ test "a plan that's withdrawn or rejected during its approval is decided once" {
 
 test "a protection that's granted during an approval covers the occupant's new home" {
   with_server(() => {
-    (officer, developer) = house()
+    (officer, developer) = (house("OLD", is_occupied: true), new_user("dev", "developer"))
     expect officer.delete("/occupants/1/protections/life_support").status() == 204
     notice = added(serve_notice(officer, 1, "disconnection"))
     _ = added(developer.post("/changes", townhouses))
@@ -243,7 +232,7 @@ test "a protection that's granted during an approval covers the occupant's new h
 test "an approval is all or nothing whatever fails, and a retry doesn't repeat it" {
   set_time_limit(5m)
   with_server(() => {
-    (officer, developer) = house()
+    (officer, developer) = (house("OLD", is_occupied: true), new_user("dev", "developer"))
     _ = added(developer.post("/changes", townhouses))
     retrying = officer.with_header("idempotency-key", "k")
     _ = simulate(() => retrying.post("/changes/1/approve", `{}`))

@@ -160,10 +160,7 @@ test "the database gives each line of a withdrawn reading one exact credit, and 
 
 test "the database lets a reading be withdrawn for good, and changed in no other way" {
   with_server(() => {
-    officer = new_street(["A"])
-    _ = new_meter(officer, connect(officer, "A=100", on: "01-01"), 1)
-    _ = added(scenes.read_meter(officer, 1, "01-01", 0))
-
+    _ = scenes.house(is_read: true)
     expect_refused("reading_is_final", "update reading set is_withdrawn = true, litres = 5")
     expect objection_to("update reading set is_withdrawn = true") is none
     expect_refused("reading_is_final", "update reading set is_withdrawn = false")

@@ -1,14 +1,14 @@
 import keys
 import server/scenarios
 import ./model
-import ./scenes { empty_house, with_server }
+import ./scenes { house, with_server }
 
 with scenarios
 with Keys, keys.KeyChecks = scenes.test_keys()
 
 test "a sale with a misspelt `on` is refused" {
   with_server(() => {
-    officer = empty_house()
+    officer = house(is_read: true)
     for key in ["date", "On"] {
       reply = officer.put("/properties/A?{key}=2026-03-02", `{"address":"Sold","customer_id":2}`)
       expect reply.status() == 400
@@ -38,7 +38,6 @@ test "a dated request is refused if any of its query would go unread" (other: Ot
   set_time_limit(5m)
   with_server(() => {
     officer = scenes.house_with_plan()
-    _ = scenes.new_customer(officer, "Bob")
     (key, on) = (other.percent_encode(), "on=2026-03-02")
     for (method, path, body) in dated_requests {
       before = model.stored()

@@ -3,8 +3,8 @@ import keys
 import tasks
 import server/scenarios { TestClient, move_clock }
 import ./scenes {
-  added, lines, new_meter, read_meter, approve, connect, share_out, try_connect, house_with_plan,
-  new_customer, new_street, refusal, sell, townhouses, with_server, empty_house,
+  added, approve, bob, connect, house, house_with_plan, lines, new_customer, new_meter, new_street,
+  read_meter, refusal, sell, share_out, townhouses, try_connect, with_server,
 }
 
 with scenarios
@@ -13,7 +13,6 @@ with Keys, keys.KeyChecks = scenes.test_keys()
 test "a lot's sales go in order, whatever happens to its neighbours" {
   with_server(() => {
     officer = townhouses(on: "01-01")
-    bob = new_customer(officer, "Bob")
     expect sell(officer, "1SP678", bob, "03-10").status() == 204
     expect sell(officer, "2SP678", bob, "03-01").status() == 204
     expect refusal(sell(officer, "1SP678", 1, "03-05")) == "out_of_order"
@@ -27,7 +26,7 @@ test "a lot's sales go in order, whatever happens to its neighbours" {
 test "a plan comes after its old lots' sales, and before its new lots'" {
   with_server(() => {
     officer = house_with_plan()
-    expect sell(officer, "12RP345", new_customer(officer, "Bob"), "02-01").status() == 204
+    expect sell(officer, "12RP345", bob, "02-01").status() == 204
     for verb in ["preview", "approve"] {
       expect refusal(officer.post("/changes/1/{verb}?on=2026-01-31", `{}`)) == "out_of_order"
     }
@@ -77,7 +76,7 @@ fn held_since(officer: TestClient, lot: Str = "A") -> Text? {
 
 test "a sale's date can be put right until it has been charged for" {
   with_server(() => {
-    officer = empty_house()
+    officer = house(is_read: true)
     expect held_since(officer) is none
     record_sales(officer, [(2, "02-03"), (2, "03-02")])
     expect held_since(officer) == "2026-03-02"
@@ -98,7 +97,7 @@ test "a sale's date can be put right until it has been charged for" {
 
 test "a sale that had no date can be given one, and no meter or notice changes" {
   with_server(() => {
-    officer = empty_house()
+    officer = house(is_read: true)
     expect sell(officer, "A", 2).status() == 204
     scenes.give_meter(officer, 1, 1)
     notice = added(scenes.serve_notice(officer, 1, "disconnection"))
@@ -111,7 +110,7 @@ test "a sale that had no date can be given one, and no meter or notice changes" 
 
 test "a sale can move back as far as the one before it" {
   with_server(() => {
-    officer = empty_house()
+    officer = house(is_read: true)
     record_sales(officer, [(2, "02-01"), (3, "03-02")])
     expect refusal(sell(officer, "A", 3, "01-31")) == "out_of_order"
     record_sales(officer, [(3, "02-01")])
@@ -121,7 +120,7 @@ test "a sale can move back as far as the one before it" {
 
 test "a seller who had the lot for no days gets those that their sale moves on by" {
   with_server(() => {
-    officer = empty_house()
+    officer = house(is_read: true)
     record_sales(officer, [(2, "02-01"), (3, each("02-01", "02-10")), (3, "02-01")])
     expect refusal(sell(officer, "A", 3, "01-31")) == "out_of_order"
     record_sales(officer, [(3, "03-02")])
@@ -132,7 +131,7 @@ test "a seller who had the lot for no days gets those that their sale moves on b
 
 test "a first holder has no sale to move" {
   with_server(() => {
-    officer = empty_house()
+    officer = house(is_read: true)
     expect refusal(sell(officer, "A", 1, "02-01")) == "not_sold"
     expect officer.get("/properties/A").text_at("address") == "A Wattle St"
     expect sell(officer, "A", 1).status() == 204 and held_since(officer) is none
@@ -148,7 +147,6 @@ test "a plan's date doesn't move, but a sale on that day can" {
 
     expect sell(officer, "1SP678", 1, "02-01").status() == 204
 
-    bob = new_customer(officer, "Bob")
     expect sell(officer, "1SP678", bob, "02-01").status() == 204
     expect refusal(sell(officer, "1SP678", bob, "01-31")) == "out_of_order"
     expect sell(officer, "1SP678", bob, "03-02").status() == 204
@@ -158,7 +156,7 @@ test "a plan's date doesn't move, but a sale on that day can" {
 
 test "a sale that's moved during a reading is either in its charges or refused" {
   with_server(() => {
-    officer = empty_house()
+    officer = house(is_read: true)
     record_sales(officer, [(2, "01-02")])
     reader = each(0, 1)
     replies = simulate(only: [], () => tasks.map_index(2, i => {
@@ -236,7 +234,6 @@ test "a plan comes after the changes to its pipes, and to any that its land has 
 test "each holder pays for their own days, and those can't be changed afterwards" {
   with_server(() => {
     officer = house_with_plan()
-    bob = new_customer(officer, "Bob")
     _ = added(read_meter(officer, 1, "01-01", 0))
     expect approve(officer, 1, "01-31").status() == 200
     expect sell(officer, "3SP678", bob, "03-02").status() == 204
@@ -273,7 +270,7 @@ test "a plan or a change of shares comes after the readings on its pipes and abo
     _ = added(read_meter(officer, new_meter(officer, 2, 1), "05-01", 0))
     expect refusal(share_out(officer, 2, "2SP678=50 3SP678=50", "04-01")) == "out_of_order"
     expect share_out(officer, 1, "1SP678=50 3SP678=50", "04-01").status() == 204
-    expect sell(officer, "1SP678", new_customer(officer, "Bob"), "04-01").status() == 204
+    expect sell(officer, "1SP678", bob, "04-01").status() == 204
   })
 }
 

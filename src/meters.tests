@@ -4,8 +4,8 @@ import tasks
 import server/scenarios
 import ./model
 import ./scenes {
-  added, lines, read_meter, retire_meter, connect, give_meter, meter_of, new_customer, new_meter,
-  new_street, refusal, sell, share_out, with_server,
+  added, bob, connect, cy, give_meter, house, lines, meter_of, new_customer, new_meter, new_street,
+  read_meter, refusal, retire_meter, sell, share_out, with_server,
 }
 
 with scenarios
@@ -83,26 +83,25 @@ test "a meter is on one connection at a time, however its serial is pasted" {
 test "a common meter needs a new customer before its customer's last lot is sold" {
   with_server(() => {
     officer = scenes.townhouses()
-    ids = ["Bob", "Cy", "Di", "Owners corporation"].map(name => new_customer(officer, name))
-    expect sell(officer, "1SP678", ids[0]).status() == 204
-    expect sell(officer, "2SP678", ids[1]).status() == 204
+    (di, corporation) = (new_customer(officer, "Di"), new_customer(officer, "Owners corporation"))
+    expect sell(officer, "1SP678", bob).status() == 204
+    expect sell(officer, "2SP678", cy).status() == 204
     expect meter_of(officer, 1) == "customer 1"
 
     before = model.stored()
-    reply = sell(officer, "3SP678", ids[2])
+    reply = sell(officer, "3SP678", di)
     expect refusal(reply) == "meter_needs_customer" and reply.contains("meter 1 ")
     model.expect_stored(before)
 
-    give_meter(officer, 1, ids[3])
-    expect sell(officer, "3SP678", ids[2]).status() == 204
-    expect meter_of(officer, 1) == "customer {ids[3]}"
+    give_meter(officer, 1, corporation)
+    expect sell(officer, "3SP678", di).status() == 204
+    expect meter_of(officer, 1) == "customer {corporation}"
   })
 }
 
 test "whoever buys every lot on a common meter gets it with the last" {
   with_server(() => {
     officer = scenes.townhouses()
-    bob = new_customer(officer, "Bob")
     for (lot, customer_id) in [("1SP678", 1), ("2SP678", 1), ("3SP678", bob)] {
       expect sell(officer, lot, bob).status() == 204
       expect meter_of(officer, 1) == "customer {customer_id}"
@@ -157,7 +156,7 @@ test "an owners corporation keeps a meter that an officer leaves with one lot" {
 test "of a customer's last two lots on a meter that are sold at once, one waits for the officer" {
   with_server(() => {
     officer = scenes.townhouses()
-    buyers = ["Bob", "Cy", "Di"].map(name => new_customer(officer, name))
+    buyers = [bob, cy, new_customer(officer, "Di")]
     expect sell(officer, "3SP678", buyers[2]).status() == 204
     statuses = tasks.map_index(2, i => sell(officer, "{i + 1}SP678", buyers[i]).status())
     expect statuses.sorted() == [204, 409] and meter_of(officer, 1) == "customer 1"
@@ -168,9 +167,7 @@ test "of a customer's last two lots on a meter that are sold at once, one waits 
 
 test "a plan can only cap a pipe on the day that its meter was last read" {
   with_server(() => {
-    officer = new_street(["A"])
-    _ = new_meter(officer, connect(officer, "A=100", on: "01-01"), 1)
-    _ = added(read_meter(officer, 1, "01-01", 0))
+    officer = house(is_read: true)
     capping = `{"replaces":[{"lot":"A"}],"lots":[{"lot":"B","address":"Gum St"}],`
       + `"pipes":[{"connection_id":1,"ends_at":[]}]}`
     _ = added(scenes.new_user("dev", "developer").post("/changes", capping))

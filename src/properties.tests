@@ -26,7 +26,7 @@ test "an officer registers a property, finds it by its address and records its s
 test "a property shows the date of the sale or the plan that gave it to its customer, or null" {
   with_server(() => {
     officer = scenes.townhouses(on: "02-01")
-    expect scenes.sell(officer, "2SP678", new_customer(officer, "Bob"), "03-02").status() == 204
+    expect scenes.sell(officer, "2SP678", scenes.bob, "03-02").status() == 204
     listed = officer.get("/properties")
     expect listed.json_at("items.0")
       == `{"lot":"12RP345","address":"12RP345 Wattle St","customer_id":1,"held_since":null,`

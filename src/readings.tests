@@ -2,17 +2,12 @@ import keys
 import tasks
 import server/scenarios { TestClient }
 import ./scenes {
-  added, connect, every_item, lines, new_meter, new_street, new_user, read_meter, refusal,
-  townhouses, with_server, new_customer, share_out,
+  added, connect, every_item, house, lines, new_customer, new_meter, new_street, new_user,
+  read_meter, refusal, share_out, start_meters, townhouses, with_server,
 }
 
 with scenarios
 with Keys, keys.KeyChecks = scenes.test_keys()
-
-// Puts the meters in service on 1 January, in the order given.
-fn start(officer: TestClient, meter_ids: [Int]) {
-  for id in meter_ids { _ = added(read_meter(officer, id, "01-01", 0)) }
-}
 
 test "a common meter's water is divided by shares" {
   with_server(() => {
@@ -96,7 +91,7 @@ test "shares count for the days on which they stood" {
     officer = new_street(["A", "B", "C"])
     corporation = new_customer(officer, "Owners corporation")
     _ = new_meter(officer, connect(officer, "A=50 B=50", on: "01-01"), corporation)
-    start(officer, [1])
+    start_meters(officer, [1])
     for (day, shares) in [("01-11", "C=100"), ("01-11", "A=100 B=0"), ("01-21", "C=100")] {
       expect share_out(officer, 1, shares, day).status() == 204
     }
@@ -111,7 +106,7 @@ test "shares count for the days on which they stood" {
 // Meter 2 is on the driveway pipe, and is read on 1 April. Returns the reply to meter 1's reading.
 fn read_with_driveway(ends_at: [Str], driveway_litres: Int) -> scenarios.Reply {
   officer = townhouses(ends_at, on: "01-01")
-  start(officer, [new_meter(officer, 2, 1), 1])
+  start_meters(officer, [new_meter(officer, 2, 1), 1])
   early = read_meter(officer, 1, "04-01", 90_000)
   expect refusal(early) == "submeter_unread" and early.contains("meter 2 ")
   expect lines(read_meter(officer, 2, "04-01", driveway_litres))
@@ -145,7 +140,7 @@ test "a home bears the common meter's water until its own is first read" {
   with_server(() => {
     officer = townhouses(on: "01-01")
     _ = new_meter(officer, 2, 1)
-    start(officer, [1])
+    start_meters(officer, [1])
     _ = added(read_meter(officer, 2, "02-15", 0))
     _ = added(read_meter(officer, 2, "04-01", 20_000))
     reply = read_meter(officer, 1, "04-01", 100_000)
@@ -161,7 +156,7 @@ test "if every lot has its own meter, they all bear what's left, and the meter's
     common = new_meter(officer, connect(officer, "A=60 B=40", on: "01-01"), corporation)
     a = new_meter(officer, connect(officer, "A=100", 1, "01-01"), 1)
     b = new_meter(officer, connect(officer, "B=100", 1, "01-01"), 2)
-    start(officer, [a, b, common])
+    start_meters(officer, [a, b, common])
     for (id, litres) in [(a, 10_000), (b, 20_000)] {
       _ = added(read_meter(officer, id, "04-01", litres))
     }
@@ -204,7 +199,7 @@ test "meters are read from the bottom up, and each takes off what all those belo
 fn pair() -> TestClient {
   officer = new_street(["A", "B"])
   common = new_meter(officer, connect(officer, "A=50 B=50", on: "01-01"), 1)
-  start(officer, [new_meter(officer, connect(officer, "B=100", 1, "01-01"), 2), common])
+  start_meters(officer, [new_meter(officer, connect(officer, "B=100", 1, "01-01"), 2), common])
   officer
 }
 
@@ -257,7 +252,7 @@ test "a shortfall outlasts the submeter, but ends when its own meter is retired"
 test "two readings of a meter that are taken at once charge its water once" {
   with_server(() => {
     officer = townhouses(on: "01-01")
-    start(officer, [1])
+    start_meters(officer, [1])
     readings = each([("02-01", 400), ("03-01", 1000)], [("03-01", 1000), ("02-01", 400)])
     _ = simulate(
       only: [],
@@ -271,8 +266,7 @@ test "two readings of a meter that are taken at once charge its water once" {
 test "a reading is all or nothing whatever fails, and a retry gets the same charges" {
   set_time_limit(5m)
   with_server(() => {
-    officer = new_street(["A"])
-    start(officer, [new_meter(officer, connect(officer, "A=100", on: "01-01"), 1)])
+    officer = house(is_read: true)
     retrying = officer.with_header("idempotency-key", "k")
     _ = simulate(() => read_meter(retrying, 1, "02-01", 1000))
     expect lines(read_meter(retrying, 1, "02-01", 1000)) == ["A 1 1000 400"]

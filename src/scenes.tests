@@ -143,6 +143,11 @@ pub fn read_meter(officer: TestClient, id: Int, day: Str, litres: Int) -> Reply 
   officer.post("/meters/{id}/readings", body.finish())
 }
 
+// Puts the meters in service with a reading of 0 on 1 January, in the order given.
+pub fn start_meters(officer: TestClient, ids: [Int]) {
+  for id in ids { _ = added(read_meter(officer, id, "01-01", 0)) }
+}
+
 pub fn withdraw(officer: TestClient, reading_id: Int) -> Reply {
   officer.post("/readings/{reading_id}/withdraw", "")
 }
@@ -187,22 +192,33 @@ pub fn notice_state(client: TestClient, id: Int) -> Text {
   reply.text_at(if reply.text_at("status") == "cancelled" { "cancellation" } else { "status" })
 }
 
-// Ann's house is lot A, and nobody lives there. Its meter has read 0 on 1 January, the day that it
-// was connected. Ann, Bob and Cy are customers 1, 2 and 3.
-pub fn empty_house() -> TestClient {
-  officer = new_street(["A"])
+// ## The house
+
+// The customers of a scene that starts from `house`.
+pub const ann = 1
+pub const bob = 2
+pub const cy = 3
+
+// Registers Ann's house, and returns the officer who did it. It has been alone on connection 1
+// since 1 January, and meter 1 is hers. If it `is_occupied`, Tom lives there on life support as
+// occupant 1, and its access note is "Dog". If it `is_read`, reading 1 is of 0 on that day.
+pub fn house(lot: Str = "A", is_occupied: Bool = false, is_read: Bool = false) -> TestClient {
+  officer = new_street([lot])
   for name in ["Bob", "Cy"] { _ = new_customer(officer, name) }
-  _ = new_meter(officer, connect(officer, "A=100", on: "01-01"), 1)
-  _ = added(read_meter(officer, 1, "01-01", 0))
+  _ = new_meter(officer, connect(officer, "{lot}=100", on: "01-01"), ann)
+  if is_occupied {
+    grant_protection(officer, new_occupant(officer, lot, "Tom"))
+    _ = added(officer.post("/properties/{lot}/notes", `{"text":"Dog"}`))
+  }
+
+  if is_read { start_meters(officer, [1]) }
   officer
 }
 
-// Sets up README.md's example as far as its plan, which is change 1, and returns the officer. Ann
-// is customer 1, and Tom is occupant 1. Connection 1 is from 1 January, and will end at `ends_at`.
+// Takes the house through README.md's example as far as its plan, which is change 1. Connection 1
+// will end at `ends_at`.
 pub fn house_with_plan(ends_at: [Str] = ["1SP678", "2SP678"]) -> TestClient {
-  officer = new_street(["12RP345"])
-  _ = new_meter(officer, connect(officer, "12RP345=100", on: "01-01"), 1)
-  grant_protection(officer, new_occupant(officer, "12RP345", "Tom"))
+  officer = house("12RP345", is_occupied: true)
   proposed = `{"replaces":[{"lot":"12RP345","occupants_to":"3SP678"}],`
     + `"lots":[{"lot":"1SP678","address":"1/5 Gum St"},{"lot":"2SP678","address":"2/5 Gum St"},`
     + `{"lot":"3SP678","address":"3/5 Gum St","entitlement":2}],`

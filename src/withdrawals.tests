@@ -3,21 +3,12 @@ import keys
 import tasks
 import server/scenarios { TestClient }
 import ./scenes {
-  added, column, every_item, lines, new_customer, new_user, read_meter, refusal, retire_meter, sell,
-  with_server, withdraw,
+  added, bob, column, every_item, house, lines, new_user, read_meter, refusal, retire_meter, sell,
+  start_meters, townhouses, with_server, withdraw,
 }
 
 with scenarios
 with Keys, keys.KeyChecks = scenes.test_keys()
-
-// In both of these, meter 1 has read 0 on 1 January, which is reading 1.
-fn house() -> TestClient { started(scenes.house_with_plan()) }
-fn townhouses() -> TestClient { started(scenes.townhouses(on: "01-01")) }
-
-fn started(take officer: TestClient) -> TestClient {
-  _ = added(read_meter(officer, 1, "01-01", 0))
-  officer
-}
 
 fn take_back(officer: TestClient, ids: [Int]) {
   for id in ids { expect withdraw(officer, id).status() == 204 }
@@ -30,29 +21,29 @@ fn charged(officer: TestClient, customer_id: Int, field: Str) -> Text {
 
 test "a mistyped reading is credited and stays listed, and the true one takes its place" {
   with_server(() => {
-    officer = house()
+    officer = house(is_read: true)
     mistyped = read_meter(officer, 1, "04-01", 900_000)
     take_back(officer, [2])
-    line = `{"lot":"12RP345","customer_id":1,"litres":900000,"cents":360000,`
+    line = `{"lot":"A","customer_id":1,"litres":900000,"cents":360000,`
       + `"reading_id":2,"meter_id":1,"from":"2026-01-01","to":"2026-04-01","is_credit":false}`
     credit = line.replace("900000", "-900000").replace("360000", "-360000").replace("false", "true")
     expect every_item(officer, "/customers/1/charges") == [line, credit]
 
-    expect lines(read_meter(officer, 1, "04-01", 90_000)) == ["12RP345 1 90000 36000"]
+    expect lines(read_meter(officer, 1, "04-01", 90_000)) == ["A 1 90000 36000"]
     take_back(officer, [2])
     expect charged(officer, 1, "litres") == "900000 -900000 90000"
     expect charged(officer, 1, "cents") == "360000 -360000 36000"
     listed = officer.get("/meters/1/readings")
     expect column(listed, "items", "is_withdrawn") == ["false", "true", "false"]
-    expect lines(listed, "items.1.charges") == ["12RP345 1 900000 360000"]
+    expect lines(listed, "items.1.charges") == ["A 1 900000 360000"]
     expect listed.json_at("items.1") == mistyped.body.replace("false", "true")
   })
 }
 
 test "a sale that a reading had made too late can be recorded once that's withdrawn" {
   with_server(() => {
-    officer = townhouses()
-    bob = new_customer(officer, "Bob")
+    officer = townhouses(on: "01-01")
+    start_meters(officer, [1])
     _ = added(read_meter(officer, 1, "04-01", 90_000))
     expect refusal(sell(officer, "3SP678", bob, "03-02")) == "out_of_order"
     take_back(officer, [2])
@@ -69,7 +60,7 @@ test "a sale that a reading had made too late can be recorded once that's withdr
 
 test "the next reading may be earlier than a withdrawn one, and the meter retires on its day" {
   with_server(() => {
-    officer = house()
+    officer = house(is_read: true)
     take_back(officer, [added(read_meter(officer, 1, "10-01", 30_000))])
     april = added(read_meter(officer, 1, "04-01", 30_000))
     for limit in [1, 100] {
@@ -88,7 +79,7 @@ test "the next reading may be earlier than a withdrawn one, and the meter retire
 
 test "readings are withdrawn latest first, and a meter with none left was never read" {
   with_server(() => {
-    officer = house()
+    officer = house(is_read: true)
     april = added(read_meter(officer, 1, "04-01", 10_000))
     july = added(read_meter(officer, 1, "07-01", 25_000))
     expect refusal(withdraw(officer, april)) == "not_latest_reading"
@@ -104,7 +95,8 @@ test "readings are withdrawn latest first, and a meter with none left was never 
 
 test "only an officer can withdraw a reading, and eight at once credit it once" {
   with_server(() => {
-    officer = townhouses()
+    officer = townhouses(on: "01-01")
+    start_meters(officer, [1])
     id = added(read_meter(officer, 1, "04-01", 90_000))
     for user in [new_user("cam", "crew"), new_user("dee", "developer")] {
       expect withdraw(user, id).status() == 403
@@ -127,7 +119,7 @@ fn chain(in_service: [Int]) -> TestClient {
     _ = scenes.new_meter(officer, scenes.connect(officer, "A=100", fed_by, "01-01"), 1)
   }
 
-  for id in in_service { _ = added(read_meter(officer, id, "01-01", 0)) }
+  start_meters(officer, in_service)
   officer
 }
 
@@ -221,7 +213,7 @@ test "a submeter's reading isn't both withdrawn and taken off one above, if both
 
 test "a reading isn't withdrawn from under the next one, if both are sent at once" {
   with_server(() => {
-    officer = house()
+    officer = house(is_read: true)
     id = added(read_meter(officer, 1, "04-01", 10_000))
     first = each(0, 1)
     _ = simulate(only: [], () => tasks.map_index(2, i => {
@@ -235,7 +227,7 @@ test "a reading isn't withdrawn from under the next one, if both are sent at onc
 test "a withdrawal is all or nothing whatever fails, and can be retried" {
   set_time_limit(5m)
   with_server(() => {
-    officer = house()
+    officer = house(is_read: true)
     id = added(read_meter(officer, 1, "04-01", 1000))
     _ = simulate(() => withdraw(officer, id))
     take_back(officer, [id])
