@@ -144,6 +144,29 @@ test "a note that several old lots have reaches each of their new lots once" {
   })
 }
 
+test "a split may round a share to zero, and that lot is under the notices but isn't charged" {
+  with_server(() => {
+    (officer, developer) = (new_street(["F", "X"]), new_user("dev", "developer"))
+    pipe = connect(officer, "F=0.02 X=99.98", on: "01-01")
+    meter = new_meter(officer, pipe, scenes.new_customer(officer, "Owners corporation"))
+    scenes.start_meters(officer, [meter])
+    works = added(serve_notice(officer, pipe, "works"))
+    thirds = `{"replaces":[{"lot":"F"}],"pipes":[{"connection_id":1,"ends_at":["F1","F2","F3"]}],`
+      + `"lots":[{"lot":"F1","address":"1"},{"lot":"F2","address":"2"},{"lot":"F3","address":"3"}]}`
+    expect scenes.approve(officer, added(developer.post("/changes", thirds)), "01-01").status()
+      == 200
+
+    expect shares_of(officer, pipe) == "F1=0.01 F2=0.01 F3=0.00 X=99.98"
+    expect scenes.lines(scenes.read_meter(officer, meter, "04-01", 1_000_000))
+      == ["F1 1 100 40", "F2 1 100 40", "X 2 999800 399920"]
+    expect column(officer.get("/notices?lot=F3"), "items", "id") == ["{works}"]
+    for lot in ["F", "UNKNOWN"] {
+      listed = officer.get("/notices?lot={lot}")
+      expect listed.status() == 200 and listed.int_at("items.size") == 0
+    }
+  })
+}
+
 // ## Races and failures
 
 test "of two plans for one lot that are approved at once, one takes effect" {

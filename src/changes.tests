@@ -1,5 +1,7 @@
+import json
 import keys
 import server/scenarios { wait }
+import ./plan { NewLot, NewPipe, OldLot, Pipe }
 import ./scenes { added, connect, new_occupant, new_street, new_user, refusal, with_server }
 
 with scenarios
@@ -44,6 +46,31 @@ test "a plan is withdrawn by its developer or rejected by an officer, once" {
     rejected = developer.get("/changes/2")
     expect rejected.text_at("reason") == "No easement" and rejected.text_at("decided_by") == "1"
     expect rejected.json_at("plan.replaces") == `[{"lot":"OLD"}]`
+  })
+}
+
+// Splits lot A, and gives each of the pipe ends a new pipe.
+fn sized_plan(lot_count: Size, end_count: Size) -> Text {
+  lots = List.filled_by(lot_count, i => NewLot { lot: values.Lot("{i}SP1"), address: "Gum St" })
+  json.encode(Plan {
+    replaces: [OldLot { lot: "A" }],
+    lots,
+    pipes: [Pipe { connection_id: 1, ends_at: [] }],
+    new_pipes: List.filled_by(end_count, i => {
+      NewPipe { location: "Lane", ends_at: [lots[i % lot_count].lot] }
+    }),
+  })
+}
+
+test "a plan may have 500 new lots and 2,000 pipe ends, and no more" {
+  with_server(() => {
+    _ = scenes.house()
+    developer = new_user("dev", "developer")
+    expect developer.post("/changes", sized_plan(500, 2000)).status() == 201
+    for too_large in [sized_plan(501, 2000), sized_plan(500, 2001)] {
+      reply = developer.post("/changes", too_large)
+      expect reply.status() == 400 and reply.text_at("code") == "invalid_plan"
+    }
   })
 }
 

@@ -24,6 +24,18 @@ test "shares are only accepted if they total exactly 100" {
   })
 }
 
+test "a new connection's date is checked first, then its feeder, and then its shares" {
+  with_server(() => {
+    officer = new_street(["A"])
+    short = scenes.try_connect(officer, "A=99", none, "01-01")
+    expect short.status() == 400 and short.text_at("code") == "shares_not_100"
+    expect refusal(scenes.try_connect(officer, "A=99", 9, "01-01")) == "unknown_connection"
+    body = `{"location":"Lane","fed_by":9,"shares":[{"lot":"A","percent":100}]}`
+    expect officer.post("/connections?on=2027-03-02", body).status() == 400
+    expect officer.get("/connections").int_at("items.size") == 0
+  })
+}
+
 test "a connection supplies all that the connections below it do" {
   with_server(() => {
     officer = new_street(["A", "B", "C"])

@@ -95,6 +95,21 @@ test "a sale's date can be put right until it has been charged for" {
   })
 }
 
+test "a sale that moves takes its new address with it, or changes neither" {
+  with_server(() => {
+    officer = house(is_read: true)
+    record_sales(officer, [(bob, "02-03")])
+    details = `{"address":"5A Gum St","customer_id":2}`
+    expect officer.put("/properties/A?on=2026-03-02", details).status() == 204
+    moved = officer.get("/properties/A")
+    expect (moved.text_at("address"), moved.text_at("held_since")) == ("5A Gum St", "2026-03-02")
+
+    _ = added(read_meter(officer, 1, "04-01", 90_000))
+    late = officer.put("/properties/A?on=2026-03-10", details.replace("5A", "5B"))
+    expect refusal(late) == "out_of_order" and officer.get("/properties/A").body == moved.body
+  })
+}
+
 test "a sale that had no date can be given one, and no meter or notice changes" {
   with_server(() => {
     officer = house(is_read: true)
@@ -191,6 +206,22 @@ test "a change of shares comes after the last one on its connection or above" {
     _ = connect(officer, "A=100", on: "01-01")
     expect sell(officer, "B", 1, "01-01").status() == 204
     expect officer.put("/connections/1/shares?on=2027-03-02", `{"shares":[]}`).status() == 400
+  })
+}
+
+test "a lot can be taken off a feeder from before it left the branch, and its neighbour then pays" {
+  with_server(() => {
+    officer = new_street(["A", "B"])
+    feeder = connect(officer, "A=50 B=50", on: "01-01")
+    branch = connect(officer, "B=100", feeder, "01-01")
+    expect share_out(officer, feeder, "A=50 B=50:true", "01-01").status() == 204
+    meter = new_meter(officer, feeder, new_customer(officer, "Owners corporation"))
+    scenes.start_meters(officer, [meter])
+
+    expect share_out(officer, branch, "", "03-02").status() == 204
+    expect share_out(officer, feeder, "A=100", "01-31").status() == 204
+    expect lines(read_meter(officer, meter, "04-01", 90_000))
+      == ["A 1 75000 30000", "B 2 15000 6000"]
   })
 }
 

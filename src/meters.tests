@@ -163,13 +163,29 @@ test "of a customer's last two lots on a meter that are sold at once, one waits 
   })
 }
 
-// ## Retiring a meter that has been read
+// ## Retiring a meter
+
+const capping: Str = `{"replaces":[{"lot":"A"}],"lots":[{"lot":"B","address":"Gum St"}],`
+  + `"pipes":[{"connection_id":1,"ends_at":[]}]}`
+
+test "a meter that a plan retires keeps its customer, and its readings can only be listed" {
+  with_server(() => {
+    officer = house()
+    _ = added(scenes.new_user("dev", "developer").post("/changes", capping))
+    reply = officer.post("/changes/1/approve", `{"meters":[{"meter_id":1,"customer_id":2}]}`)
+    expect reply.status() == 200
+    expect reply.json_at("outcome.connections.0.meter")
+      == `{"status":"retired","meter_id":1,"customer_id":1}`
+
+    expect officer.put("/meters/1/customer", `{"customer_id":2}`).status() == 404
+    expect refusal(read_meter(officer, 1, "04-01", 0)) == "meter_retired"
+    expect officer.get("/meters/1/readings").status() == 200
+  })
+}
 
 test "a plan can only cap a pipe on the day that its meter was last read" {
   with_server(() => {
     officer = house(is_read: true)
-    capping = `{"replaces":[{"lot":"A"}],"lots":[{"lot":"B","address":"Gum St"}],`
-      + `"pipes":[{"connection_id":1,"ends_at":[]}]}`
     _ = added(scenes.new_user("dev", "developer").post("/changes", capping))
     before = model.stored()
     for query in ["?on=2026-02-01", ""] {

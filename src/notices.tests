@@ -62,6 +62,16 @@ test "a disconnection doesn't spread to another property, and no notice outlives
   })
 }
 
+test "capping a pipe cancels its notices, even if it supplied nothing already" {
+  with_server(() => {
+    officer = new_street(["A"])
+    pipe = connect(officer, "")
+    notice = added(serve_notice(officer, pipe, "works"))
+    expect share_out(officer, pipe, "").status() == 204
+    expect notice_state(officer, notice) == "connection_capped"
+  })
+}
+
 test "a notice is finished or cancelled once" {
   with_server(() => {
     (officer, crew) = (new_street(["A"]), new_user("cam", "crew"))

@@ -223,6 +223,19 @@ test "water that a submeter charged isn't charged again when a low reading above
   })
 }
 
+test "water that a low reading left out is charged to whoever holds the lot during the next" {
+  with_server(() => {
+    officer = pair()
+    cy = new_customer(officer, "Cy")
+    scenes.give_meter(officer, 1, new_customer(officer, "Owners corporation"))
+    _ = added(read_pair(officer, "04-01", 30_000, 9000))
+    expect scenes.sell(officer, "A", cy, "04-01").status() == 204
+    expect lines(read_pair(officer, "07-01", 60_000, 180_000)) == ["A {cy} 120000 48000"]
+    sellers = officer.get("/customers/1/charges")
+    expect lines(sellers, "items") == ["A 1 0 0"] and sellers.text_at("items.0.to") == "2026-04-01"
+  })
+}
+
 test "a shortfall is carried for as many readings as it takes" {
   with_server(() => {
     officer = pair()
