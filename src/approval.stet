@@ -9,7 +9,7 @@ import server/row_ids { Id }
 import server/verbs { Verbs }
 import ./access { Changes, Officer }
 import ./changes
-import ./connections { Supply }
+import ./connections
 import ./customers
 import ./dates { Dated }
 import ./history
@@ -17,7 +17,9 @@ import ./meters
 import ./notices
 import ./plan { Plan }
 import ./reassign { Choices, Outcome, Refusal, Rerouted }
+import ./shares { Share }
 import ./site { Site }
+import ./supplies { NewConnection, Split }
 import ./values { Lot }
 
 pub fn add_routes(edit router: http.Router<Text>) {
@@ -43,15 +45,8 @@ fn approve(officer: Officer, edit tx: Tx, id: Int, dated: Dated, choices: Choice
   replace_lots(officer, edit tx, id, proposed, outcome, on)
   carry_notes(officer, edit tx, proposed)
   move_occupants(officer, edit tx, outcome)
-  for pipe in outcome.connections { save_rerouted(officer, edit tx, pipe, on) }
-  var reshared = outcome.connections.map(pipe => pipe.id)
-  for pipe in outcome.new_connections {
-    connection_id = connections.insert(officer, edit tx, pipe.location, pipe.upstream)
-    connections.add_shares(officer, edit tx, connection_id, pipe.shares, on)
-    reshared.push(connection_id)
-  }
-
-  history.record_share_changes(officer, edit tx, reshared, on)
+  save_pipes(officer, edit tx, outcome, on)
+  for pipe in outcome.connections { save_meter_and_notices(officer, edit tx, pipe) }
   changes.record_decision(officer, edit tx, id, :approved)
   Approved { id: Id<Changes>(id), outcome }
 }
@@ -86,15 +81,16 @@ fn explain(refusal: Refusal) -> error.Error {
 
 // ## Reading the site
 
+data ShareRow is Row { connection_id: Int, share: Share }
 data MeterRow is Row { connection_id: Int, meter: site.Meter }
 data NoticeRow is Row { connection_id: Int, notice: site.Notice }
 
 fn load_site(officer: Officer, edit tx: Tx, proposed: Plan) -> Site {
   ids = proposed.pipes.map(pipe => pipe.connection_id)
-  supplies = tx.all<Supply>(
+  supplied = tx.all<ShareRow>(
     "select * from {access.supplies(officer)} where connection_id = any({ids}) order by lot"
   )
-  lots = proposed.old_lots() + supplies.map(supply => supply.share.lot)
+  lots = proposed.old_lots() + supplied.map(row => row.share.lot)
   Site {
     holdings: tx.all<site.Holding>(
       "select * from {access.properties(officer)} where lot = any({lots}) order by lot"
@@ -104,7 +100,7 @@ fn load_site(officer: Officer, edit tx: Tx, proposed: Plan) -> Site {
         select 1 from {access.protections(officer)} where occupant_id = occupant.id) as is_protected
       from {access.occupants(officer)} where lot = any({lots}) order by id
       """),
-    connections: load_connections(officer, edit tx, ids, supplies),
+    connections: load_connections(officer, edit tx, ids, supplied),
   }
 }
 
@@ -112,7 +108,7 @@ fn load_connections(
   officer: Officer,
   edit tx: Tx,
   ids: [Int],
-  supplies: [Supply],
+  supplied: [ShareRow],
 ) -> List<site.Connection> {
   active = tx.all<MeterRow>("""
     select connection_id, id as meter_id, customer_id from {access.meters(officer)}
@@ -128,7 +124,7 @@ fn load_connections(
   pipes.map(pipe => site.Connection {
     id: pipe.id,
     upstream: pipe.upstream,
-    shares: supplies.filter(row => row.connection_id == pipe.id).map(row => row.share),
+    shares: supplied.filter(row => row.connection_id == pipe.id).map(row => row.share),
     meter: active.first_where(row => row.connection_id == pipe.id)?.meter,
     notices: standing.filter(row => row.connection_id == pipe.id).map(row => row.notice),
   })
@@ -190,8 +186,17 @@ fn move_occupants(officer: Officer, edit tx: Tx, outcome: Outcome) {
   }
 }
 
-fn save_rerouted(officer: Officer, edit tx: Tx, pipe: Rerouted, on: Date) {
-  connections.save_shares(officer, edit tx, pipe.id, pipe.shares, on)
+fn save_pipes(officer: Officer, edit tx: Tx, outcome: Outcome, on: Date) {
+  splits = outcome.connections.map(pipe => Split { connection_id: pipe.id, shares: pipe.shares })
+  supplies.replace_shares(officer, edit tx, splits, on)
+  laid = outcome.new_connections.map(pipe => {
+    NewConnection { location: pipe.location, upstream: pipe.upstream, shares: pipe.shares }
+  })
+
+  _ = supplies.add_connections(officer, edit tx, laid, on)
+}
+
+fn save_meter_and_notices(officer: Officer, edit tx: Tx, pipe: Rerouted) {
   match pipe.meter {
     some(:active(meter)) => meters.assign(officer, edit tx, meter.meter_id, meter.customer_id)
     some(:retired(meter)) => meters.retire(officer, edit tx, meter.meter_id)

@@ -6,7 +6,6 @@ import sql { Row }
 import time { Date }
 import server/db { Page, Tx }
 import server/http { Created, SignedIn }
-import server/row
 import server/verbs { Verbs }
 import ./access { Officer }
 import ./dates { Dated }
@@ -15,6 +14,7 @@ import ./holders
 import ./notices
 import ./properties
 import ./shares { Portion, Share }
+import ./supplies { Split }
 import ./values { Added, Line, Lot, Paging }
 
 pub fn add_routes(edit router: http.Router<Text>) {
@@ -36,14 +36,6 @@ pub fn find(edit tx: Tx, id: Int) -> Connection {
   error.found(tx.find<Connection>(access.network(), id))
 }
 
-// Adds a connection that supplies nothing yet, and returns its id.
-pub fn insert(officer: Officer, edit tx: Tx, location: Str, upstream: [Int]) -> Int {
-  row.required(tx.execute_one<Int>("""
-    insert into {access.connections(officer)} (location, fed_by, upstream)
-    values ({location}, {upstream.last()}, {upstream}::bigint[]) returning id
-    """))
-}
-
 data NewConnection is Json { location: Line, fed_by: Int?, shares: List<NewShare> }
 
 fn add_connection(
@@ -60,8 +52,8 @@ fn add_connection(
     upstream = feeder.upstream + [feeder.id]
   }
 
-  id = insert(officer, edit tx, new.location, upstream)
-  history.record_share_changes(officer, edit tx, [id], on)
+  empty = supplies.NewConnection { location: new.location, upstream, shares: [] }
+  id = supplies.add_connections(officer, edit tx, [empty], on)[0]
   set_shares(officer, edit tx, id, Dated { on }, NewShares { shares: new.shares })
   Created(Added { id })
 }
@@ -78,11 +70,7 @@ data Shares is Json { shares: List<Share> }
 
 fn show_shares(officer: Officer, edit tx: Tx, id: Int) -> Shares {
   _ = find(edit tx, id)
-  Shares { shares: shares_of(officer, edit tx, id) }
-}
-
-fn shares_of(officer: Officer, edit tx: Tx, id: Int) -> List<Share> {
-  tx.all<Share>("select * from {access.supplies(officer)} where connection_id = {id} order by lot")
+  Shares { shares: supplies.shares_of(officer, edit tx, id) }
 }
 
 data NewShare { lot: Lot, percent: Portion, ends_here: Bool? }
@@ -91,7 +79,7 @@ data NewShares is Json { shares: List<NewShare> }
 fn set_shares(officer: Officer, edit tx: Tx, id: Int, dated: Dated, new: NewShares) {
   on = dated.date()
   connection = find(edit tx, id)
-  before = shares_of(officer, edit tx, id)
+  before = supplies.shares_of(officer, edit tx, id)
   after = with_ends(new.shares, before)
   lots = after.map(share => share.lot)
   error.check(values.first_repeat(lots) is none, "a lot has two shares", code: "repeated_lot")
@@ -99,19 +87,18 @@ fn set_shares(officer: Officer, edit tx: Tx, id: Int, dated: Dated, new: NewShar
   properties.check_current(edit tx, lots)
   joining = lots_only_in(after, before)
   history.check_reshare(officer, edit tx, connection.upstream + [id], joining, on)
-  save_shares(officer, edit tx, id, after, on)
+  if after.sorted_by(share => share.lot[..]) != before.sorted_by(share => share.lot[..]) {
+    supplies.replace_shares(officer, edit tx, [Split { connection_id: id, shares: after }], on)
+  }
+
   if connection.upstream.last() is some(feeder_id) {
-    clear_ends(officer, edit tx, feeder_id, joining, on)
+    supplies.clear_ends(officer, edit tx, feeder_id, joining, on)
   }
 
   taken_off = lots_only_in(before, after)
   check_off_branches(officer, edit tx, id, taken_off)
   above = leave_upstream(officer, edit tx, connection.upstream, taken_off, on)
   check_water(officer, edit tx, taken_off)
-  if after.sorted_by(share => share.lot[..]) != before.sorted_by(share => share.lot[..]) {
-    history.record_share_changes(officer, edit tx, [id] + above.map(change => change.id), on)
-  }
-
   for change in [Resupplied.of(id, before, after)] + above {
     notices.follow_supply(officer, edit tx, change.id, change.before, change.after)
     holders.follow_supply(officer, edit tx, change.id, change.before, change.after)
@@ -152,13 +139,13 @@ fn leave_upstream(
   for id in upstream.reversed() {
     if leaving.is_empty() { break }
     leaving = leaving.difference(on_branches(officer, edit tx, id, leaving.keys()))
-    before = shares_of(officer, edit tx, id)
+    before = supplies.shares_of(officer, edit tx, id)
     staying = before.filter(share => share.ends_here or not leaving.has(share.lot))
     leaving = Set.of(lots_only_in(before, staying))
     if leaving.is_empty() { break }
 
     after = shares.redistribute(staying, retired: [], joining: [], ends_at: [])
-    save_shares(officer, edit tx, id, after, on)
+    supplies.replace_shares(officer, edit tx, [Split { connection_id: id, shares: after }], on)
     changes.push(Resupplied.of(id, before, after))
   }
 
@@ -191,40 +178,4 @@ fn check_water(officer: Officer, edit tx: Tx, lots: [Lot]) {
 
 pub fn left_without_water(lot: Lot) -> error.Error {
   error.with_field(error.conflict("is occupied, and no pipe reaches it", "left_without_water"), lot)
-}
-
-pub data Supply is Row { connection_id: Int, share: Share }
-
-// Leaves alone the rows that are already right, since the database checks its rules for each one
-// that's written, and an estate has thousands. The caller records the date as a change.
-pub fn save_shares(officer: Officer, edit tx: Tx, connection_id: Int, new: [Share], on: Date) {
-  stale: sql.Fragment<access.Supplies> = """
-    connection_id = {connection_id} and (lot, percent, ends_here) not in (select * from unnest(
-      {new.map(share => share.lot)}::text[],
-      {new.map(share => share.percent)}::numeric[],
-      {new.map(share => share.ends_here)}::boolean[]))
-    """
-  history.end_shares(officer, edit tx, stale, on)
-  tx.execute("delete from {access.supplies(officer)} where {stale}")
-  add_shares(officer, edit tx, connection_id, new, on)
-}
-
-data NewSupply is Row { connection_id: Int, share: Share, since: Date }
-
-// Adds the shares of the lots that have none on the connection.
-pub fn add_shares(officer: Officer, edit tx: Tx, connection_id: Int, new: [Share], on: Date) {
-  rows = new.map(share => NewSupply { connection_id, share, since: on })
-  _ = tx.insert_all(access.supplies(officer), rows, on_conflict: "(connection_id, lot) do nothing")
-}
-
-fn clear_ends(officer: Officer, edit tx: Tx, connection_id: Int, lots: [Lot], on: Date) {
-  ending: sql.Fragment<access.Supplies> =
-    "connection_id = {connection_id} and lot = any({lots}) and ends_here"
-  history.end_shares(officer, edit tx, ending, on)
-  cleared = tx.execute_and_count(
-    "update {access.supplies(officer)} set ends_here = false, since = {on} where {ending}"
-  )
-  if cleared > 0 {
-    history.record_share_changes(officer, edit tx, [connection_id], on)
-  }
 }

@@ -39,22 +39,6 @@ pub fn move_sale(officer: Officer, edit tx: Tx, lot: Lot, on: Date) {
   tx.must_change("update {access.properties(officer)} set held_since = {on} where lot = {lot}")
 }
 
-// Call this before the shares are changed or deleted.
-pub fn end_shares(officer: Officer, edit tx: Tx, which: sql.Fragment<access.Supplies>, on: Date) {
-  tx.execute("""
-    insert into {access.past_supplies(officer)} (connection_id, lot, percent, ends_here, since, until)
-    select connection_id, lot, percent, ends_here, since, {on}::date from {access.supplies(officer)}
-    where ({which}) and since < {on}
-    """)
-}
-
-pub fn record_share_changes(officer: Officer, edit tx: Tx, pipes: [Int], on: Date) {
-  tx.execute("""
-    insert into {access.share_changes(officer)} (connection_id, changed_on)
-    select unnest({pipes}::bigint[]), {on}::date on conflict do nothing
-    """)
-}
-
 // ## Keeping it in order
 
 // Fails unless the lot may be sold from that day.
