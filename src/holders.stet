@@ -38,9 +38,8 @@ fn affected_by_sale(officer: Officer, edit tx: Tx, lot: Lot, seller_id: Int) -> 
     """)
 }
 
-// Call this once a connection's shares have been saved.
-pub fn follow_supply(officer: Officer, edit tx: Tx, id: Int, before: [Lot], after: [Lot]) {
-  if Set.of(after).has_all(Set.of(before)) { return }
+// `before` has the lots that were on the connection, and `after` those that are now.
+pub fn follow_reshare(officer: Officer, edit tx: Tx, id: Int, before: [Lot], after: [Lot]) {
   old_holdings = holdings_of(officer, edit tx, before)
   holdings = holdings_of(officer, edit tx, after)
   follow(officer, edit tx, id, old_holdings, holdings)

@@ -124,13 +124,3 @@ pub fn enforce_protections(officer: Officer, edit tx: Tx, lots: [Lot]) {
     :protected_occupant,
   )
 }
-
-// Brings a connection's notices into line with a change to the lots that it supplies.
-pub fn follow_supply(officer: Officer, edit tx: Tx, id: Int, before: [Lot], after: [Lot]) {
-  if after.is_empty() {
-    cancel(officer, edit tx, "connection_id = {id}", :connection_capped)
-  } else if not Set.of(before).has_all(Set.of(after)) {
-    enforce_protections(officer, edit tx, after)
-    cancel_disconnections(officer, edit tx, id, :reaches_new_people)
-  }
-}
