@@ -16,11 +16,12 @@ const parts_of_a_cent = 100_000
 
 pub data Charge is Json, Row { lot: Lot, customer_id: Int, litres: Int, cents: Int }
 
+// `charged` is the litres that this one reading charges, and `cents` is their price.
 pub data Bill { used: Int = 0, charged: Int = 0, cents: Int = 0, charges: List<Charge> = [] }
 
 // Since a meter's first reading: how far its dial has advanced, and the litres that it and the
 // meters below have charged so far.
-pub data Balance { advance: Litres, charged: Size }
+pub data Balance { advance: Litres, charged_here_and_below: Size }
 
 // `used` is the dial's advance since the previous reading. There has to be a weight.
 pub fn bill(used: Litres, balance: Balance, price: Price, weights: Map<Payer, Int>) -> Bill {
@@ -29,7 +30,8 @@ pub fn bill(used: Litres, balance: Balance, price: Price, weights: Map<Payer, In
 
   // No litre that has been charged is charged again, and every other is.
   claim result.used == used
-  claim balance.charged + result.charged == max(balance.advance, balance.charged)
+  claim balance.charged_here_and_below + result.charged
+    == max(balance.advance, balance.charged_here_and_below)
 
   // The price is to the nearest cent, and a half goes up.
   claim -50_000 < result.cents * 100_000 - result.charged * price.units <= 50_000
@@ -46,7 +48,7 @@ pub fn bill(used: Litres, balance: Balance, price: Price, weights: Map<Payer, In
       and is_in_proportion(line.cents, result.cents, weight, weights.values().sum())
   }
 
-  charged = max(balance.advance - balance.charged, 0)
+  charged = max(balance.advance - balance.charged_here_and_below, 0)
   cents = (charged * price.units + parts_of_a_cent / 2) / parts_of_a_cent
   payers = weights.keys().sorted_by(payer => (payer.lot[..], payer.customer_id))
   in_order = payers.map(payer => weights[payer])

@@ -2,7 +2,7 @@
 fn bill_among(used: Litres, price: Price, weights: [(Lot, Int, Int)], below: Size = 0) -> Bill {
   bill(
     used,
-    Balance { advance: used, charged: below },
+    Balance { advance: used, charged_here_and_below: below },
     price,
     Map.of(weights, ((lot, customer_id, weight)) => (Payer { lot, customer_id }, weight)),
   )

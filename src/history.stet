@@ -76,19 +76,6 @@ pub fn check_readings(officer: Officer, edit tx: Tx, pipes: [Int], on: Date) {
   if read_later.min() is some(id) { fail out_of_order("meter {id} was read after that date") }
 }
 
-// Fails unless the connection supplied a lot on that day.
-pub fn check_supplied(officer: Officer, edit tx: Tx, connection_id: Int, on: Date) {
-  supplied = tx.one<Lot>("""
-    select lot from {access.supplies(officer)} where connection_id = {connection_id} and since <= {on}
-    union all select lot from {access.past_supplies(officer)}
-    where connection_id = {connection_id} and since <= {on} and until > {on}
-    limit 1
-    """)
-  if supplied is none {
-    fail out_of_order("the connection supplied no lot on that day")
-  }
-}
-
 // Returns the connections that have supplied the lots at any time from that day on, and those above
 // them. One that a lot has since left counts, since its charges depend on who held the lot then.
 fn pipes_affected(officer: Officer, edit tx: Tx, lots: [Lot], on: Date) -> List<Int> {

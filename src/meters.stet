@@ -22,7 +22,19 @@ pub fn add_routes(edit router: http.Router<Text>) {
   router.change("POST /meters/:id/retire", retire_by_hand)
 }
 
-data Meter is Json, Row { id: Int, serial: Text, customer_id: Int, is_active: Bool }
+pub data Meter is Row { id: Int, connection_id: Int, is_active: Bool }
+
+// Returns the meter that a request names, even if it has been retired.
+pub fn find(officer: Officer, edit tx: Tx, id: Int) -> Meter {
+  error.found(tx.find<Meter>(access.meters(officer), id))
+}
+
+pub fn Meter.check_active(self) {
+  if not @is_active {
+    fail error.conflict("meter {@id} is retired", "meter_retired")
+  }
+}
+
 data NewMeter is Json { serial: Line, customer_id: Int }
 
 fn fit_meter(officer: Officer, edit tx: Tx, id: Int, new: NewMeter) -> Created<Added> {
@@ -38,19 +50,20 @@ fn fit_meter(officer: Officer, edit tx: Tx, id: Int, new: NewMeter) -> Created<A
   Created(added)
 }
 
-fn list_meters(officer: Officer, edit tx: Tx, id: Int, paging: Paging) -> Page<Meter> {
+data Listed is Json, Row { id: Int, serial: Text, customer_id: Int, is_active: Bool }
+
+fn list_meters(officer: Officer, edit tx: Tx, id: Int, paging: Paging) -> Page<Listed> {
   _ = connections.find(edit tx, id)
-  tx.page<Meter>(access.meters(officer).where("connection_id = {id}"), "id", paging.page())
+  tx.page<Listed>(access.meters(officer).where("connection_id = {id}"), "id", paging.page())
 }
 
 data Responsible is Json { customer_id: Int }
 
 fn set_customer(officer: Officer, edit tx: Tx, id: Int, new: Responsible) {
   customers.check_known(officer, edit tx, [new.customer_id])
-  connection_id = error.found(
-    tx.one<Int>("select connection_id from {access.meters(officer)} where id = {id} and is_active")
-  )
-  spare_next_customer(officer, edit tx, connection_id, new.customer_id)
+  meter = find(officer, edit tx, id)
+  if not meter.is_active { fail error.not_found() }
+  spare_next_customer(officer, edit tx, meter.connection_id, new.customer_id)
   assign(officer, edit tx, id, new.customer_id)
 }
 

@@ -22,14 +22,26 @@ pub fn scope(edit tx: Tx, id: Int, from: Date, to: Date) -> Scope {
   Scope { id, below, from, to }
 }
 
-// A meter below that has been read. `charged` is its litres from `since` to the scope's end.
+// Whether the connection supplied any lot on that day.
+pub fn has_lot_on(officer: Officer, edit tx: Tx, connection_id: Int, day: Date) -> Bool {
+  supplied = tx.one<Lot>("""
+    select lot from {access.supplies(officer)} where connection_id = {connection_id} and since <= {day}
+    union all select lot from {access.past_supplies(officer)}
+    where connection_id = {connection_id} and since <= {day} and until > {day}
+    limit 1
+    """)
+  supplied is not none
+}
+
+// A meter below that has been read. `charged_since` has the litres that it charged from the `since`
+// of `submeters` to the scope's end.
 pub data Submeter is Row {
   id: Int,
   connection_id: Int,
   first_read: Date,
   retired_on: Date?,
   is_read_on_last_day: Bool,
-  charged: Size,
+  charged_since: Size,
 }
 
 pub fn Submeter.is_in_service(self, day: Date) -> Bool {
@@ -45,7 +57,7 @@ pub fn submeters(officer: Officer, edit tx: Tx, scope: Scope, since: Date) -> Li
       exists (select 1 from {readings} where meter_id = below.id and read_on = {scope.to})
         as is_read_on_last_day,
       (select coalesce(sum(charged), 0)::bigint from {readings}
-        where meter_id = below.id and read_on > {since} and read_on <= {scope.to}) as charged
+        where meter_id = below.id and read_on > {since} and read_on <= {scope.to}) as charged_since
     from (
       select id, connection_id, is_active,
         (select min(read_on) from {readings} where meter_id = meter.id) as first_read,

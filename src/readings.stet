@@ -12,10 +12,11 @@ import server/verbs { Verbs }
 import ./access { Officer, Readings }
 import ./bearers
 import ./charges { Bill, Charge, Litres, Price }
-import ./connections
+import ./connections { Connection }
 import ./customers
 import ./dates
 import ./history
+import ./meters
 import ./period
 import ./values { Paging }
 
@@ -44,41 +45,72 @@ fn Reading.of(id: Int, dial: Dial, take bill: Bill, is_withdrawn: Bool = false) 
   Reading { id: Id<Readings>(id), dial: format.Flat(dial), bill: format.Flat(bill), is_withdrawn }
 }
 
-pub data Meter is Row { id: Int, connection_id: Int, is_active: Bool }
-
-fn find_meter(officer: Officer, edit tx: Tx, id: Int) -> Meter {
-  error.found(tx.find<Meter>(access.meters(officer), id))
-}
-
-pub fn find_active_meter(officer: Officer, edit tx: Tx, id: Int) -> Meter {
-  meter = find_meter(officer, edit tx, id)
-  if not meter.is_active {
-    fail error.conflict("meter {id} is retired", "meter_retired")
-  }
-
-  meter
-}
-
 // ## Taking a reading
 
 fn add_reading(officer: Officer, edit tx: Tx, id: Int, dial: Dial) -> Created<Reading> {
   dates.check_not_future("read_on", dial.read_on)
-  meter = find_active_meter(officer, edit tx, id)
+  meter = meters.find(officer, edit tx, id)
+  meter.check_active()
+  pipe = connections.find(edit tx, meter.connection_id)
   previous = tx.one<Dial>(
     "select * from {access.readings(officer)} where meter_id = {id} order by read_on desc limit 1"
   )
-  if previous is some(last) and dial.read_on <= last.read_on {
+  bill = match previous {
+    none => bill_first(officer, edit tx, pipe, dial.read_on)
+    some(last) => bill_later(officer, edit tx, id, pipe, last, dial)
+  }
+
+  Created(save(officer, edit tx, id, previous?.read_on, dial, bill))
+}
+
+// A first reading covers no days, and charges nothing. Its refusals are in NOTES.md's order.
+fn bill_first(officer: Officer, edit tx: Tx, pipe: Connection, day: Date) -> Bill {
+  history.check_readings(officer, edit tx, pipe.upstream + [pipe.id], day)
+  if not period.has_lot_on(officer, edit tx, pipe.id, day) {
+    fail history.out_of_order("the connection supplied no lot on that day")
+  }
+
+  scope = period.scope(edit tx, pipe.id, day, day)
+  check_all_read(period.submeters(officer, edit tx, scope, day), day)
+  Bill {}
+}
+
+// A later reading covers the days since the last. Its refusals are in NOTES.md's order.
+fn bill_later(
+  officer: Officer,
+  edit tx: Tx,
+  meter_id: Int,
+  pipe: Connection,
+  last: Dial,
+  dial: Dial,
+) -> Bill {
+  (from, to) = (last.read_on, dial.read_on)
+  if to <= from {
     fail history.out_of_order("a reading has to be later than the meter's previous one")
   }
 
-  pipe = connections.find(edit tx, meter.connection_id)
-  history.check_readings(officer, edit tx, pipe.upstream + [pipe.id], dial.read_on)
-  if previous is some(last) {
-    check_none_skipped(officer, edit tx, pipe.upstream, last.read_on, dial.read_on)
+  history.check_readings(officer, edit tx, pipe.upstream + [pipe.id], to)
+  check_none_skipped(officer, edit tx, pipe.upstream, from, to)
+
+  scope = period.scope(edit tx, pipe.id, from, to)
+  service = service_of(officer, edit tx, meter_id)
+  submeters = period.submeters(officer, edit tx, scope, service.first.read_on)
+  covered = period.load(officer, edit tx, scope, submeters)
+  weights = bearers.weigh(covered) catch bearers.DayWithoutLots(_) {
+    fail history.out_of_order("the connection supplied no lot on some of those days")
   }
 
-  bill = assess(officer, edit tx, meter, previous, dial)
-  Created(save(officer, edit tx, id, previous?.read_on, dial, bill))
+  used = Litres.of(dial.litres - last.litres)
+    else fail error.conflict("the dial was already at {last.litres}", "reading_too_low")
+  check_all_read(submeters, to)
+
+  charged_below = submeters.sum(below => Int(below.charged_since))
+  balance = charges.Balance {
+    advance: dial.litres - service.first.litres,
+    charged_here_and_below: service.charged_here + charged_below,
+  }
+
+  charges.bill(used, balance, dial.price, weights)
 }
 
 // A meter above may have been first read on the day of a reading that has since been withdrawn. A
@@ -93,49 +125,23 @@ fn check_none_skipped(officer: Officer, edit tx: Tx, above: [Int], from: Date, t
   fail history.out_of_order("this meter first needs a reading for the day that meter {id} was read")
 }
 
-// A meter's first reading, and the litres that it has charged since.
-data Service is Row { first: Dial, charged: Size }
-
-fn service_of(officer: Officer, edit tx: Tx, meter_id: Int) -> Service {
-  own = access.readings(officer).where("meter_id = {meter_id}")
-  row.required(tx.one<Service>("""
-    select read_on, litres, price, (select coalesce(sum(charged), 0)::bigint from {own}) as charged
-    from {own} order by read_on limit 1
-    """))
-}
-
-fn assess(officer: Officer, edit tx: Tx, meter: Meter, previous: Dial?, dial: Dial) -> Bill {
-  from = previous?.read_on else dial.read_on
-  scope = period.scope(edit tx, meter.connection_id, from, dial.read_on)
-  last = previous else {
-    history.check_supplied(officer, edit tx, meter.connection_id, dial.read_on)
-    check_all_read(period.submeters(officer, edit tx, scope, dial.read_on), dial.read_on)
-    return Bill {}
-  }
-
-  service = service_of(officer, edit tx, meter.id)
-  submeters = period.submeters(officer, edit tx, scope, service.first.read_on)
-  covered = period.load(officer, edit tx, scope, submeters)
-  weights = bearers.weigh(covered) catch bearers.DayWithoutLots(_) {
-    fail history.out_of_order("the connection supplied no lot on some of those days")
-  }
-
-  used = Litres.of(dial.litres - last.litres)
-    else fail error.conflict("the dial was already at {last.litres}", "reading_too_low")
-  check_all_read(submeters, dial.read_on)
-  balance = charges.Balance {
-    advance: dial.litres - service.first.litres,
-    charged: service.charged + submeters.sum(below => Int(below.charged)),
-  }
-
-  charges.bill(used, balance, dial.price, weights)
-}
-
 fn check_all_read(submeters: [period.Submeter], day: Date) {
   unread = submeters.first_where(
     meter => meter.is_in_service(day) and not meter.is_read_on_last_day
   ) else return
   fail error.conflict("meter {unread.id} has no reading for that day", "submeter_unread")
+}
+
+// A meter's first reading, and the litres that it has charged since.
+data Service is Row { first: Dial, charged_here: Size }
+
+fn service_of(officer: Officer, edit tx: Tx, meter_id: Int) -> Service {
+  own = access.readings(officer).where("meter_id = {meter_id}")
+  row.required(tx.one<Service>("""
+    select read_on, litres, price,
+      (select coalesce(sum(charged), 0)::bigint from {own}) as charged_here
+    from {own} order by read_on limit 1
+    """))
 }
 
 data Line is Row { reading_id: Int, charge: Charge }
@@ -165,7 +171,7 @@ fn save(
 data Saved is Row { id: Int, dial: Dial, used: Int, charged: Int, cents: Int, is_withdrawn: Bool }
 
 fn list_readings(officer: Officer, edit tx: Tx, id: Int, paging: Paging) -> Page<Reading> {
-  _ = find_meter(officer, edit tx, id)
+  _ = meters.find(officer, edit tx, id)
   entered = access.readings_ever_entered(officer).where("meter_id = {id}")
   page = tx.page<Saved>(entered, "id", paging.page())
   items = page.items.map(saved => {

@@ -9,7 +9,7 @@ import server/verbs { Verbs }
 import ./access { Officer }
 import ./connections
 import ./history
-import ./readings
+import ./meters
 
 pub fn add_routes(edit router: http.Router<Text>) {
   router.change("POST /readings/:id/withdraw", withdraw_reading)
@@ -27,7 +27,8 @@ fn withdraw_reading(officer: Officer, edit tx: Tx, id: Int) {
   reading = error.found(tx.find<Reading>(access.readings_ever_entered(officer), id))
   if reading.is_withdrawn { return }
 
-  meter = readings.find_active_meter(officer, edit tx, reading.meter_id)
+  meter = meters.find(officer, edit tx, reading.meter_id)
+  meter.check_active()
   check_latest(officer, edit tx, reading)
   check_not_deducted(officer, edit tx, reading, meter.connection_id)
 
@@ -51,8 +52,10 @@ fn check_latest(officer: Officer, edit tx: Tx, reading: Reading) {
   fail error.conflict("its meter's latest is reading {later}", "not_latest_reading")
 }
 
-// A reading above for the same days had this one's litres taken off, and can't be altered. So a
-// higher reading in this one's place would charge the difference twice, and a lower one not at all.
+// A reading above for the same days charged its dial's advance less all that had been charged at
+// and below it, which included this one. Without this one, those charges would no longer add up to
+// that advance. Only a further reading above could make up the difference, and that's charged to
+// whoever holds the lots during its own days.
 fn check_not_deducted(officer: Officer, edit tx: Tx, reading: Reading, connection_id: Int) {
   from = reading.previous_on else return
   above = connections.find(edit tx, connection_id).upstream
