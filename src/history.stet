@@ -1,50 +1,15 @@
-// What the register used to say, which charges are worked out from. Each row holds from `since`,
-// and one that has been replaced holds up to, but not including, `until`.
+// Keeps the register's past in order, since charges are worked out from it. Each check refuses a
+// date that comes before something that depends on it. sales.stet and supplies.stet keep the past
+// itself, in rows that hold from `since` up to, but not including, `until`.
 import error
-import sql { Row }
 import time { Date }
 import server/db { Tx }
 import ./access { Officer }
 import ./values { Lot }
 
-// ## Keeping the past
-
-// Call this before a sale is saved. A holding of no days is kept too, since its sale may move.
-pub fn end_holding(officer: Officer, edit tx: Tx, lot: Lot, on: Date) {
-  tx.execute("""
-    insert into {access.past_holdings(officer)} (lot, customer_id, since, until)
-    select lot, customer_id, held_since, {on}::date from {access.properties(officer)}
-    where lot = {lot}
-    """)
-}
-
-data PastHolding is Row { id: Int, is_after_new_date: Bool, until: Date }
-
-// Gives another date to the sale that gave a lot to its holder. It's checked as a sale on the
-// earlier of the two dates would be, while the seller still held the lot.
-pub fn move_sale(officer: Officer, edit tx: Tx, lot: Lot, on: Date) {
-  past = access.past_holdings(officer)
-  seller = tx.one<PastHolding>("""
-    select id, since > {on} as is_after_new_date, until from {past} where lot = {lot}
-    order by since desc, id desc limit 1
-    """)
-    else fail error.with_field(error.conflict("has no dated sale to move", "not_sold"), lot)
-  earlier = min(seller.until, on)
-  check_readings(officer, edit tx, pipes_affected(officer, edit tx, [lot], earlier), earlier)
-  if seller.is_after_new_date {
-    fail error.with_field(out_of_order("went to its seller after that date"), lot)
-  }
-
-  tx.must_change("update {past} set until = {on} where id = {seller.id}")
-  tx.must_change("update {access.properties(officer)} set held_since = {on} where lot = {lot}")
-}
-
-// ## Keeping it in order
-
-// Fails unless the lot may be sold from that day.
-pub fn check_sale(officer: Officer, edit tx: Tx, lot: Lot, on: Date) {
+// Fails if a reading may have charged the lot's holder for that day, or for a later one.
+pub fn check_uncharged(officer: Officer, edit tx: Tx, lot: Lot, on: Date) {
   check_readings(officer, edit tx, pipes_affected(officer, edit tx, [lot], on), on)
-  check_held_by(officer, edit tx, [lot], on)
 }
 
 // Fails unless a plan may replace the lots from that day.
@@ -89,7 +54,7 @@ fn pipes_affected(officer: Officer, edit tx: Tx, lots: [Lot], on: Date) -> List<
 }
 
 // Fails if any of the lots got its holder after that day.
-fn check_held_by(officer: Officer, edit tx: Tx, lots: [Lot], on: Date) {
+pub fn check_held_by(officer: Officer, edit tx: Tx, lots: [Lot], on: Date) {
   later = tx.all<Lot>(
     "select lot from {access.properties(officer)} where lot = any({lots}) and held_since > {on}"
   )

@@ -1,7 +1,8 @@
 // What follows when a sale, or an officer's change of shares, alters who holds the lots on a
 // connection. For a plan, reassign.stet works that out.
+import sql
 import server/db { Tx }
-import ./access { Officer }
+import ./access { Officer, Supplies }
 import ./meter_rules
 import ./meters
 import ./notice_rules
@@ -23,19 +24,25 @@ pub fn follow_sale(officer: Officer, edit tx: Tx, lot: Lot, seller_id: Int) {
 // The rest aren't read, since an estate's has thousands of lots, and its sales would all conflict.
 fn affected_by_sale(officer: Officer, edit tx: Tx, lot: Lot, seller_id: Int) -> List<Int> {
   supplies = access.supplies(officer)
-  tx.all<Int>("""
-    select connection_id from {supplies} sold where lot = {lot} and (
-      exists (
-        select 1 from {access.notices(officer)} where connection_id = sold.connection_id
-          and kind = 'disconnection' and status = 'standing')
-      or exists (
-        select 1 from {access.meters(officer)} where connection_id = sold.connection_id
-          and is_active and customer_id = {seller_id})
-      and not exists (
-        select 1 from {supplies} other where connection_id = sold.connection_id and {seller_id} =
-          (select customer_id from {access.properties(officer)} where lot = other.lot)))
-    order by connection_id
-    """)
+  has_disconnection: sql.Where<Supplies> = """
+    exists (
+      select 1 from {access.notices(officer)} where connection_id = supply.connection_id
+        and kind = 'disconnection' and status = 'standing')
+    """
+  seller_has_meter: sql.Where<Supplies> = """
+    exists (
+      select 1 from {access.meters(officer)} where connection_id = supply.connection_id
+        and is_active and customer_id = {seller_id})
+    """
+  seller_still_has_lot: sql.Where<Supplies> = """
+    exists (
+      select 1 from {supplies} other where connection_id = supply.connection_id and {seller_id} =
+        (select customer_id from {access.properties(officer)} where lot = other.lot))
+    """
+  affected = supplies
+    .where("lot = {lot}")
+    .where("({has_disconnection} or ({seller_has_meter} and not ({seller_still_has_lot})))")
+  tx.all<Int>("select connection_id from {affected} order by connection_id")
 }
 
 // `before` has the lots that were on the connection, and `after` those that are now.

@@ -12,8 +12,7 @@ import server/verbs { Verbs }
 import ./access { Officer }
 import ./customers
 import ./dates { Dated }
-import ./history
-import ./holders
+import ./sales
 import ./values { Added, Line, Lot, Paging, Paragraph }
 
 pub fn add_routes(edit router: http.Router<Text>) {
@@ -56,6 +55,17 @@ pub fn find(officer: Officer, edit tx: Tx, lot: Lot) -> Property {
   error.found(tx.find<Property>(listed(officer), lot))
 }
 
+// Like `find`, for a request that changes the property.
+fn find_current(officer: Officer, edit tx: Tx, lot: Lot) -> Property {
+  property = find(officer, edit tx, lot)
+  if property.is_retired { fail not_current(lot) }
+  property
+}
+
+fn not_current(lot: Lot) -> error.Error {
+  error.with_field(error.conflict("isn't a current lot", code: "lot_not_current"), lot)
+}
+
 // Fails unless each of the lots is in the register, and hasn't been retired.
 pub fn check_current(edit tx: Tx, lots: [Lot]) {
   current = Set.of(
@@ -64,9 +74,7 @@ pub fn check_current(edit tx: Tx, lots: [Lot]) {
     )
   )
   for lot in lots {
-    if not current.has(lot) {
-      fail error.with_field(error.conflict("isn't a current lot", code: "lot_not_current"), lot)
-    }
+    if not current.has(lot) { fail not_current(lot) }
   }
 }
 
@@ -101,27 +109,20 @@ fn list_properties(officer: Officer, search: Search, paging: Paging) -> Page<Pro
 
 data Details is Json { address: Line, customer_id: Int }
 
+// Naming another customer is a sale, and naming the same one with another date moves their sale.
 fn update_property(officer: Officer, edit tx: Tx, lot: Lot, dated: Dated, details: Details) {
   on = dated.date()
-  property = find(officer, edit tx, lot)
-  check_current(edit tx, [property.lot])
+  property = find_current(officer, edit tx, lot)
   customers.check_known(officer, edit tx, [details.customer_id])
-  rows = access.properties(officer)
-  if details.customer_id == property.customer_id {
-    if dated.on is not none and property.tenure.value.held_since != on {
-      history.move_sale(officer, edit tx, lot, on)
-    }
-
-    return tx.must_change("update {rows} set address = {details.address} where lot = {lot}")
+  if details.customer_id != property.customer_id {
+    sales.sell(officer, edit tx, lot, property.customer_id, buyer_id: details.customer_id, on: on)
+  } else if dated.on is not none and property.tenure.value.held_since != on {
+    sales.move_latest(officer, edit tx, lot, on)
   }
 
-  history.check_sale(officer, edit tx, lot, on)
-  history.end_holding(officer, edit tx, lot, on)
-  tx.must_change("""
-    update {rows} set address = {details.address}, customer_id = {details.customer_id},
-      held_since = {on} where lot = {lot}
-    """)
-  holders.follow_sale(officer, edit tx, lot, seller_id: property.customer_id)
+  tx.must_change(
+    "update {access.properties(officer)} set address = {details.address} where lot = {lot}"
+  )
 }
 
 // ## Access notes
@@ -132,8 +133,7 @@ pub data AccessNote is Json, Row { id: Int, lot: Lot, text: Text, written_for: L
 data NewNote is Json { text: Paragraph }
 
 fn add_note(officer: Officer, edit tx: Tx, lot: Lot, new: NewNote) -> Created<Added> {
-  property = find(officer, edit tx, lot)
-  check_current(edit tx, [property.lot])
+  _ = find_current(officer, edit tx, lot)
   Created(row.required(tx.execute_one<Added>("""
     insert into {access.notes(officer)} (lot, text, written_for) values ({lot}, {new.text}, {lot})
     returning id

@@ -38,6 +38,19 @@ test "a property shows the date of the sale or the plan that gave it to its cust
   })
 }
 
+test "a retired lot can't be sold, or get a new address or a note" {
+  with_server(() => {
+    officer = scenes.townhouses()
+    for reply in [
+      scenes.sell(officer, "12RP345", scenes.bob),
+      scenes.sell(officer, "12RP345", scenes.ann),
+      officer.post("/properties/12RP345/notes", `{"text":"Gate"}`),
+    ] {
+      expect refusal(reply) == "lot_not_current" and reply.text_at("field") == "12RP345"
+    }
+  })
+}
+
 test "a lot is registered once, in one spelling, to a known customer" {
   with_server(() => {
     officer = new_user("olive", "officer")
