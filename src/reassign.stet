@@ -3,11 +3,12 @@
 part reassign_terms
 
 import json { Json }
+import ./grouping
 import ./meter_rules
 import ./notice_rules { Reach }
 import ./notices { Cancellation, Kind }
 import ./plan { NewLot, NewPipe, Plan }
-import ./shares { Share }
+import ./shares { Share, reaches }
 import ./site {
   Connection, Holding, Meter, Occupant, Site, has_stranger, holds_all, holds_some, sole_customer,
 }
@@ -182,8 +183,8 @@ pub fn work_out(before: Site, proposed: Plan, choices: Choices) -> Outcome {
       has_right_customer(
         pipe,
         result.connections[i],
-        before.holdings,
-        holdings_after(before, proposed, result.lots),
+        holdings_on(pipe.shares, before.holdings),
+        holdings_on(result.connections[i].shares, holdings_after(before, proposed, result.lots)),
         choices,
       )
     }
@@ -192,7 +193,9 @@ pub fn work_out(before: Site, proposed: Plan, choices: Choices) -> Outcome {
   // No disconnection is left standing against someone who is protected, or wasn't under it before.
   claim if succeeds {
     every i, pipe in before.connections {
-      every person in result.occupants { is_fair_to(person, pipe, result.connections[i]) }
+      every person in people_on(result.connections[i].shares, result.occupants) {
+        is_fair_to(person, pipe, result.connections[i])
+      }
     }
   }
 
@@ -202,8 +205,8 @@ pub fn work_out(before: Site, proposed: Plan, choices: Choices) -> Outcome {
       is_fair_to_customers(
         pipe,
         result.connections[i],
-        before.holdings,
-        holdings_after(before, proposed, result.lots),
+        holdings_on(pipe.shares, before.holdings),
+        holdings_on(result.connections[i].shares, holdings_after(before, proposed, result.lots)),
       )
     }
   }
@@ -214,9 +217,9 @@ pub fn work_out(before: Site, proposed: Plan, choices: Choices) -> Outcome {
       has_right_notices(
         pipe,
         result.connections[i],
-        before.holdings,
-        holdings_after(before, proposed, result.lots),
-        result.occupants,
+        holdings_on(pipe.shares, before.holdings),
+        holdings_on(result.connections[i].shares, holdings_after(before, proposed, result.lots)),
+        people_on(result.connections[i].shares, result.occupants),
       )
     }
   }
@@ -235,7 +238,7 @@ pub fn work_out(before: Site, proposed: Plan, choices: Choices) -> Outcome {
         lacks_customer(
           id,
           pipe,
-          before.holdings,
+          holdings_on(pipe.shares, before.holdings),
           holdings_supplied(pipe, before, proposed, holdings_after(before, proposed, lots)),
           choices,
         )
@@ -452,10 +455,18 @@ fn reroute_all(before: Site, proposed: Plan, after: Resettled, choices: Choices)
         and is_shared_fairly(result[i].shares, pipe, before, proposed)
         and keeps_meter(pipe, result[i])
         and keeps_notices(pipe, result[i])
-        and has_right_customer(pipe, result[i], before.holdings, after.holdings, choices)
-        and has_right_notices(pipe, result[i], before.holdings, after.holdings, after.occupants)
-        and is_fair_to_customers(pipe, result[i], before.holdings, after.holdings)
-        and every person in after.occupants { is_fair_to(person, pipe, result[i]) }
+    }
+  }
+
+  claim if succeeds {
+    every i, pipe in before.connections {
+      old_holders = holdings_on(pipe.shares, before.holdings)
+      holders = holdings_on(result[i].shares, after.holdings)
+      people = people_on(result[i].shares, after.occupants)
+      has_right_customer(pipe, result[i], old_holders, holders, choices)
+        and has_right_notices(pipe, result[i], old_holders, holders, people)
+        and is_fair_to_customers(pipe, result[i], old_holders, holders)
+        and every person in people { is_fair_to(person, pipe, result[i]) }
     }
   }
 
@@ -464,7 +475,7 @@ fn reroute_all(before: Site, proposed: Plan, after: Resettled, choices: Choices)
       lacks_customer(
         id,
         pipe,
-        before.holdings,
+        holdings_on(pipe.shares, before.holdings),
         holdings_supplied(pipe, before, proposed, after.holdings),
         choices,
       )
@@ -473,111 +484,41 @@ fn reroute_all(before: Site, proposed: Plan, after: Resettled, choices: Choices)
 
   splits = reshare_all(before, proposed)
   old_splits = before.connections.map(pipe => pipe.shares)
-  old_holders = on_each(old_splits, before.holdings, holding => holding.lot)
-  holders = on_each(splits, after.holdings, holding => holding.lot)
-  people = on_each(splits, after.occupants, person => person.to)
-  whole_before: ProofOnly<Site> = proof_only(before)
-  whole_after: ProofOnly<Resettled> = proof_only(after)
+  old_holders = grouping.on_each(old_splits, before.holdings, holding => holding.lot)
+  holders = grouping.on_each(splits, after.holdings, holding => holding.lot)
+  people = grouping.on_each(splits, after.occupants, person => person.to)
   List.filled_by(splits.size, i => {
     proof same_holders(splits[i], before.connections[i], before, proposed, after.holdings)
     served = Served { old_holders: old_holders[i], holders: holders[i], people: people[i] }
-    reroute(before.connections[i], splits[i], served, choices, whole_before, whole_after)
+    reroute(before.connections[i], splits[i], served, choices)
   })
-}
-
-// Returns the items at the lots of each connection. It goes through them once, since an estate has
-// tens of thousands of occupants, and a plan may have thousands of pipes.
-fn on_each<T: Copy + Equal>(
-  splits: [List<Share>],
-  items: [T],
-  lot_of: pure fn(T) -> Lot,
-) -> List<List<T>> {
-  claim result.size == splits.size
-  claim every i, split in splits {
-    result[i] == items.filter(item => reaches(split, lot_of(item)))
-  }
-
-  pipes_to = positions_by_lot(splits)
-  var found = List.filled(splits.size, List<T>())
-  for at, item in items {
-    invariant found.size == splits.size
-    invariant every i, split in splits {
-      found[i] == items[..at].filter(each => reaches(split, lot_of(each)))
-    }
-
-    pipes = pipes_to.get(lot_of(item)) else continue
-    for i in pipes {
-      invariant found.size == splits.size
-      invariant every other, split in splits {
-        found[other] == items[..if _rest.has(other) { at } else { at + 1 }].filter(
-          each => reaches(split, lot_of(each))
-        )
-      }
-
-      found[i].push(item)
-    }
-  }
-
-  found
-}
-
-fn positions_by_lot(splits: [List<Share>]) -> Map<Lot, Set<Int>> {
-  claim every lot: Lot, i: Int {
-    is_listed(result, lot, i) == (0 <= i < splits.size and reaches(splits[i], lot))
-  }
-
-  var found = Map<Lot, Set<Int>>()
-  for at, split in splits {
-    for done, share in split {
-      invariant every lot: Lot, i: Int {
-        is_listed(found, lot, i)
-          == ((0 <= i < at and reaches(splits[i], lot))
-            or (i == at and reaches(split[..done], lot)))
-      }
-
-      found.get_or_insert(share.lot, Set()).add(at)
-    }
-  }
-
-  found
 }
 
 // Who held a connection's lots before the plan, who holds them after, and who lives in them then.
 data Served { old_holders: [Holding], holders: [Holding], people: [Relocation] }
 
-fn reroute(
-  pipe: Connection,
-  split: [Share],
-  served: Served,
-  choices: Choices,
-  before: ProofOnly<Site>,
-  after: ProofOnly<Resettled>,
-) -> Rerouted {
-  proved require served.old_holders == holdings_on(pipe.shares, before.holdings)
-  proved require served.holders == holdings_on(split, after.holdings)
-  proved require served.people == after.occupants.filter(person => reaches(split, person.to))
-
+fn reroute(pipe: Connection, split: [Share], served: Served, choices: Choices) -> Rerouted {
   claim if succeeds { result.id == pipe.id and result.shares == split }
   claim if succeeds { keeps_meter(pipe, result) and keeps_notices(pipe, result) }
   claim if succeeds {
-    every person in after.occupants { is_fair_to(person, pipe, result) }
+    has_right_customer(pipe, result, served.old_holders, served.holders, choices)
   }
 
   claim if succeeds {
-    is_fair_to_customers(pipe, result, before.holdings, after.holdings)
+    has_right_notices(pipe, result, served.old_holders, served.holders, served.people)
   }
 
   claim if succeeds {
-    has_right_customer(pipe, result, before.holdings, after.holdings, choices)
+    every person in served.people { is_fair_to(person, pipe, result) }
   }
 
   claim if succeeds {
-    has_right_notices(pipe, result, before.holdings, after.holdings, after.occupants)
+    is_fair_to_customers(pipe, result, served.old_holders, served.holders)
   }
 
   claim if fails refusal {
     refusal is :meter_needs_customer(id)
-      and lacks_customer(id, pipe, before.holdings, holdings_on(split, after.holdings), choices)
+      and lacks_customer(id, pipe, served.old_holders, served.holders, choices)
   }
 
   old_lots = Set.of(pipe.shares.map(share => share.lot))

@@ -4,14 +4,6 @@ part of reassign
 
 spec fn totals_100(shares: [Share]) -> Bool { shares.sum(share => share.percent) == 100 }
 
-spec fn reaches(shares: [Share], lot: Lot) -> Bool {
-  any share in shares { share.lot == lot }
-}
-
-spec fn is_listed(positions: Map<Lot, Set<Int>>, lot: Lot, position: Int) -> Bool {
-  positions.get(lot) is some(listed) and listed.has(position)
-}
-
 spec fn reaches_all(shares: [Share], ends_at: [Lot], lots: [NewLot]) -> Bool {
   every new in lots { not ends_at.has(new.lot) or reaches(shares, new.lot) }
 }
@@ -157,11 +149,17 @@ spec fn holdings_on(shares: [Share], holdings: [Holding]) -> [Holding] {
   holdings.filter(holding => reaches(shares, holding.lot))
 }
 
+spec fn people_on(shares: [Share], occupants: [Relocation]) -> [Relocation] {
+  occupants.filter(person => reaches(shares, person.to))
+}
+
+// Here and below, `old_holders` held the connection's lots before the plan, `holders` hold them
+// after it, and `people` live in them then.
 spec fn has_right_customer(
   before: Connection,
   after: Rerouted,
-  old_holdings: [Holding],
-  holdings: [Holding],
+  old_holders: [Holding],
+  holders: [Holding],
   choices: Choices,
 ) -> Bool {
   opaque
@@ -171,12 +169,7 @@ spec fn has_right_customer(
     return meter.customer_id == choice.customer_id
   }
 
-  meter_rules.is_responsible(
-    meter.customer_id,
-    current.customer_id,
-    holdings_on(before.shares, old_holdings),
-    holdings_on(after.shares, holdings),
-  )
+  meter_rules.is_responsible(meter.customer_id, current.customer_id, old_holders, holders)
 }
 
 // A meter is active, which takes a customer, exactly if its connection still supplies something.
@@ -199,9 +192,10 @@ spec fn keeps_notices(before: Connection, after: Rerouted) -> Bool {
   }
 }
 
+// The person lives on the connection after the plan.
 spec fn is_fair_to(person: Relocation, before: Connection, after: Rerouted) -> Bool {
   opaque
-  is_threatened = reaches(after.shares, person.to) and any notice in after.notices {
+  is_threatened = any notice in after.notices {
     notice.kind == :disconnection and notice.cancellation is none
   }
 
@@ -211,19 +205,15 @@ spec fn is_fair_to(person: Relocation, before: Connection, after: Rerouted) -> B
 spec fn is_fair_to_customers(
   before: Connection,
   after: Rerouted,
-  old_holdings: [Holding],
-  holdings: [Holding],
+  old_holders: [Holding],
+  holders: [Holding],
 ) -> Bool {
   opaque
   is_threatened = any notice in after.notices {
     notice.kind == :disconnection and notice.cancellation is none
   }
 
-  has_same_holders = every id: Int {
-    holds_some(id, holdings_on(before.shares, old_holdings))
-      == holds_some(id, holdings_on(after.shares, holdings))
-  }
-
+  has_same_holders = every id: Int { holds_some(id, old_holders) == holds_some(id, holders) }
   has_same_meter =
     before.meter is none or (after.meter is some(:active(meter)) and before.meter == meter)
   not is_threatened or (has_same_holders and has_same_meter)
@@ -232,24 +222,15 @@ spec fn is_fair_to_customers(
 spec fn has_right_notices(
   before: Connection,
   after: Rerouted,
-  old_holdings: [Holding],
-  holdings: [Holding],
+  old_holders: [Holding],
+  holders: [Holding],
   people: [Relocation],
 ) -> Bool {
   opaque
-  has_protected = any person in people { person.is_protected and reaches(after.shares, person.to) }
-  has_new_occupant = any person in people {
-    reaches(after.shares, person.to) and not reaches(before.shares, person.from)
-  }
-
-  has_new_customer = any holding in holdings_on(after.shares, holdings) {
-    not holds_some(holding.customer_id, holdings_on(before.shares, old_holdings))
-  }
-
-  has_lost_holder = any holding in holdings_on(before.shares, old_holdings) {
-    not holds_some(holding.customer_id, holdings_on(after.shares, holdings))
-  }
-
+  has_protected = any person in people { person.is_protected }
+  has_new_occupant = any person in people { not reaches(before.shares, person.from) }
+  has_new_customer = any holding in holders { not holds_some(holding.customer_id, old_holders) }
+  has_lost_holder = any holding in old_holders { not holds_some(holding.customer_id, holders) }
   has_passed_meter =
     after.meter is some(:active(meter)) and before.meter?.customer_id != meter.customer_id
   has_newcomer = has_new_occupant or has_new_customer
@@ -317,13 +298,12 @@ spec fn holdings_supplied(
 spec fn lacks_customer(
   meter_id: Int,
   pipe: Connection,
-  old_holdings: [Holding],
+  old_holders: [Holding],
   holders: [Holding],
   choices: Choices,
 ) -> Bool {
   opaque
   meter = pipe.meter else return false
-  old_holders = holdings_on(pipe.shares, old_holdings)
   meter.meter_id == meter_id
     and (every choice in choices.meters { choice.meter_id != meter_id })
     and every id: Int {

@@ -27,11 +27,11 @@ pub fn redistribute(
   claim result.is_empty() or result.sum(share => share.percent) == 100
 
   // The lots with a share are exactly the neighbours and those that join.
-  claim every share in before { retired.has(share.lot) or includes(result, share.lot) }
-  claim every new in joining { includes(result, new.lot) }
+  claim every share in before { retired.has(share.lot) or reaches(result, share.lot) }
+  claim every new in joining { reaches(result, new.lot) }
   claim every share in result {
     joining.any(new => new.lot == share.lot)
-      or (includes(before, share.lot) and not retired.has(share.lot))
+      or (reaches(before, share.lot) and not retired.has(share.lot))
   }
 
   // The pipe ends at the joining lots that `ends_at` has, and at the neighbours where it did.
@@ -90,7 +90,7 @@ fn divide(amount: Portion, among: [Weight]) -> List<Share> {
 
 // ## Terms for claims
 
-spec fn includes(shares: [Share], lot: Lot) -> Bool {
+pub spec fn reaches(shares: [Share], lot: Lot) -> Bool {
   any share in shares { share.lot == lot }
 }
 
