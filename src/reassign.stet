@@ -1,6 +1,6 @@
 // Works out what an approved plan does to its site, or why it can't be approved. Nothing here
 // reads or writes the database.
-part reassign_terms
+part reassign_rules, reassign_terms
 
 import json { Json }
 import ./grouping
@@ -48,211 +48,19 @@ pub type Refusal =
   | left_without_water(Lot)
 
 pub fn work_out(before: Site, proposed: Plan, choices: Choices) -> Outcome {
-  // Each connection is shared out completely, or supplies nothing.
-  claim if succeeds {
-    every pipe in result.connections { pipe.shares.is_empty() or totals_100(pipe.shares) }
-  }
-
-  claim if succeeds {
-    every pipe in result.new_connections { pipe.shares.is_empty() or totals_100(pipe.shares) }
-  }
-
-  // Nobody is lost, each keeps their protection, and only those on an old lot move, to a new one.
-  claim if succeeds {
-    result.occupants.size == before.occupants.size and every i, person in before.occupants {
-      is_carried_over(person, result.occupants[i], proposed)
-    }
-  }
-
-  // Each goes where the officer says, or else where the plan says, or else to the only new lot.
-  claim if succeeds {
-    every i, person in before.occupants {
-      is_intended_home(result.occupants[i].to, person, proposed, choices)
-    }
-  }
-
-  // Each new lot goes to the customer whom the officer names, or else who held all the old ones.
-  claim if succeeds { are_right_holdings(result.lots, before, proposed, choices) }
-
-  // Everyone has water.
-  claim if succeeds {
-    every person in result.occupants {
-      (any pipe in result.connections { reaches(pipe.shares, person.to) })
-        or (any pipe in result.new_connections { reaches(pipe.shares, person.to) })
-    }
-  }
-
-  // A neighbour stays on every connection that it was on.
-  claim if succeeds {
-    result.connections.size == before.connections.size and every i, pipe in before.connections {
-      result.connections[i].id == pipe.id and every share in pipe.shares {
-        is_replaced(share.lot, proposed) or reaches(result.connections[i].shares, share.lot)
-      }
-    }
-  }
-
-  // A lot where a pipe ends is on that connection, and on each one above it.
-  claim if succeeds {
-    every pipe in proposed.pipes {
-      if before.connections.first_where(each => each.id == pipe.connection_id) is some(last) {
-        every above in result.connections {
-          if above.id == last.id or last.upstream.has(above.id) {
-            reaches_all(above.shares, pipe.ends_at, proposed.lots)
-          }
-        }
-      }
-    }
-  }
-
-  claim if succeeds {
-    result.new_connections.size == proposed.new_pipes.size and every i, pipe in proposed.new_pipes {
-      reaches_all(result.new_connections[i].shares, pipe.ends_at, proposed.lots)
-        and is_fed_as_planned(result.new_connections[i], pipe, before)
-        and result.new_connections[i].location == pipe.location
-    }
-  }
-
-  claim if succeeds {
-    every pipe in result.new_connections {
-      every above in result.connections {
-        if pipe.upstream.has(above.id) {
-          every share in pipe.shares { reaches(above.shares, share.lot) }
-        }
-      }
-    }
-  }
-
-  // No lot is charged for water that it doesn't get, and no old lot is charged at all.
-  claim if succeeds {
-    every i, pipe in before.connections {
-      has_right_lots(result.connections[i].shares, pipe, before, proposed)
-    }
-  }
-
-  claim if succeeds {
-    every i, pipe in proposed.new_pipes {
-      every share in result.new_connections[i].shares {
-        is_new(share.lot, proposed) and pipe.ends_at.has(share.lot)
-      }
-    }
-  }
-
-  // A pipe ends at a new lot exactly if the plan says so, and at a neighbour if it did before.
-  claim if succeeds {
-    every i, pipe in before.connections {
-      has_right_ends(result.connections[i].shares, pipe, proposed)
-    }
-  }
-
-  claim if succeeds {
-    every pipe in result.new_connections {
-      every share in pipe.shares { share.ends_here }
-    }
-  }
-
-  // A neighbour's share doesn't move while any of the land stays on the connection.
-  claim if succeeds {
-    every i, pipe in before.connections {
-      keeps_neighbours_shares(result.connections[i].shares, pipe, before, proposed)
-    }
-  }
-
-  // The rest is divided fairly, to within 0.01.
-  claim if succeeds {
-    every i, pipe in before.connections {
-      is_shared_fairly(result.connections[i].shares, pipe, before, proposed)
-    }
-  }
-
-  claim if succeeds {
-    every i, pipe in proposed.new_pipes {
-      is_laid_fairly(result.new_connections[i], pipe, proposed.lots)
-    }
-  }
-
-  // Meters and notices stay with their connections.
-  claim if succeeds {
-    every i, pipe in before.connections {
-      keeps_meter(pipe, result.connections[i]) and keeps_notices(pipe, result.connections[i])
-    }
-  }
-
-  // A meter goes to the customer whom the officer names, or else by who holds the lots on it.
-  claim if succeeds {
-    every i, pipe in before.connections {
-      has_right_customer(
-        pipe,
-        result.connections[i],
-        holdings_on(pipe.shares, before.holdings),
-        holdings_on(result.connections[i].shares, holdings_after(before, proposed, result.lots)),
-        choices,
-      )
-    }
-  }
-
-  // No disconnection is left standing against someone who is protected, or wasn't under it before.
-  claim if succeeds {
-    every i, pipe in before.connections {
-      every person in people_on(result.connections[i].shares, result.occupants) {
-        is_fair_to(person, pipe, result.connections[i])
-      }
-    }
-  }
-
-  // Nor does one stand unless the same customers hold its lots, and the same one has its meter.
-  claim if succeeds {
-    every i, pipe in before.connections {
-      is_fair_to_customers(
-        pipe,
-        result.connections[i],
-        holdings_on(pipe.shares, before.holdings),
-        holdings_on(result.connections[i].shares, holdings_after(before, proposed, result.lots)),
-      )
-    }
-  }
-
-  // A notice is cancelled exactly when there's a reason to, and that's the reason it's given.
-  claim if succeeds {
-    every i, pipe in before.connections {
-      has_right_notices(
-        pipe,
-        result.connections[i],
-        holdings_on(pipe.shares, before.holdings),
-        holdings_on(result.connections[i].shares, holdings_after(before, proposed, result.lots)),
-        people_on(result.connections[i].shares, result.occupants),
-      )
-    }
-  }
-
-  // A plan is only refused for a reason that's true.
-  claim (fails :stray_choice) == not are_about_plan(choices, before, proposed)
-  claim if fails :lot_needs_customer(lot) { lacks_holder(lot, before, proposed, choices) }
-
-  claim if fails :occupant_needs_home(id) {
-    any person in before.occupants { person.id == id and lacks_home(person, proposed, choices) }
-  }
-
-  claim if fails :meter_needs_customer(id) {
-    any lots: List<Holding> {
-      are_right_holdings(lots, before, proposed, choices) and any pipe in before.connections {
-        lacks_customer(
-          id,
-          pipe,
-          holdings_on(pipe.shares, before.holdings),
-          holdings_supplied(pipe, before, proposed, holdings_after(before, proposed, lots)),
-          choices,
-        )
-      }
-    }
-  }
-
-  claim if fails :left_without_water(lot) {
-    (any person in before.occupants { is_intended_home(lot, person, proposed, choices) })
-      and (every pipe in before.connections { not is_supplied(lot, pipe, before, proposed) })
-      and (every pipe in proposed.new_pipes {
-        not (is_new(lot, proposed) and pipe.ends_at.has(lot))
-      })
-  }
+  // README.md lists these rules by name, and reassign_rules.stet spells each one out.
+  claim if succeeds { supplies_right_lots(result, before, proposed) }
+  claim if succeeds { lays_planned_pipes(result, before, proposed) }
+  claim if succeeds { ends_pipes_as_planned(result, before, proposed) }
+  claim if succeeds { shares_out_or_retires(result, before, proposed) }
+  claim if succeeds { divides_shares_fairly(result, before, proposed) }
+  claim if succeeds { rehouses_occupants(result, before, proposed, choices) }
+  claim if succeeds { gives_everyone_water(result) }
+  claim if succeeds { picks_right_customers(result, before, proposed, choices) }
+  claim if succeeds { cancels_right_notices(result, before, proposed) }
+  claim if succeeds { disconnects_nobody_new(result, before, proposed) }
+  claim if fails refusal { is_true_reason(refusal, before, proposed, choices) }
+  claim if not are_about_plan(choices, before, proposed) { fails :stray_choice }
 
   if not choices.fit(before, proposed) { fail Refusal.stray_choice }
   retired = proposed.old_lots()

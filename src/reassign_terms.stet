@@ -1,5 +1,5 @@
-// The terms in which reassign.stet's claims are written. They call none of the code that they
-// judge.
+// The terms in which reassign.stet's claims and rules are written. They call none of the code that
+// they judge.
 part of reassign
 
 spec fn totals_100(shares: [Share]) -> Bool { shares.sum(share => share.percent) == 100 }
@@ -12,6 +12,17 @@ spec fn is_fed_as_planned(laid: Laid, planned: NewPipe, before: Site) -> Bool {
   id = planned.fed_by else return laid.upstream.size == 0
   before.connections.first_where(each => each.id == id) is some(feeder)
     and laid.upstream == feeder.upstream + [id]
+}
+
+// Whether each new pipe's lots are on every connection above it.
+spec fn feeders_supply(connections: [Rerouted], laid: [Laid]) -> Bool {
+  every pipe in laid {
+    every above in connections {
+      if pipe.upstream.has(above.id) {
+        every share in pipe.shares { reaches(above.shares, share.lot) }
+      }
+    }
+  }
 }
 
 spec fn has_right_lots(shares: [Share], pipe: Connection, before: Site, proposed: Plan) -> Bool {
@@ -285,6 +296,13 @@ spec fn lacks_home(person: Occupant, proposed: Plan, choices: Choices) -> Bool {
     and every new in proposed.lots { not is_intended_home(new.lot, person, proposed, choices) }
 }
 
+// Whether an occupant is to live in the lot, and no pipe will reach it.
+spec fn is_dry_home(lot: Lot, before: Site, proposed: Plan, choices: Choices) -> Bool {
+  (any person in before.occupants { is_intended_home(lot, person, proposed, choices) })
+    and (every pipe in before.connections { not is_supplied(lot, pipe, before, proposed) })
+    and (every pipe in proposed.new_pipes { not (is_new(lot, proposed) and pipe.ends_at.has(lot)) })
+}
+
 spec fn holdings_supplied(
   pipe: Connection,
   before: Site,
@@ -341,11 +359,5 @@ proof fn feeders_supply_new_pipes(
     }
   }
 
-  claim every pipe in laid {
-    every above in connections {
-      if pipe.upstream.has(above.id) {
-        every share in pipe.shares { reaches(above.shares, share.lot) }
-      }
-    }
-  }
+  claim feeders_supply(connections, laid)
 }
