@@ -1,5 +1,4 @@
 // The requests that change the register without a plan, and what NOTES.md says that each does.
-import json
 import server/scenarios { Reply, TestClient }
 import ./model { Register }
 import ./notices { Cancellation, Kind }
@@ -7,7 +6,7 @@ import ./scenes
 import ./shares { Portion, Share }
 import ./values { Lot }
 
-pub data GivenShare is json.Json { lot: Lot, percent: Portion, ends_here: Bool? }
+pub data GivenShare { lot: Lot, percent: Portion, ends_here: Bool? }
 
 pub type Request =
   | sell(lot: Lot, buyer_id: Int)
@@ -29,38 +28,36 @@ pub type Request =
   | cancel_notice(id: Int)
 
 pub fn send(request: Request, officer: TestClient, on: Str? = none) -> Reply {
-  body = json.object()
   match request {
-    :sell(lot, buyer_id) => officer.put(
-      scenes.dated("/properties/{lot}", on),
-      body.put("address", "Sold").put("customer_id", buyer_id).finish(),
-    )
-    :add_note(lot, text) => officer.post("/properties/{lot}/notes", body.put("text", text).finish())
-    :connect(fed_by, split) => officer.post(
-      scenes.dated("/connections", on),
-      body.put("location", "Lane").put("fed_by", fed_by).put("shares", split).finish(),
-    )
-    :share_out(id, split) =>
-      officer.put(scenes.dated("/connections/{id}/shares", on), body.put("shares", split).finish())
-    :fit_meter(id, customer_id) => officer.post(
-      "/connections/{id}/meters",
-      body.put("serial", "M{id}").put("customer_id", customer_id).finish(),
-    )
-    :assign_meter(id, customer_id) =>
-      officer.put("/meters/{id}/customer", body.put("customer_id", customer_id).finish())
+    :sell(lot, buyer_id) => scenes.sell(officer, lot, buyer_id, on)
+    :add_note(lot, text) => scenes.add_note(officer, lot, text)
+    :connect(fed_by, split) => scenes.try_connect(officer, written(split), fed_by, on)
+    :share_out(id, split) => scenes.share_out(officer, id, written(split), on)
+    :fit_meter(id, customer_id) => scenes.fit_meter(officer, id, customer_id)
+    :assign_meter(id, customer_id) => scenes.assign_meter(officer, id, customer_id)
     :retire_meter(id) => scenes.retire_meter(officer, id, on)
     :read_meter(id, litres) =>
       scenes.read_meter(officer, id, on else panic("a reading has a date"), litres)
     :withdraw(id) => scenes.withdraw(officer, id)
-    :move_in(lot) => officer.post("/occupants", scenes.occupant_json(lot, "Tom"))
+    :move_in(lot) => scenes.move_in(officer, lot, "Tom")
     :move(id, lot) => scenes.move(officer, id, lot)
     :move_out(id) => officer.delete("/occupants/{id}")
-    :protect(row) => officer.put("/occupants/{row.occupant_id}/protections/{row.ground}", "")
+    :protect(row) => scenes.protect(officer, row.occupant_id, row.ground)
     :end_protection(row) => officer.delete("/occupants/{row.occupant_id}/protections/{row.ground}")
     :serve_notice(id, kind) => scenes.serve_notice(officer, id, kind.name)
     :finish_notice(id) => officer.post("/notices/{id}/finish", "")
     :cancel_notice(id) => officer.post("/notices/{id}/cancel", "")
   }
+}
+
+// Writes the shares as scenes.tests takes them.
+fn written(split: [GivenShare]) -> Text {
+  words = split.map(share => {
+    ending = if share.ends_here is some(ends_here) { ":{ends_here}" } else { "" }
+    "{share.lot}={share.percent}{ending}"
+  })
+
+  words.join(" ")
 }
 
 // Returns the register after the request, or none if that should be refused. A row that it adds
@@ -71,8 +68,8 @@ pub fn expected_after(request: Request, before: Register, new_id: Int) -> Regist
     :sell(lot, buyer_id) => sell(edit register, lot, buyer_id)
     :add_note(lot, text) => register.notes.push(model.Note { lot, text, written_for: lot })
     :connect(fed_by, split) => {
-      upstream = register.path_to(fed_by)
-      register.connections.push(model.Connection { id: new_id, location: "Lane", fed_by, upstream })
+      (location, upstream) = ("Front fence", register.path_to(fed_by))
+      register.connections.push(model.Connection { id: new_id, location, fed_by, upstream })
       share_out(edit register, new_id, split)
     }
     :share_out(id, split) => share_out(edit register, id, split)

@@ -295,9 +295,7 @@ test "the rules hold through any history of plans and everyday requests" (seed: 
 
     for lot in ["A", "B", "C"] {
       _ = new_occupant(officer, lot, "Tom")
-      _ = scenes.added(
-        officer.post("/properties/{lot}/notes", json.object().put("text", lot).finish())
-      )
+      _ = scenes.added(scenes.add_note(officer, lot, lot))
     }
 
     scenes.grant_protection(officer, 1)

@@ -76,7 +76,7 @@ test "a developer can't tell who lives in a lot, who holds it or who pays for it
       expect officer.put("/meters/2/customer", "\{\"customer_id\":{buyer}}").status() == 204
       expect officer.put("/properties/A", `{"address":"A Wattle St","customer_id":2}`).status()
         == 204
-      moved_in = officer.post("/occupants", scenes.occupant_json("A", "Una"))
+      moved_in = scenes.move_in(officer, "A", "Una")
       grant_protection(officer, added(moved_in))
       moved_in
     })

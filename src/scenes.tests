@@ -59,6 +59,10 @@ pub fn sell(officer: TestClient, lot: Str, buyer_id: Int, on: Str? = none) -> Re
   officer.put(dated("/properties/{lot}", on), body.finish())
 }
 
+pub fn add_note(officer: TestClient, lot: Str, text: Str) -> Reply {
+  officer.post("/properties/{lot}/notes", json.object().put("text", text).finish())
+}
+
 // Registers the lots to customers 1, 2 and so on, and returns the officer who did it.
 pub fn new_street(lots: [Str]) -> TestClient {
   officer = new_user("olive", "officer")
@@ -118,13 +122,20 @@ pub fn ends_of(officer: TestClient, connection_id: Int) -> Text {
 }
 
 pub fn new_meter(officer: TestClient, connection_id: Int, customer_id: Int) -> Int {
+  added(fit_meter(officer, connection_id, customer_id))
+}
+
+pub fn fit_meter(officer: TestClient, connection_id: Int, customer_id: Int) -> Reply {
   body = json.object().put("serial", "M{connection_id}").put("customer_id", customer_id)
-  added(officer.post("/connections/{connection_id}/meters", body.finish()))
+  officer.post("/connections/{connection_id}/meters", body.finish())
 }
 
 pub fn give_meter(officer: TestClient, id: Int, customer_id: Int) {
-  body = json.object().put("customer_id", customer_id)
-  expect officer.put("/meters/{id}/customer", body.finish()).status() == 204
+  expect assign_meter(officer, id, customer_id).status() == 204
+}
+
+pub fn assign_meter(officer: TestClient, id: Int, customer_id: Int) -> Reply {
+  officer.put("/meters/{id}/customer", json.object().put("customer_id", customer_id).finish())
 }
 
 // Describes a connection's first meter, as "customer 2" or "retired".
@@ -161,12 +172,16 @@ pub fn lines(reply: Reply, list: Str = "charges") -> List<Text> {
   })
 }
 
-pub fn occupant_json(lot: Str, name: Str) -> Text {
+fn occupant_json(lot: Str, name: Str) -> Text {
   json.object().put("lot", lot).put("name", name).put("phone", "0491 570 006").finish()
 }
 
 pub fn new_occupant(officer: TestClient, lot: Str, name: Str) -> Int {
-  added(officer.post("/occupants", occupant_json(lot, name)))
+  added(move_in(officer, lot, name))
+}
+
+pub fn move_in(officer: TestClient, lot: Str, name: Str) -> Reply {
+  officer.post("/occupants", occupant_json(lot, name))
 }
 
 pub fn move(officer: TestClient, occupant_id: Int, lot: Str) -> Reply {
@@ -174,7 +189,11 @@ pub fn move(officer: TestClient, occupant_id: Int, lot: Str) -> Reply {
 }
 
 pub fn grant_protection(officer: TestClient, occupant_id: Int, ground: Str = "life_support") {
-  expect officer.put("/occupants/{occupant_id}/protections/{ground}", "").status() == 204
+  expect protect(officer, occupant_id, ground).status() == 204
+}
+
+pub fn protect(officer: TestClient, occupant_id: Int, ground: Str) -> Reply {
+  officer.put("/occupants/{occupant_id}/protections/{ground}", "")
 }
 
 pub fn covered(officer: TestClient, occupant_id: Int) -> Text {
@@ -208,7 +227,7 @@ pub fn house(lot: Str = "A", is_occupied: Bool = false, is_read: Bool = false) -
   _ = new_meter(officer, connect(officer, "{lot}=100", on: "01-01"), ann)
   if is_occupied {
     grant_protection(officer, new_occupant(officer, lot, "Tom"))
-    _ = added(officer.post("/properties/{lot}/notes", `{"text":"Dog"}`))
+    _ = added(add_note(officer, lot, "Dog"))
   }
 
   if is_read { start_meters(officer, [1]) }
