@@ -31,7 +31,7 @@ pub fn Ledger.new(register: Register) -> Ledger {
   Ledger { days: List.filled(day_count, register) }
 }
 
-fn Ledger.now(self) -> Register { @days[day_count - 1] }
+pub fn Ledger.now(self) -> Register { @days[day_count - 1] }
 
 // Makes whatever a request changed count from that day.
 pub fn Ledger.record(edit self, after: Register, day: Int) {

@@ -106,27 +106,51 @@ table code_of(refusal: reassign.Refusal) -> Str {
   :left_without_water(_)   => "left_without_water"
 }
 
+// A dated history sends a request for one of its days, and `past` says whether that's in order.
+data Dating { past: read Ledger, day: Int }
+
+fn expect_refused(reply: Reply, code: Str, before: Register) {
+  expect scenes.refusal(reply) == code
+  model.expect_stored(before)
+}
+
 // `work_out` is proved, so this checks what the server gives it, and does with its answer. Returns
 // whether the plan was approved.
-fn try_plan(edit rng: Rng, officer: TestClient, developer: TestClient, step: Int) -> Bool {
-  var register = model.stored()
-  proposed = any_plan(edit rng, register, step)
-  before = register.site_of(proposed)
-  choices = any_choices(edit rng, before, proposed)
+fn try_any_plan(
+  edit rng: Rng,
+  officer: TestClient,
+  developer: TestClient,
+  step: Int,
+  dating: Dating? = none,
+) -> Bool {
+  before = model.stored()
+  proposed = any_plan(edit rng, before, step)
+  touched = before.site_of(proposed)
+  choices = any_choices(edit rng, touched, proposed)
   next_id = next_connection_id()
   id = scenes.added(developer.post("/changes", json.encode(proposed)))
-  reply = officer.post("/changes/{id}/approve", json.encode(choices))
-  outcome = reassign.work_out(before, proposed, choices) catch refusal {
-    expect scenes.refusal(reply) == code_of(refusal)
-    expect refusal is :left_without_water(_) | :lot_needs_customer(_) | :meter_needs_customer(_)
-    model.expect_stored(register)
+  on = dating.map(when => january(when.day))
+  reply = officer.post(scenes.dated("/changes/{id}/approve", on), json.encode(choices))
+  if dating is some(when) and when.past.is_late_plan(proposed.old_lots(), when.day) {
+    expect_refused(reply, "out_of_order", before)
     return false
   }
 
-  check_step(register, model.stored(), choices.meters.map(meter => meter.meter_id))
+  outcome = reassign.work_out(touched, proposed, choices) catch refusal {
+    expect refusal is :left_without_water(_) | :lot_needs_customer(_) | :meter_needs_customer(_)
+    expect_refused(reply, code_of(refusal), before)
+    return false
+  }
+
+  var after = before
+  after.carry_out(id, proposed, outcome, next_id)
+  if dating is some(when) and when.past.refusal_to_retire(after, when.day) is some(code) {
+    expect_refused(reply, code, before)
+    return false
+  }
+
   expect reply.json_at("outcome") == json.encode(outcome)
-  register.carry_out(id, proposed, outcome, next_id)
-  model.expect_stored(register)
+  check_step(before, after, choices.meters.map(meter => meter.meter_id))
   true
 }
 
@@ -175,15 +199,30 @@ fn any_request(edit rng: Rng, register: Register, draws: Int) -> everyday.Reques
   }
 }
 
-fn try_request(edit rng: Rng, officer: TestClient, draws: Int) {
+// Returns the reply, or none if the request was rightly refused.
+fn try_request(officer: TestClient, request: everyday.Request, dating: Dating? = none) -> Reply? {
   before = model.stored()
-  request = any_request(edit rng, before, draws) else return
-  reply = everyday.send(request, officer)
+  reply = everyday.send(request, officer, dating.map(when => january(when.day)))
   new_id = if reply.status() == 201 { reply.int_at("id") } else { 0 }
-  expected = everyday.expected_after(request, before, new_id)
-  expect (reply.status(), expected is none) is (201 | 204, false) | (409, true)
-  check_step(before, model.stored())
-  model.expect_stored(expected else before)
+  after = everyday.expected_after(request, before, new_id) else {
+    expect reply.status() == 409
+    model.expect_stored(before)
+    return none
+  }
+
+  if dating is some(when) and when.past.refusal(request, after, when.day) is some(code) {
+    expect_refused(reply, code, before)
+    return none
+  }
+
+  expect reply.status() is 201 | 204
+  check_step(before, after)
+  reply
+}
+
+fn try_any_request(edit rng: Rng, officer: TestClient, draws: Int) {
+  request = any_request(edit rng, model.stored(), draws) else return
+  _ = try_request(officer, request)
 }
 
 // ## Crews
@@ -263,8 +302,10 @@ const broken_rules: Sql = """
       and occupant.id in (select occupant_id from protection)
   """
 
-// Checks the rules about a change, whatever made it.
-fn check_step(before: Register, after: Register, named_meters: [Int] = []) {
+// Checks the rules about a change, whatever made it. Then compares the stored rows with the
+// model's.
+fn check_step(before: Register, take expected: Register, named_meters: [Int] = []) {
+  after = model.stored()
   expect texts(broken_rules) == []
   for notice in after.notices.filter(
     row => row.kind == :disconnection and row.status == :standing
@@ -281,6 +322,8 @@ fn check_step(before: Register, after: Register, named_meters: [Int] = []) {
       expect after.holders_on(id).has(meter.customer_id)
     }
   }
+
+  expect after == expected.sorted()
 }
 
 test "the rules hold through any history of plans and everyday requests" (seed: sim.Seed) {
@@ -301,8 +344,8 @@ test "the rules hold through any history of plans and everyday requests" (seed: 
     scenes.grant_protection(officer, 1)
     var rng = random.new(u64(seed)), approvals = 0
     for step in 0..20 {
-      for _ in 0..3 { try_request(edit rng, officer, all_draws) }
-      if try_plan(edit rng, officer, developer, step) { approvals += 1 }
+      for _ in 0..3 { try_any_request(edit rng, officer, all_draws) }
+      if try_any_plan(edit rng, officer, developer, step) { approvals += 1 }
       register = model.stored()
       check_impact(crew, register, pick(edit rng, register.connections).id)
     }
@@ -334,9 +377,9 @@ test "the rules hold as land changes hands, with a disconnection on every pipe" 
       }
 
       if step % 6 == 0 {
-        _ = try_plan(edit rng, officer, developer, step)
+        _ = try_any_plan(edit rng, officer, developer, step)
       } else {
-        try_request(edit rng, officer, land_draws)
+        try_any_request(edit rng, officer, land_draws)
       }
     }
   })
@@ -364,70 +407,29 @@ const unbalanced_readings: Sql = """
   where (excess < 0 or (excess > 0 and later.charged > 0))
   """
 
+// Tries the request for that day, and enters it in the ledger if it's accepted.
 fn try_dated(edit past: Ledger, officer: TestClient, request: everyday.Request, day: Int) {
-  before = model.stored()
-  reply = everyday.send(request, officer, january(day))
-  new_id = if reply.status() == 201 { reply.int_at("id") } else { 0 }
-  after = everyday.expected_after(request, before, new_id) else {
-    expect reply.status() == 409
-    return model.expect_stored(before)
-  }
-
-  if past.refusal(request, after, day) is some(code) {
-    expect scenes.refusal(reply) == code
-    return model.expect_stored(before)
-  }
-
-  expect reply.status() is 201 | 204
+  reply = try_request(officer, request, Dating { past, day }) else return
   expect texts(unbalanced_readings) == []
-  model.expect_stored(after)
-  past.record(model.stored(), day)
   if request is :sell(lot, buyer_id) {
     // A date that's accepted is never dropped.
     expect officer.get("/properties/{lot}").text_at("held_since") == "2026-{january(day)}"
-    if ledger.holder_of(before, lot) == buyer_id { past.move_sale(lot, day) }
+    if ledger.holder_of(past.now(), lot) == buyer_id { past.move_sale(lot, day) }
   }
 
+  past.record(model.stored(), day)
   if request is :withdraw(id) { past.withdraw(id) }
   if request is :read_meter(id, litres) {
-    reading = past.add_reading(new_id, id, litres, day)
+    reading = past.add_reading(scenes.added(reply), id, litres, day)
     expect reply.json_at("charges") == json.encode(past.lines(reading))
   }
 }
 
-fn try_dated_plan(
-  edit rng: Rng,
-  edit past: Ledger,
-  officer: TestClient,
-  developer: TestClient,
-  step: Int,
-  day: Int,
-) {
-  before = model.stored()
-  proposed = any_plan(edit rng, before, step)
-  choices = any_choices(edit rng, before.site_of(proposed), proposed)
-  next_id = next_connection_id()
-  id = scenes.added(developer.post("/changes", json.encode(proposed)))
-  reply = officer.post(scenes.dated("/changes/{id}/approve", january(day)), json.encode(choices))
-  if past.is_late_plan(proposed.old_lots(), day) {
-    expect scenes.refusal(reply) == "out_of_order"
-    return
+// Connection 1 feeds 2 and 4, and 2 feeds 3. Each has a meter with the same id.
+fn lay_metered_tree(officer: TestClient) {
+  for (split, fed_by) in [("A=50 B=30 C=20", none), ("A=60 B=40", 1), ("A=100", 2), ("C=100", 1)] {
+    _ = new_meter(officer, connect(officer, split, fed_by, on: january(0)), 3)
   }
-
-  outcome = reassign.work_out(before.site_of(proposed), proposed, choices) catch refusal {
-    expect scenes.refusal(reply) == code_of(refusal)
-    return
-  }
-
-  var after = before
-  after.carry_out(id, proposed, outcome, next_id)
-  if past.refusal_to_retire(after, day) is some(code) {
-    expect scenes.refusal(reply) == code
-    return model.expect_stored(before)
-  }
-
-  model.expect_stored(after)
-  past.record(model.stored(), day)
 }
 
 // Goes from the bottom up, and misses a meter now and then, or mistypes one and takes that back.
@@ -484,15 +486,7 @@ test "each litre is charged once, to whoever bore it, however requests are dated
   set_time_limit(5m)
   with_server(() => {
     (officer, developer) = (new_street(["A", "B", "C"]), new_user("dev", "developer"))
-    for (split, fed_by) in [
-      ("A=50 B=30 C=20", none),
-      ("A=60 B=40", 1),
-      ("A=100", 2),
-      ("C=100", 1),
-    ] {
-      _ = new_meter(officer, connect(officer, split, fed_by, on: january(0)), 3)
-    }
-
+    lay_metered_tree(officer)
     var rng = random.new(u64(seed)), past = Ledger(model.stored())
     read_most_meters(edit rng, edit past, officer, 0)
     for step in 1..ledger.day_count {
@@ -503,8 +497,8 @@ test "each litre is charged once, to whoever bore it, however requests are dated
 
       day = max(step - rng.below(3), 0)
       if step % 4 == 0 { read_most_meters(edit rng, edit past, officer, day) }
-      if step % 5 == 0 {
-        try_dated_plan(edit rng, edit past, officer, developer, step, day)
+      if step % 5 == 0 and try_any_plan(edit rng, officer, developer, step, Dating { past, day }) {
+        past.record(model.stored(), day)
       }
 
       if step % 3 == 0 { withdraw_some_readings(edit rng, edit past, officer) }
@@ -547,15 +541,7 @@ test "no water is charged twice, however far the dials disagree" (seed: sim.Seed
   set_time_limit(5m)
   with_server(() => {
     officer = new_street(["A", "B", "C"])
-    for (split, fed_by) in [
-      ("A=50 B=30 C=20", none),
-      ("A=60 B=40", 1),
-      ("A=100", 2),
-      ("C=100", 1),
-    ] {
-      _ = new_meter(officer, connect(officer, split, fed_by, on: january(0)), 3)
-    }
-
+    lay_metered_tree(officer)
     var rng = random.new(u64(seed)), past = Ledger(model.stored())
     for day in 0..12 {
       active = model.stored().meters.filter(meter => meter.is_active)

@@ -65,7 +65,7 @@ pub fn stored() -> Register {
 
 pub fn expect_stored(take expected: Register) { expect stored() == expected.sorted() }
 
-fn Register.sorted(take self) -> Register {
+pub fn Register.sorted(take self) -> Register {
   @properties.sort_by(row => row.lot[..])
   @notes.sort_by(row => (row.lot[..], row.text[..], row.written_for[..]))
   @connections.sort_by(row => row.id)
