@@ -1,9 +1,14 @@
 import keys
+import random
+import sim
 import server/scenarios
+import ./draws { pick, some_of }
+import ./model
 import ./scenes {
   added, column, connect, grant_protection, new_customer, new_meter, new_occupant, new_street,
   new_user, serve_notice, with_server,
 }
+import ./trials
 
 with scenarios
 with Keys, keys.KeyChecks = scenes.test_keys()
@@ -126,5 +131,34 @@ test "a crew gets each address, phone number and date as it was recorded" {
     expect reply.json_at("meters.0.customer") == `{"name":"Bo","phone":"07 5550 0002"}`
     expect reply.text_at("notices.0.reason") == "As advised"
     expect reply.text_at("notices.0.shutoff_on") == "2027-04-01"
+  })
+}
+
+// This has deeper networks than the histories in main.tests, and asks about every pipe in them.
+test "a crew is told of another supply exactly if water would still come" (seed: sim.Seed) {
+  set_time_limit(5m)
+  with_server(() => {
+    (officer, crew) = (new_street(["A", "B"]), new_user("cam", "crew"))
+    var rng = random.new(u64(seed)), pipes = List<Int>()
+    for _ in 0..6 {
+      fed_by = pipes.get(rng.below(pipes.size + 1))
+      pipes.push(connect(officer, "A=50 B=50", fed_by))
+    }
+
+    // A branch has taken both ends from its feeder, so some are put back.
+    for id in some_of(edit rng, pipes) {
+      expect scenes.share_out(officer, id, "A=50 B=50:true").status() == 204
+    }
+
+    for _ in 0..4 {
+      kind = pick(edit rng, ["works", "disconnection"])
+      id = scenes.added(scenes.serve_notice(officer, pick(edit rng, pipes), kind))
+      if ["finish", "cancel"].get(rng.below(5)) is some(ending) {
+        expect officer.post("/notices/{id}/{ending}", "").status() == 204
+      }
+
+      register = model.stored()
+      for closed in pipes { trials.check_impact(crew, register, closed) }
+    }
   })
 }

@@ -8,6 +8,9 @@ import ./values { Lot }
 // Day 0 is 1 January 2026.
 pub const day_count = 31
 
+// Writes a day as scenes.tests takes it.
+pub fn january(day: Int) -> Text { "01-{(day + 1).zero_pad(2)}" }
+
 pub data Ledger {
   days: List<Register>,
   readings: List<Reading> = [],  // A withdrawn one is removed, as if it was never taken.
