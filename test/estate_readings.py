@@ -1,12 +1,16 @@
 #!/usr/bin/env python3
-"""Sells a fifth of an estate's lots over a quarter, checks every line of its readings, and withdraws them."""
+"""Guards against wrong or slow readings, withdrawals and sales on an estate of 5,000 lots.
+
+It sells a fifth of the lots over a quarter, checks every line of the readings, and withdraws them.
+"""
 import statistics
 from concurrent.futures import ThreadPoolExecutor
 from datetime import date, timedelta
 
-from client import call, server, timings, token_for
+from client import new_user, seconds_for, server
+from plans import lots
 
-LOTS = [f"{i}SP1" for i in range(5000)]
+LOTS = lots(5000)
 ANN, BOB, CY = 1, 2, 3
 START = date(2026, 1, 1)
 
@@ -17,24 +21,20 @@ MAX_WITHDRAWAL_SECONDS = 5
 MAX_USUAL_SALE_SECONDS = 0.1
 
 
-def add(path, **fields):
-    return call(officer, "POST", path, fields)
-
-
 def day(number):
     return (START + timedelta(number)).isoformat()
 
 
 def sell(lot, buyer, on):
-    call(officer, "PUT", f"/properties/{lot}?on={day(on)}", {"address": "Sold", "customer_id": buyer})
+    officer.call("PUT", f"/properties/{lot}?on={day(on)}", {"address": "Sold", "customer_id": buyer})
 
 
 def read(on, litres):
-    return add("/meters/1/readings", read_on=day(on), litres=litres, price=4)
+    return officer.call("POST", "/meters/1/readings", {"read_on": day(on), "litres": litres, "price": 4})
 
 
 def withdraw(reading):
-    call(officer, "POST", f"/readings/{reading['id']}/withdraw")
+    officer.call("POST", f"/readings/{reading['id']}/withdraw")
 
 
 def divide(total, weights):
@@ -57,27 +57,23 @@ def check_lines(reading, days_held):
 
 
 def every_item(path):
-    page = call(officer, "GET", path)
+    page = officer.get(path)
     items = page["items"]
     while page.get("next"):
-        page = call(officer, "GET", f"{path}?after={page['next']}")
+        page = officer.get(f"{path}?after={page['next']}")
         items += page["items"]
     return items
 
 
-def seconds_for(prefix):
-    return [seconds for request, seconds in timings if request.startswith(prefix)]
-
-
 with server():
-    officer = token_for("officer")
+    officer = new_user("officer")
     for name in ["Ann", "Bob", "Cy"]:
-        add("/customers", name=name, phone="1")
+        officer.add("/customers", name=name, phone="1")
     for lot in LOTS:
-        add("/properties", lot=lot, address="5 Gum St", customer_id=ANN)
+        officer.add("/properties", lot=lot, address="5 Gum St", customer_id=ANN)
     shares = [{"lot": lot, "percent": 0.02} for lot in LOTS]
-    add(f"/connections?on={day(0)}", location="Gate", shares=shares)
-    add("/connections/1/meters", serial="ESTATE", customer_id=ANN)
+    officer.add(f"/connections?on={day(0)}", location="Gate", shares=shares)
+    officer.add("/connections/1/meters", serial="ESTATE", customer_id=ANN)
     readings = [read(0, 0)]
 
     days_held = {(lot, ANN): 90 for lot in LOTS}
