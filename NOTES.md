@@ -30,16 +30,12 @@
   number is never used again.
 - A new lot goes to the customer who held all the old ones. If there were several, the officer has
   to name one.
-- Occupants go where the officer says, or else where the plan says, or else to the only new lot.
-  Failing those, the approval is refused.
 - An empty lot may have no connection. Nobody can move in until it has one.
-- An old lot's access notes go to the new lot that its `notes_to` names, or else to every new lot.
-  A lot gets a note once, even if several old lots had copies of it.
+- A new lot gets an access note once, even if several old lots had copies of it.
 - A protection lasts until an officer ends it, and its occupant can't be removed before then.
 - A crew is told who is protected and who needs life support, but no other ground.
 
 ### Pipe ends
-- A plan's `ends_at` sets `ends_here` for its new lots, and neighbours keep theirs.
 - If an officer leaves `ends_here` out, it's unchanged, or true for a lot that's new to the
   connection. It can only be false if a branch supplies the lot.
 - An officer who puts a lot on a branch clears it on that branch's feeder, and may set it again.
@@ -51,31 +47,21 @@
 ### Shares and meters
 - Shares have two decimal places, and may be zero. Spare hundredths go to the lots that lost most
   by rounding, and then to those listed first.
-- The new lots on a connection divide what the old lots bore, by entitlement, and neighbours'
-  shares don't move. If no new lot is on it, the neighbours take that over in proportion.
-- A request that sets a connection's shares may have 1.5 MiB, which holds about 15,000 lots or more.
 - A connection has at most one active meter. A new pipe has none until an officer fits one.
 - No two active meters have one serial. Its case, and any white space around it, don't count.
 - After a plan, a meter stays with its customer if they hold a lot on it. A common meter whose
   customer held none, such as an owners corporation, stays with them while it's still common.
   Otherwise it goes to the customer who holds every lot on it, or the officer has to name one.
-- A sale or an officer's change of shares moves a meter only if it takes away the last lot that the
-  meter's customer held on it. The meter goes to the customer who holds every lot on it. If there's none,
-  the request is refused (`meter_needs_customer`) until the officer has named someone.
 
 ### Dates
-- A sale, a plan or a change of shares alters the register at once, but for charges it counts from
-  the start of its date, which is today in Brisbane unless `on` is given. No date may be in the future.
-- What was registered before dates were kept, and the first holder of a lot that an officer
-  registers, count as always having been so.
+- For charges, a request counts from the start of its date. The first holder of a lot that an officer
+  registers counts as always having held it.
 - A date is `out_of_order` if it's before any of these. The same day is allowed.
   - A reading on or above a connection that the request affects.
   - The last change of shares on or above such a connection, unless the request is a sale.
   - The sale or plan that last gave a holder to a lot that it sells, replaces or adds to a connection.
 - A sale or a plan also affects a connection that its lot has since left, if the lot was still on it on
   or after the request's date.
-- A change of shares doesn't wait for the last one below it. If a lot left a branch in March but stayed
-  on the feeder, it can be taken off the feeder from February, and bears none of its water for that month.
 - Adding a connection is a change of its shares, and so is a change to where it ends. Setting the
   shares that it already has is checked like one, but isn't one. A new address alone isn't a sale.
 - Sending a lot's present customer with `on` moves the sale that gave it to them, and changes no meter or
@@ -98,17 +84,11 @@
      with the lowest id is named.
 - A meter that has been read can only be retired, by an officer or a plan, on the day of its latest
   reading (`meter_needs_reading`). A plan's other refusals come first. Retiring it again does nothing.
-- A reading charges the dial's advance since the meter's first reading, less all that it and the meters
-  below have charged for the days since then, and never less than nothing. So a reading that's below its
-  submeters' total is accepted, and the shortfall comes off the next ones, until the meter is retired.
-- A reading's price is rounded to the nearest cent, and halves go up.
 - On each day, a meter's water is borne by the lots where its pipe, or one below, ends with no other
   meter in service on the way. If there are none, or their shares total zero, all of its lots bear it.
-- A lot's holder is charged, whoever answers for the meter. Each pair of lot and holder weighs its
-  share of the meter's connection, summed over the days that it bore. Each weight above zero gets a
-  line, even if the lot has since been retired.
-- Litres and cents are each divided by weight. Spare units go to the lines that lost most by rounding,
-  and then to those listed first. Lots are listed in ASCII order, so 10SP1 comes before 2SP1.
+- A lot's holder is charged, whoever answers for the meter, and even if the lot has since been retired.
+- Spare litres and cents go to the lines that lost most by rounding, and then to those listed first.
+  Lots are listed in ASCII order, so 10SP1 comes before 2SP1.
 
 ### Withdrawals
 - A withdrawn reading counts as never taken, in every rule above. A meter whose readings are all
@@ -118,35 +98,26 @@
   1. `meter_retired`.
   2. `not_latest_reading`, if the meter has a later reading that isn't withdrawn.
   3. `out_of_order`, if a reading above that isn't withdrawn covers any of the same days. A first reading
-     covers none. The one with the lowest id is named. If its meter has been retired, both readings stand
-     for good.
-- A withdrawn reading stays in its meter's list as it was answered, in order of entry. Its credits go
-  at the end of each customer's charges, in the order of its lines, and even a line of nothing gets one.
+     covers none. The one with the lowest id is named.
+- A meter's readings are listed as they were answered, in order of entry. A withdrawal's credits go at
+  the end of each customer's charges, in the order of its lines, and even a line of nothing gets one.
 
 ### Notices
-- A notice stays with its connection, so it passes to the new lots there. It's cancelled if the
-  connection no longer supplies anything.
-- Valves aren't tracked. A notice stands until a crew reports that the water is back on. If a
-  disconnection is cancelled after it was carried out, restoring the water is left to the authority.
-- Works notices are about pipes and not people, so no protection bars one, and no change of people
-  cancels one.
-- A notice may have a date in the past, or be served on a connection that supplies nothing.
-- A disconnection is cancelled as soon as it would reach a protected occupant. It isn't revived
-  when the protection ends.
-- It's cancelled as `reaches_new_people` if a plan would bring a new occupant or a lot's new customer
-  under it, an officer adds a property to its connection, or a lot there is sold to a buyer who held
-  none on it.
-- Failing those reasons, it's cancelled as `customer_left` when a customer who held a lot on its
-  connection no longer holds any there, or when that connection's meter passes to another customer.
-  That includes fitting a meter for another customer than the retired one's, even if the disconnection
-  was served between the two.
+- A notice may have a date in the past, or be served on a connection that supplies nothing. Only a
+  disconnection is barred by a protection.
+- A notice stands until a crew reports that the water is back on, or an officer cancels it, or the first
+  of these cancels it. The last three only apply to a disconnection.
+  1. `connection_capped`, if a plan or a change of shares leaves its connection supplying nothing.
+  2. `protected_occupant`, as soon as it would reach one. It isn't revived when the protection ends.
+  3. `reaches_new_people`, if a plan would bring a new occupant or a lot's new customer under it, an
+     officer adds a property to its connection, or a lot there is sold to a buyer who held none on it.
+  4. `customer_left`, if a customer who held a lot on its connection no longer holds any there, or its
+     meter passes to another customer. That includes fitting a meter for another customer than the
+     retired one's, even if the disconnection was served between the two.
 
 ### Plans
 - Any developer may submit a plan for any lot, and the officer judges whether they're entitled to.
 - An approval that leaves a lot without water shows its developer that nobody lives there, and a
   rejection's reason is shown as it was written. Gaps in plans' ids show how many others there are.
-- A plan has up to 500 old lots, 500 new lots and 2,000 pipe ends. A developer may submit 200 a day.
 - Several plans for one lot may wait together. Each is checked against the register again when it's
   approved, so only the first can be.
-- Approving a very large plan may hold up other writes for about 15 s. Reads don't wait. One that
-  needs longer than that may get 503, having changed nothing, until the register is quiet.
